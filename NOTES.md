@@ -1,0 +1,16 @@
+# Notes
+
+## Open questions about the spec
+- **Is a node without bars a cluster?** The spec doesn't say. Here it's a cluster of one, so that every node is in some cluster.
+- **Does the freedom count include moving the whole shape?** Here it leaves out sliding and turning the whole, so a rigid framework has 0 and not 3.
+- **Which overbraced set is "responsible"?** Many sets can hold a redundant bar. Here it's the smallest, which lies inside all the others.
+
+## Rules that must always hold
+1. No set of k nodes, for k of two or more, holds more than 2k − 3 accepted bars.
+2. A bar is only called redundant when it is, and it comes with the overbraced set responsible: k nodes, its two ends among them, that already hold 2k − 3 accepted bars.
+3. The freedom count never depends on the order of the bars.
+4. The clusters are the largest sets of nodes that hold their shape, and never depend on the order of the bars.
+5. Each suggested bar removes one freedom, and together they make the framework rigid.
+
+## Other rules
+- A bar that's refused, for a missing node or for joining a node to itself, leaves the framework as it was.
