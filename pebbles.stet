@@ -1,0 +1,104 @@
+// The pebble game of Jacobs and Hendrickson.
+//
+// Each node has two pebbles, one for each way that a point can move in the plane. Each accepted bar
+// is covered by a pebble from one of its ends, and counts as an arrow that points away from that
+// end. A free pebble is fetched by reversing a path of arrows that leads to it.
+
+// A pebble is none while it's free. Otherwise it holds the node that its arrow points to.
+data Pebbles { first: Size? = none, second: Size? = none }
+
+fn Pebbles.free_count(self) -> Int { Int(@first is none) + Int(@second is none) }
+
+fn Pebbles.cover(edit self, target: Size) {
+  require @free_count() > 0
+
+  if @first is none { @first = target } else { @second = target }
+}
+
+fn Pebbles.uncover(edit self, target: Size) {
+  require @first == target or @second == target
+
+  if @first == target { @first = none } else { @second = none }
+}
+
+// A node that a search has reached, and the position of the visit whose arrow led there.
+data Visit { node: Size, parent: Size? }
+
+// A breadth-first search. It starts with the two ends of a bar, and leaves their pebbles alone.
+type Search { visits: List<Visit>, is_visited: List<Bool> }
+
+fn Search.visit(edit self, node: Size, parent: Size?) {
+  if @is_visited[node] { return }
+  @is_visited[node] = true
+  @visits.push(Visit { node, parent })
+}
+
+// Forgets all but the first visits, in time that doesn't depend on the size of the framework.
+fn Search.rewind(edit self, count: Size) {
+  for at in count..@visits.size { @is_visited[@visits[at].node] = false }
+  @visits.truncate(count)
+}
+
+// Follows the arrows from each visit in turn, and returns the first visit that has a free pebble.
+fn Search.find_free(edit self, pebbles: [Pebbles], from: Size) -> Size? {
+  var at = from
+  while at < @visits.size {
+    here = pebbles[@visits[at].node]
+    if at >= 2 and here.free_count() > 0 { return at }
+    if here.first is some(target) { @visit(target, at) }
+    if here.second is some(target) { @visit(target, at) }
+    at += 1
+  }
+
+  none
+}
+
+// Brings a free pebble from a visit back to where its path started.
+fn reverse_path(edit pebbles: [Pebbles], visits: [Visit], end: Size) {
+  var at = end
+  while visits[at].parent is some(parent) {
+    reverse_arrow(edit pebbles, visits[parent].node, visits[at].node)
+    at = parent
+  }
+}
+
+fn reverse_arrow(edit pebbles: [Pebbles], from: Size, to: Size) {
+  pebbles[from].uncover(to)
+  pebbles[to].cover(from)
+}
+
+pub type Game { pebbles: List<Pebbles>, search: Search }
+
+pub fn Game.new(node_count: Size) -> Game {
+  Game {
+    pebbles: List.filled(node_count, Pebbles {}),
+    search: Search { visits: [], is_visited: List.filled(node_count, false) },
+  }
+}
+
+pub fn Game.node_count(self) -> Size { @pebbles.size }
+
+pub fn Game.add_node(edit self) {
+  @pebbles.push(Pebbles {})
+  @search.is_visited.push(false)
+}
+
+// Accepts a bar between two different nodes if four pebbles can be gathered at its ends.
+pub fn Game.offer(edit self, a: Size, b: Size) -> Bool {
+  if not @gather(a, b) { return false }
+  @pebbles[a].cover(b)
+  true
+}
+
+// Fetches as many pebbles as it can to two different nodes, and returns whether they got all four.
+fn Game.gather(edit self, a: Size, b: Size) -> Bool {
+  while @pebbles[a].free_count() + @pebbles[b].free_count() < 4 {
+    @search.rewind(0)
+    @search.visit(a, none)
+    @search.visit(b, none)
+    found = @search.find_free(@pebbles, 0) else return false
+    reverse_path(edit @pebbles, @search.visits, found)
+  }
+
+  true
+}

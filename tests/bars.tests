@@ -1,0 +1,50 @@
+import rigidity { Bar, BarError, Framework }
+import ./shapes { bars_of, bow_tie, framework_of, square, utility_graph }
+
+test "a square flexes until it has a diagonal, and a second diagonal is redundant" {
+  var framework = square()
+  expect framework.freedom() == 1 and not framework.is_rigid()
+  expect framework.add_bar(0, 2) is :accepted
+  expect framework.is_rigid()
+  expect framework.add_bar(1, 3) is :redundant
+  expect framework.freedom() == 0
+  expect framework.accepted == bars_of([(0, 1), (1, 2), (2, 3), (3, 0), (0, 2)])
+  expect framework.redundant == [Bar { a: 1, b: 3 }]
+}
+
+test "triangles aren't enough to be rigid, and aren't needed" {
+  expect bow_tie().freedom() == 1
+  expect utility_graph().is_rigid()
+}
+
+test "2n - 3 bars aren't enough if one of them is wasted" {
+  framework = framework_of(5, [(0, 1), (1, 2), (2, 3), (3, 0), (0, 2), (1, 3), (3, 4)])
+  expect framework.freedom() == 1
+}
+
+test "no nodes or one node is rigid, and each further node adds freedom" {
+  var framework = Framework.new()
+  expect framework.is_rigid()
+  expect framework.add_node() == 0 and framework.is_rigid()
+  expect framework.add_node() == 1 and framework.freedom() == 1
+  expect framework.add_node() == 2 and framework.freedom() == 3
+  expect framework.add_bar(2, 0) is :accepted
+  expect framework.node_count() == 3 and framework.freedom() == 2
+}
+
+test "a bar that's given again is redundant, whichever way round" {
+  framework = framework_of(3, [(0, 1), (0, 1), (1, 0)])
+  expect framework.redundant == bars_of([(0, 1), (1, 0)])
+}
+
+test "a bar needs two different nodes of the framework" {
+  var framework = square()
+  expect framework.add_bar(0, 4) fails :no_such_node(4)
+  expect framework.add_bar(-1, 2) fails :no_such_node(-1)
+  expect framework.add_bar(2, 2) fails :same_node(2)
+  expect framework.accepted == square().accepted and framework.redundant.is_empty()
+  expect framework_of(2, [(0, 1), (1, 2)]) fails :no_such_node(2)
+}
+
+expect "{BarError.no_such_node(4)}" == "the framework has no node 4"
+expect "{BarError.same_node(2)}" == "a bar can't join node 2 to itself"

@@ -1,0 +1,31 @@
+// Frameworks for the other tests to use.
+
+import rigidity { Bar, Framework }
+
+pub fn bars_of(pairs: [(Int, Int)]) -> List<Bar> { pairs.map(((a, b)) => Bar { a, b }) }
+
+pub fn framework_of(node_count: Size, pairs: [(Int, Int)]) -> Framework {
+  Framework.of(node_count, bars_of(pairs))
+}
+
+pub fn square() -> Framework { framework_of(4, [(0, 1), (1, 2), (2, 3), (3, 0)]) }
+
+// Two triangles that share node 2.
+pub fn bow_tie() -> Framework {
+  framework_of(5, [(0, 1), (1, 2), (2, 0), (2, 3), (3, 4), (4, 2)])
+}
+
+// Joins each of the nodes 0 to 2 to each of 3 to 5. It's rigid, though it has no triangle.
+pub fn utility_graph() -> Framework {
+  Framework.of(6, List.filled_by(9, i => Bar { a: i / 3, b: 3 + i % 3 }))
+}
+
+// Every bar that these nodes could have.
+pub fn all_bars(node_count: Size) -> List<Bar> {
+  var bars = List<Bar>()
+  for b in 0..node_count {
+    for a in 0..b { bars.push(Bar { a, b }) }
+  }
+
+  bars
+}
