@@ -91,7 +91,8 @@ pub fn Game.offer(edit self, a: Size, b: Size) -> Bool {
 }
 
 // Fetches as many pebbles as it can to two different nodes, and returns whether they got all four.
-fn Game.gather(edit self, a: Size, b: Size) -> Bool {
+// If they didn't, the search has reached just the smallest rigid set that has them both.
+pub fn Game.gather(edit self, a: Size, b: Size) -> Bool {
   while @pebbles[a].free_count() + @pebbles[b].free_count() < 4 {
     @search.rewind(0)
     @search.visit(a, none)
@@ -101,4 +102,11 @@ fn Game.gather(edit self, a: Size, b: Size) -> Bool {
   }
 
   true
+}
+
+// Returns the nodes that the last search reached, in ascending order.
+pub fn Game.reached_nodes(self) -> List<Int> {
+  var nodes = @search.visits.map(visit => Int(visit.node))
+  nodes.sort_by_int(node => node)
+  nodes
 }

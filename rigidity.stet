@@ -21,7 +21,8 @@ BarError is Shown {
   }
 }
 
-pub type Verdict = accepted | redundant
+// A redundant bar comes with the nodes of the overbraced set responsible, in ascending order.
+pub type Verdict = accepted | redundant(List<Int>)
 
 // Nodes that are numbered from 0, and the bars between them. Each bar that was added is in one of
 // the two lists, in the order that they came.
@@ -39,7 +40,7 @@ pub fn Framework.new(node_count: Size = 0) -> Framework {
 // Returns a framework with these bars, added in order.
 pub fn Framework.of(node_count: Size, all_bars: [Bar]) -> Framework fails BarError {
   var framework = Framework.new(node_count)
-  for bar in all_bars { _ = framework.add_bar(bar.a, bar.b) }
+  for bar in all_bars { _ = framework.place(bar) }
   framework
 }
 
@@ -53,14 +54,15 @@ pub fn Framework.add_node(edit self) -> Int {
 
 // Adds a bar. It's redundant if the earlier bars already fix the distance between its ends.
 pub fn Framework.add_bar(edit self, a: Int, b: Int) -> Verdict fails BarError {
+  if @place(Bar { a, b }) { :accepted } else { :redundant(@game.reached_nodes()) }
+}
+
+// Returns the smallest rigid set that has both nodes, which a bar between them would overbrace, or
+// none if their distance is still free. For a redundant bar, it's the set that add_bar returned.
+// This only edits the framework to move its pebbles, which changes no answer.
+pub fn Framework.overbraced_set(edit self, a: Int, b: Int) -> List<Int>? fails BarError {
   @check_ends(a, b)
-  if @game.offer(a, b) {
-    @accepted.push(Bar { a, b })
-    :accepted
-  } else {
-    @redundant.push(Bar { a, b })
-    :redundant
-  }
+  if @game.gather(a, b) { none } else { @game.reached_nodes() }
 }
 
 // Counts the independent ways that the framework can flex. Sliding or turning the whole isn't one.
@@ -69,6 +71,14 @@ pub fn Framework.freedom(self) -> Int {
 }
 
 pub fn Framework.is_rigid(self) -> Bool { @freedom() == 0 }
+
+// Adds a bar, and returns whether it was accepted.
+fn Framework.place(edit self, bar: Bar) -> Bool fails BarError {
+  @check_ends(bar.a, bar.b)
+  is_accepted = @game.offer(bar.a, bar.b)
+  if is_accepted { @accepted.push(bar) } else { @redundant.push(bar) }
+  is_accepted
+}
 
 fn Framework.check_ends(self, a: Int, b: Int) fails BarError {
   if not (0 <= a < @node_count()) { fail :no_such_node(a) }

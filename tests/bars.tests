@@ -6,7 +6,7 @@ test "a square flexes until it has a diagonal, and a second diagonal is redundan
   expect framework.freedom() == 1 and not framework.is_rigid()
   expect framework.add_bar(0, 2) is :accepted
   expect framework.is_rigid()
-  expect framework.add_bar(1, 3) is :redundant
+  expect framework.add_bar(1, 3) == :redundant([0, 1, 2, 3])
   expect framework.freedom() == 0
   expect framework.accepted == bars_of([(0, 1), (1, 2), (2, 3), (3, 0), (0, 2)])
   expect framework.redundant == [Bar { a: 1, b: 3 }]

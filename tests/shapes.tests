@@ -1,5 +1,6 @@
 // Frameworks for the other tests to use.
 
+import random
 import rigidity { Bar, Framework }
 
 pub fn bars_of(pairs: [(Int, Int)]) -> List<Bar> { pairs.map(((a, b)) => Bar { a, b }) }
@@ -28,4 +29,13 @@ pub fn all_bars(node_count: Size) -> List<Bar> {
   }
 
   bars
+}
+
+// Bars between nodes that are picked at random, so some may be repeated.
+pub fn random_bars(node_count: Size, count: Size, seed: Int) -> List<Bar> {
+  var rng = random.new(seed)
+  List.filled_by(count, _ => {
+    a = rng.below(node_count)
+    Bar { a, b: (a + 1 + rng.below(node_count - 1)) % node_count }
+  })
 }
