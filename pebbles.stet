@@ -104,6 +104,25 @@ pub fn Game.gather(edit self, a: Size, b: Size) -> Bool {
   true
 }
 
+// After a gather has failed, returns whether a node is rigidly attached to the set that it reached,
+// and if so adds it, along with the nodes that hold it in place.
+pub fn Game.absorb(edit self, node: Size) -> Bool {
+  rigid_count = @search.visits.size
+  @search.visit(node, none)
+  found = @search.find_free(@pebbles, rigid_count) else return true
+
+  // Fetching the pebble keeps the next search from around here short.
+  reverse_path(edit @pebbles, @search.visits, found)
+  @search.rewind(rigid_count)
+  false
+}
+
+pub fn Game.reached_count(self) -> Size { @search.visits.size }
+
+// Returns one of the nodes that the last search reached, counting in the order that it came to
+// them.
+pub fn Game.reached_node(self, at: Size) -> Size { @search.visits[at].node }
+
 // Returns the nodes that the last search reached, in ascending order.
 pub fn Game.reached_nodes(self) -> List<Int> {
   var nodes = @search.visits.map(visit => Int(visit.node))

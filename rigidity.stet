@@ -5,9 +5,11 @@
 pub module
 
 import ./bars
+import ./clusters { find_clusters, find_hinges }
 import ./pebbles { Game }
 
 pub type Bar = bars.Bar
+pub type Hinge = clusters.Hinge
 
 // Why a bar can't be part of a framework.
 pub type BarError = no_such_node(Int) | same_node(Int)
@@ -71,6 +73,13 @@ pub fn Framework.freedom(self) -> Int {
 }
 
 pub fn Framework.is_rigid(self) -> Bool { @freedom() == 0 }
+
+// Returns the largest sets of nodes that hold their shape. Two of them share at most one node, and
+// a node without bars is a cluster of its own. Each is in ascending order, and so is the list.
+pub fn Framework.clusters(self) -> List<List<Int>> { find_clusters(@game, @accepted) }
+
+// Returns the nodes that are in more than one cluster, in ascending order.
+pub fn Framework.hinges(self) -> List<Hinge> { find_hinges(@node_count(), @clusters()) }
 
 // Adds a bar, and returns whether it was accepted.
 fn Framework.place(edit self, bar: Bar) -> Bool fails BarError {

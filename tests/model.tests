@@ -1,6 +1,6 @@
 // A slow model for small frameworks. It tries every set of nodes, and knows nothing of pebbles.
 
-import rigidity { Bar }
+import rigidity { Bar, Hinge }
 
 pub type Model { pub node_count: Size, pub accepted: List<Bar> = [] }
 
@@ -21,6 +21,23 @@ pub fn Model.add_bar(edit self, bar: Bar) -> Bool {
 // The smallest rigid set that has both ends of a bar.
 pub fn Model.overbraced_set(self, bar: Bar) -> List<Int>? {
   @rigid_sets().filter(set => holds(set, bar)).map(members).min_by(nodes => nodes.size)
+}
+
+// The rigid sets that lie in no larger one. A single node is rigid too.
+pub fn Model.clusters(self) -> List<List<Int>> {
+  sets = @rigid_sets() + List.filled_by(@node_count, node => 1 << node)
+  sets.filter(set => sets.all(other => other == set or (other & set) != set)).map(members).sorted()
+}
+
+pub fn Model.hinges(self) -> List<Hinge> {
+  clusters = @clusters()
+  indexes = List.filled_by(clusters.size, index => Int(index))
+  List
+    .filled_by(@node_count, node => Hinge {
+      node,
+      clusters: indexes.filter(i => clusters[i].has(node)),
+    })
+    .filter(hinge => hinge.clusters.size > 1)
 }
 
 fn Model.rigid_sets(self) -> List<Int> {
