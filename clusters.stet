@@ -13,7 +13,7 @@ pub fn find_clusters(take game: Game, bars: [Bar]) -> List<List<Int>> {
   var clusters = List<List<Int>>(), is_placed = List.filled(bars.size, false)
   for index, bar in bars {
     if is_placed[index] { continue }
-    if game.gather(bar.a, bar.b) { panic("an accepted bar has four pebbles at its ends") }
+    game.reach_ends(bar.a, bar.b)
     grow_cluster(edit game, links, edit is_placed)
     clusters.push(game.reached_nodes())
   }

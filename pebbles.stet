@@ -24,7 +24,8 @@ fn Pebbles.uncover(edit self, target: Size) {
 // A node that a search has reached, and the position of the visit whose arrow led there.
 data Visit { node: Size, parent: Size? }
 
-// A breadth-first search. It starts with the two ends of a bar, and leaves their pebbles alone.
+// A breadth-first search. It starts from the visits that have no parent, and leaves their pebbles
+// alone.
 type Search { visits: List<Visit>, is_visited: List<Bool> }
 
 fn Search.visit(edit self, node: Size, parent: Size?) {
@@ -44,7 +45,7 @@ fn Search.find_free(edit self, pebbles: [Pebbles], from: Size) -> Size? {
   var at = from
   while at < @visits.size {
     here = pebbles[@visits[at].node]
-    if at >= 2 and here.free_count() > 0 { return at }
+    if @visits[at].parent is not none and here.free_count() > 0 { return at }
     if here.first is some(target) { @visit(target, at) }
     if here.second is some(target) { @visit(target, at) }
     at += 1
@@ -104,18 +105,46 @@ pub fn Game.gather(edit self, a: Size, b: Size) -> Bool {
   true
 }
 
-// After a gather has failed, returns whether a node is rigidly attached to the set that it reached,
-// and if so adds it, along with the nodes that hold it in place.
-pub fn Game.absorb(edit self, node: Size) -> Bool {
-  rigid_count = @search.visits.size
-  @search.visit(node, none)
-  found = @search.find_free(@pebbles, rigid_count) else return true
+// Starts a rigid set that has just the two ends of an accepted bar.
+pub fn Game.reach_ends(edit self, a: Size, b: Size) {
+  if @gather(a, b) { panic("an accepted bar has four pebbles at its ends") }
+}
 
-  // Fetching the pebble keeps the next search from around here short.
+// The methods below work on the rigid set that the last search reached. No arrow leaves that set,
+// so they have no need to search it again.
+
+// Returns whether a node is rigidly attached to the set, and if so adds it, along with the nodes
+// that hold it in place. If it isn't, it's left with a free pebble.
+pub fn Game.absorb(edit self, node: Size) -> Bool {
+  @has_reached(node) or (@pebbles[node].free_count() == 0 and not @fetch(node))
+}
+
+// Frees both pebbles of a node that no path of bars joins to the set.
+pub fn Game.loosen(edit self, node: Size) {
+  while @pebbles[node].free_count() < 2 {
+    if not @fetch(node) { panic("a separate piece has fewer than two free pebbles") }
+  }
+}
+
+// Accepts a bar from a loose node to a member of the set. The node's other pebble has to be free,
+// or to cover a bar to another member, and in that case the node joins the set.
+pub fn Game.tie(edit self, node: Size, anchor: Size) {
+  @pebbles[node].cover(anchor)
+  if @pebbles[node].free_count() == 0 { @search.visit(node, none) }
+}
+
+// Brings one more pebble to a node outside the set. If there's none to be had, it returns false,
+// and adds all that it searched to the set.
+fn Game.fetch(edit self, node: Size) -> Bool {
+  rigid_count = @reached_count()
+  @search.visit(node, none)
+  found = @search.find_free(@pebbles, rigid_count) else return false
   reverse_path(edit @pebbles, @search.visits, found)
   @search.rewind(rigid_count)
-  false
+  true
 }
+
+pub fn Game.has_reached(self, node: Size) -> Bool { @search.is_visited[node] }
 
 pub fn Game.reached_count(self) -> Size { @search.visits.size }
 

@@ -5,6 +5,7 @@
 pub module
 
 import ./bars
+import ./bracing { suggest_bars }
 import ./clusters { find_clusters, find_hinges }
 import ./pebbles { Game }
 
@@ -80,6 +81,10 @@ pub fn Framework.clusters(self) -> List<List<Int>> { find_clusters(@game, @accep
 
 // Returns the nodes that are in more than one cluster, in ascending order.
 pub fn Framework.hinges(self) -> List<Hinge> { find_hinges(@node_count(), @clusters()) }
+
+// Returns new bars that make the framework rigid. Each removes one freedom, whichever of the others
+// are added first.
+pub fn Framework.suggested_bars(self) -> List<Bar> { suggest_bars(@game, @accepted) }
 
 // Adds a bar, and returns whether it was accepted.
 fn Framework.place(edit self, bar: Bar) -> Bool fails BarError {

@@ -1,7 +1,7 @@
 import random
 import rigidity { Bar, Framework, Hinge }
 import ./model { Model }
-import ./shapes { all_bars, bow_tie, framework_of, random_bars, square, utility_graph }
+import ./shapes { bow_tie, framework_of, graphs_of, random_bars, square, utility_graph }
 
 test "a bow tie is two triangles and one hinge" {
   expect bow_tie().clusters() == [[0, 1, 2], [2, 3, 4]]
@@ -35,15 +35,7 @@ test "a hinge can join many clusters" {
 }
 
 test "every graph of five nodes has the model's clusters and hinges" {
-  bars = all_bars(5)
-  for choice in 0..1 << bars.size {
-    var chosen = List<Bar>()
-    for i, bar in bars {
-      if ((choice >> i) & 1) == 1 { chosen.push(bar) }
-    }
-
-    expect_same_as_model(5, chosen)
-  }
+  for bars in graphs_of(5) { expect_same_as_model(5, bars) }
 }
 
 type BarCount = Int where 0 <= it <= 20

@@ -31,6 +31,13 @@ pub fn all_bars(node_count: Size) -> List<Bar> {
   bars
 }
 
+// The bars of every graph that these nodes could make.
+pub fn graphs_of(node_count: Size) -> List<List<Bar>> {
+  var graphs: List<List<Bar>> = [[]]
+  for bar in all_bars(node_count) { graphs.append(graphs.map(bars => bars + [bar])) }
+  graphs
+}
+
 // Bars between nodes that are picked at random, so some may be repeated.
 pub fn random_bars(node_count: Size, count: Size, seed: Int) -> List<Bar> {
   var rng = random.new(seed)

@@ -1,0 +1,49 @@
+import random
+import rigidity { Bar, Framework }
+import ./shapes { bars_of, bow_tie, framework_of, graphs_of, random_bars, square, utility_graph }
+
+expect square().suggested_bars() == bars_of([(1, 3)])
+expect bow_tie().suggested_bars() == bars_of([(0, 3)])
+expect utility_graph().suggested_bars().is_empty()
+
+test "nodes without bars are tied into a strip of triangles" {
+  expect Framework.new(0).suggested_bars().is_empty()
+  expect Framework.new(1).suggested_bars().is_empty()
+  expect Framework.new(4).suggested_bars() == bars_of([(0, 1), (1, 2), (0, 2), (2, 3), (1, 3)])
+}
+
+test "two separate triangles take three bars" {
+  framework = framework_of(6, [(0, 1), (1, 2), (2, 0), (3, 4), (4, 5), (5, 3)])
+  expect framework.suggested_bars() == bars_of([(2, 3), (1, 3), (2, 4)])
+}
+
+test "the suggestions stiffen every graph of five nodes" {
+  for bars in graphs_of(5) { expect_stiffens(Framework.of(5, bars), 0) }
+}
+
+test "the suggestions stiffen larger graphs, in any order" (count: u8, seed: u32) {
+  expect_stiffens(Framework.of(80, random_bars(80, count, seed)), seed)
+}
+
+fn expect_stiffens(take framework: Framework, seed: Int) {
+  var suggested = framework.suggested_bars(), rng = random.new(seed)
+  rng.shuffle(edit suggested)
+  for bar in suggested {
+    freedom = framework.freedom()
+    expect framework.add_bar(bar.a, bar.b) == :accepted
+    expect framework.freedom() == freedom - 1
+  }
+
+  expect framework.is_rigid()
+}
+
+test "in a connected framework, a suggestion's ends have a neighbor in common" (seed: u32) {
+  var rng = random.new(seed)
+  var bars = List.filled_by(39, i => Bar { a: i + 1, b: rng.below(i + 1) })
+  bars.append(random_bars(40, rng.below(50), seed))
+  rng.shuffle(edit bars)
+  joined = Set.of(bars.flat_map(bar => [(bar.a, bar.b), (bar.b, bar.a)]))
+  for bar in Framework.of(40, bars).suggested_bars() {
+    expect joined.any(((a, middle)) => a == bar.a and joined.has((middle, bar.b)))
+  }
+}
