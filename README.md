@@ -1,2 +1,47 @@
 # rigidity
-Tells whether a framework of fixed-length bars holds its shape in the plane, by the pebble game. SPEC.md has the brief.
+Tells whether a framework of fixed-length bars holds its shape in the plane, as a sketching tool or a sensor positioning system needs to know. It finds the rigid clusters, the hinges between them, the redundant bars and the freedom that's left, and suggests bars that would stiffen the whole. It plays the pebble game, so it needs only which nodes are joined, and no lengths or coordinates.
+
+Add it to a program with `stet add PATH/TO/THIS/FOLDER local/rigidity`, and then:
+
+    import local/rigidity { Bar, Framework }
+
+    test "a square needs one diagonal" {
+      var square = Framework.new(4)  // The nodes are 0 to 3.
+      for (a, b) in [(0, 1), (1, 2), (2, 3), (3, 0)] { _ = square.add_bar(a, b) }
+      expect square.freedom() == 1
+      expect square.clusters() == [[0, 1], [0, 3], [1, 2], [2, 3]]
+      expect square.suggested_bars() == [Bar { a: 1, b: 3 }]
+
+      expect square.add_bar(1, 3) == :accepted and square.is_rigid()
+      expect square.add_bar(0, 2) == :redundant([0, 1, 2, 3])
+    }
+
+demo/main.stet is a whole program, which `stet build demo/main.stet -o tmp/demo` builds.
+
+| Call | What it does |
+|-|-|
+| `Framework.new(node_count)` | Makes a framework without bars. |
+| `Framework.of(node_count, bars)` | Makes one from a list of `Bar { a, b }`, added in order. |
+| `add_node()`, `node_count()` | Adds a node and returns its number, or counts the nodes. |
+| `add_bar(a, b)` | Returns `:accepted`, or `:redundant(nodes)` with the overbraced set responsible. |
+| `accepted`, `redundant` | List the bars of each kind, in the order that they were added. |
+| `overbraced_set(a, b)` | Returns the smallest set that a bar overbraces or would overbrace, or none if that distance is still free. It adds no bar. |
+| `freedom()`, `is_rigid()` | Counts the independent ways to flex, not counting sliding or turning the whole. A rigid framework has 0. |
+| `clusters()` | Returns the largest sets of nodes that hold their shape. A node without bars is a cluster of one. |
+| `hinges()` | Returns each node that clusters share, as `Hinge { node, clusters }`, with their positions in `clusters()`. |
+| `suggested_bars()` | Returns one new bar for each freedom. In a connected framework, each joins two nodes that have a neighbor in common. |
+
+Sets of nodes, clusters and hinges come in ascending order. A call that names a missing node, or the same node twice, fails with a `BarError`. A bar that's given again is redundant. Which bars are redundant, and which are suggested, does depend on the order: of a square's two diagonals, it's the later one that's spare. Bars can't be removed, so build a new framework from those that are left.
+
+The answers are for points in general position. A special placement, such as three points in a line, can flex when the graph says that it's rigid. And rigid doesn't mean unique: two triangles that share a side can't flex, but one can be flipped over that side.
+
+## Speed
+Memory is linear. A bar can take a search of the whole framework, so the time to build a heavily braced one grows with nodes times bars. These are the times that test/large.stet printed for square meshes:
+
+| Mesh | Nodes | Bars | Built row by row | Built in random order |
+|-|-:|-:|-:|-:|
+| Triangles | 10,000 | 30,000 | 0.1 s | 0.7 s |
+| Twelve neighbors each | 10,000 | 59,000 | 0.5 s | 2.5 s |
+| Twelve neighbors each | 40,000 | 238,000 | 6 s | 28 s |
+
+Clusters and suggestions then took a few milliseconds. Their slowest case was a shuffled grid without diagonals, whose clusters took 1.8 s at 40,000 nodes. Both are worked out afresh on each call, and `hinges()` works out the clusters too.
