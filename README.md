@@ -24,7 +24,7 @@ demo/main.stet is a whole program, which `stet build demo/main.stet -o tmp/demo`
 | `Framework.of(node_count, bars)` | Makes one from a list of `Bar { a, b }`, added in order. |
 | `add_node()`, `node_count()` | Adds a node and returns its number, or counts the nodes. |
 | `add_bar(a, b)` | Returns `:accepted`, or `:redundant(nodes)` with the overbraced set responsible. |
-| `accepted`, `redundant` | List the bars of each kind, in the order that they were added. |
+| `accepted()`, `redundant()` | List the bars of each kind, in the order that they were added. |
 | `overbraced_set(a, b)` | Returns the smallest set that a bar overbraces or would overbrace, or none if that distance is still free. It adds no bar. |
 | `freedom()`, `is_rigid()` | Counts the independent ways to flex, not counting sliding or turning the whole. A rigid framework has 0. |
 | `clusters()` | Returns the largest sets of nodes that hold their shape. A node without bars is a cluster of one. |

@@ -7,38 +7,37 @@
 import ./bars { Bar, Link, links_by_node }
 import ./pebbles { Game }
 
-// Returns the bars to add to a game that has accepted these.
-pub fn suggest_bars(take game: Game, bars: [Bar]) -> List<Bar> {
-  var suggested = List<Bar>()
-  if game.node_count() < 2 { return suggested }
-  links = links_by_node(game.node_count(), bars)
+pub fn suggest_bars(take game: Game) -> List<Bar> {
+  if game.node_count() < 2 { return [] }
+  given_count = game.accepted.size
+  links = links_by_node(game.node_count(), game.accepted)
 
-  base = bars.first() else Bar { a: 0, b: 1 }
-  if game.offer(base.a, base.b) { suggested.push(base) }
+  if given_count == 0 { _ = game.offer(0, 1) }
+  base = game.accepted[0]
   game.reach_ends(base.a, base.b)
-  tie_piece(edit game, links, 0, edit suggested)
+  tie_piece(edit game, links, 0)
 
   // Any node that's left is in a piece that no bar joins to the rigid set.
   for node in 0..game.node_count() {
     if game.has_reached(node) { continue }
     at = game.reached_count()
     game.loosen(node)
-    tie(edit game, node, game.reached_node(at - 1), edit suggested)
-    tie(edit game, node, game.reached_node(at - 2), edit suggested)
-    tie_piece(edit game, links, at, edit suggested)
+    game.tie(node, game.reached_node(at - 1))
+    game.tie(node, game.reached_node(at - 2))
+    tie_piece(edit game, links, at)
   }
 
-  suggested
+  game.accepted[given_count..]
 }
 
 // Adds to the rigid set every node that bars lead to, from its members at this position or later.
-fn tie_piece(edit game: Game, links: [List<Link>], from: Size, edit suggested: List<Bar>) {
+fn tie_piece(edit game: Game, links: [List<Link>], from: Size) {
   var at = from
   while at < game.reached_count() {
     // A loose neighbor can only swing around this member, so a bar to any other member fixes it.
     var anchor = first_anchor(game, links, at)
     for link in links[game.reached_node(at)] {
-      if not game.absorb(link.neighbor) { tie(edit game, link.neighbor, anchor, edit suggested) }
+      if not game.absorb(link.neighbor) { game.tie(link.neighbor, anchor) }
       anchor = link.neighbor
     }
 
@@ -51,9 +50,4 @@ fn tie_piece(edit game: Game, links: [List<Link>], from: Size, edit suggested: L
 fn first_anchor(game: Game, links: [List<Link>], at: Size) -> Size {
   inward = links[game.reached_node(at)].first_where(link => game.has_reached(link.neighbor))
   inward?.neighbor else game.reached_node(if at == 0 { 1 } else { at - 1 })
-}
-
-fn tie(edit game: Game, node: Size, anchor: Size, edit suggested: List<Bar>) {
-  game.tie(node, anchor)
-  suggested.push(Bar { a: anchor, b: node })
 }

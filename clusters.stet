@@ -1,14 +1,14 @@
 // Splits a framework into its rigid clusters, and finds the hinges between them.
 
-import ./bars { Bar, Link, links_by_node }
+import ./bars { Link, links_by_node }
 import ./pebbles { Game }
 
 // A node that several clusters share, and their positions in the list of clusters.
 pub data Hinge { node: Int, clusters: List<Int> }
 
-// Returns the clusters of a game that has accepted these bars. They're sorted, so that the list
-// doesn't show what order the bars came in.
-pub fn find_clusters(take game: Game, bars: [Bar]) -> List<List<Int>> {
+// Returns the clusters. They're sorted, so that the list doesn't show what order the bars came in.
+pub fn find_clusters(take game: Game) -> List<List<Int>> {
+  bars = copy game.accepted
   links = links_by_node(game.node_count(), bars)
   var clusters = List<List<Int>>(), is_placed = List.filled(bars.size, false)
   for index, bar in bars {

@@ -4,6 +4,8 @@
 // is covered by a pebble from one of its ends, and counts as an arrow that points away from that
 // end. A free pebble is fetched by reversing a path of arrows that leads to it.
 
+import ./bars { Bar }
+
 // A pebble is none while it's free. Otherwise it holds the node that its arrow points to.
 data Pebbles { first: Size? = none, second: Size? = none }
 
@@ -68,10 +70,11 @@ fn reverse_arrow(edit pebbles: [Pebbles], from: Size, to: Size) {
   pebbles[to].cover(from)
 }
 
-pub type Game { pebbles: List<Pebbles>, search: Search }
+pub type Game { pub readonly accepted: List<Bar>, pebbles: List<Pebbles>, search: Search }
 
 pub fn Game.new(node_count: Size) -> Game {
   Game {
+    accepted: [],
     pebbles: List.filled(node_count, Pebbles {}),
     search: Search { visits: [], is_visited: List.filled(node_count, false) },
   }
@@ -87,8 +90,14 @@ pub fn Game.add_node(edit self) {
 // Accepts a bar between two different nodes if four pebbles can be gathered at its ends.
 pub fn Game.offer(edit self, a: Size, b: Size) -> Bool {
   if not @gather(a, b) { return false }
-  @pebbles[a].cover(b)
+  @accept(a, b)
   true
+}
+
+// Covers a new bar with a pebble from its second end.
+fn Game.accept(edit self, a: Size, b: Size) {
+  @pebbles[b].cover(a)
+  @accepted.push(Bar { a, b })
 }
 
 // Fetches as many pebbles as it can to two different nodes, and returns whether they got all four.
@@ -129,7 +138,7 @@ pub fn Game.loosen(edit self, node: Size) {
 // Accepts a bar from a loose node to a member of the set. The node's other pebble has to be free,
 // or to cover a bar to another member, and in that case the node joins the set.
 pub fn Game.tie(edit self, node: Size, anchor: Size) {
-  @pebbles[node].cover(anchor)
+  @accept(anchor, node)
   if @pebbles[node].free_count() == 0 { @search.visit(node, none) }
 }
 

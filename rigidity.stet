@@ -27,17 +27,12 @@ BarError is Shown {
 // A redundant bar comes with the nodes of the overbraced set responsible, in ascending order.
 pub type Verdict = accepted | redundant(List<Int>)
 
-// Nodes that are numbered from 0, and the bars between them. Each bar that was added is in one of
-// the two lists, in the order that they came.
-pub type Framework {
-  game: Game,
-  pub readonly accepted: List<Bar>,
-  pub readonly redundant: List<Bar>,
-}
+// Nodes that are numbered from 0, and the bars between them.
+pub type Framework { game: Game, spare: List<Bar> }
 
 // Returns a framework that has no bars yet.
 pub fn Framework.new(node_count: Size = 0) -> Framework {
-  Framework { game: Game.new(node_count), accepted: [], redundant: [] }
+  Framework { game: Game.new(node_count), spare: [] }
 }
 
 // Returns a framework with these bars, added in order.
@@ -48,6 +43,11 @@ pub fn Framework.of(node_count: Size, all_bars: [Bar]) -> Framework fails BarErr
 }
 
 pub fn Framework.node_count(self) -> Size { @game.node_count() }
+
+// Each bar that was added is in one of these two lists, in the order that they came.
+pub fn Framework.accepted(self) -> [Bar] { @game.accepted }
+
+pub fn Framework.redundant(self) -> [Bar] { @spare }
 
 // Adds a node that has no bars, and returns its number.
 pub fn Framework.add_node(edit self) -> Int {
@@ -70,27 +70,27 @@ pub fn Framework.overbraced_set(edit self, a: Int, b: Int) -> List<Int>? fails B
 
 // Counts the independent ways that the framework can flex. Sliding or turning the whole isn't one.
 pub fn Framework.freedom(self) -> Int {
-  if @node_count() < 2 { 0 } else { 2 * @node_count() - 3 - @accepted.size }
+  if @node_count() < 2 { 0 } else { 2 * @node_count() - 3 - @accepted().size }
 }
 
 pub fn Framework.is_rigid(self) -> Bool { @freedom() == 0 }
 
 // Returns the largest sets of nodes that hold their shape. Two of them share at most one node, and
 // a node without bars is a cluster of its own. Each is in ascending order, and so is the list.
-pub fn Framework.clusters(self) -> List<List<Int>> { find_clusters(@game, @accepted) }
+pub fn Framework.clusters(self) -> List<List<Int>> { find_clusters(@game) }
 
 // Returns the nodes that are in more than one cluster, in ascending order.
 pub fn Framework.hinges(self) -> List<Hinge> { find_hinges(@node_count(), @clusters()) }
 
 // Returns new bars that make the framework rigid. Each removes one freedom, whichever of the others
 // are added first.
-pub fn Framework.suggested_bars(self) -> List<Bar> { suggest_bars(@game, @accepted) }
+pub fn Framework.suggested_bars(self) -> List<Bar> { suggest_bars(@game) }
 
 // Adds a bar, and returns whether it was accepted.
 fn Framework.place(edit self, bar: Bar) -> Bool fails BarError {
   @check_ends(bar.a, bar.b)
   is_accepted = @game.offer(bar.a, bar.b)
-  if is_accepted { @accepted.push(bar) } else { @redundant.push(bar) }
+  if not is_accepted { @spare.push(bar) }
   is_accepted
 }
 

@@ -8,8 +8,8 @@ test "a square flexes until it has a diagonal, and a second diagonal is redundan
   expect framework.is_rigid()
   expect framework.add_bar(1, 3) == :redundant([0, 1, 2, 3])
   expect framework.freedom() == 0
-  expect framework.accepted == bars_of([(0, 1), (1, 2), (2, 3), (3, 0), (0, 2)])
-  expect framework.redundant == [Bar { a: 1, b: 3 }]
+  expect framework.accepted() == bars_of([(0, 1), (1, 2), (2, 3), (3, 0), (0, 2)])
+  expect framework.redundant() == [Bar { a: 1, b: 3 }]
 }
 
 test "triangles aren't enough to be rigid, and aren't needed" {
@@ -34,7 +34,7 @@ test "no nodes or one node is rigid, and each further node adds freedom" {
 
 test "a bar that's given again is redundant, whichever way round" {
   framework = framework_of(3, [(0, 1), (0, 1), (1, 0)])
-  expect framework.redundant == bars_of([(0, 1), (1, 0)])
+  expect framework.redundant() == bars_of([(0, 1), (1, 0)])
 }
 
 test "a bar needs two different nodes of the framework" {
@@ -42,7 +42,7 @@ test "a bar needs two different nodes of the framework" {
   expect framework.add_bar(0, 4) fails :no_such_node(4)
   expect framework.add_bar(-1, 2) fails :no_such_node(-1)
   expect framework.add_bar(2, 2) fails :same_node(2)
-  expect framework.accepted == square().accepted and framework.redundant.is_empty()
+  expect framework.accepted() == square().accepted() and framework.redundant().is_empty()
   expect framework_of(2, [(0, 1), (1, 2)]) fails :no_such_node(2)
 }
 

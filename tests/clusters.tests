@@ -47,7 +47,7 @@ test "larger graphs have the model's clusters and hinges" (count: BarCount, seed
 fn expect_same_as_model(node_count: Size, bars: [Bar]) {
   framework = Framework.of(node_count, bars)
   model = Model.of(node_count, bars)
-  expect framework.accepted == model.accepted
+  expect framework.accepted() == model.accepted
   expect framework.clusters() == model.clusters()
   expect framework.hinges() == model.hinges()
 }

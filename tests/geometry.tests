@@ -75,10 +75,10 @@ test "two nodes share a cluster exactly when their distance can't change" {
 test "a redundant bar can stand in for any accepted bar of its overbraced set, and no other" {
   seed = each(20..30)
   var framework = Framework.of(node_count, sample(seed))
-  spare = framework.redundant.last() else panic("the sample has no redundant bar")
+  spare = framework.redundant().last() else panic("the sample has no redundant bar")
   nodes = framework.overbraced_set(spare.a, spare.b) else panic("a redundant bar has no set")
-  for lost in framework.accepted {
-    rest = Conditions.of(framework.accepted.filter(bar => bar != lost) + [spare], seed)
+  for lost in framework.accepted() {
+    rest = Conditions.of(framework.accepted().filter(bar => bar != lost) + [spare], seed)
     expect rest.fixes(lost) == (nodes.has(lost.a) and nodes.has(lost.b))
   }
 }

@@ -19,7 +19,7 @@ test "asking for an overbraced set adds no bar" {
   var framework = bow_tie()
   expect framework.overbraced_set(0, 4) is none
   expect framework.overbraced_set(0, 1) == [0, 1]
-  expect framework.accepted == bow_tie().accepted and framework.redundant.is_empty()
+  expect framework.accepted() == bow_tie().accepted() and framework.redundant().is_empty()
   expect framework.add_bar(0, 4) == :accepted
 }
 
@@ -52,7 +52,7 @@ test "any run of calls agrees with the model" (start: Pick, steps: List<Step>) {
       }
     }
 
-    expect framework.accepted == model.accepted
+    expect framework.accepted() == model.accepted
   }
 }
 
@@ -63,8 +63,8 @@ test "dense frameworks agree with the model, and later bars change no overbraced
     add_to_both(edit framework, edit model, bar)
   }
 
-  expect framework.redundant.size == sets.size
-  for i, bar in copy framework.redundant {
+  expect framework.redundant().size == sets.size
+  for i, bar in copy framework.redundant() {
     expect framework.overbraced_set(bar.a, bar.b) == sets[i]
   }
 }
