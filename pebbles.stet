@@ -4,7 +4,11 @@
 // is covered by a pebble from one of its ends, and counts as an arrow that points away from that
 // end. A free pebble is fetched by reversing a path of arrows that leads to it.
 
+part proofs/pebbles
+
 import ./bars { Bar }
+import ./counting { Nodes, fits, held, holds, is_sparse }
+import ./proofs/sums { total, total_differs_at, total_without }
 
 // A pebble is none while it's free. Otherwise it holds the node that its arrow points to.
 data Pebbles { first: Size? = none, second: Size? = none }
@@ -58,21 +62,34 @@ fn Search.find_free(edit self, pebbles: [Pebbles], from: Size) -> Size? {
 
 // Brings a free pebble from a visit back to where its path started.
 fn reverse_path(edit pebbles: [Pebbles], visits: [Visit], end: Size) {
+  claim every set: Nodes { unspent(pebbles, set) == unspent(old pebbles, set) }
+
   var at = end
   while visits[at].parent is some(parent) {
+    invariant every set: Nodes { unspent(pebbles, set) == unspent(old pebbles, set) }
+
     reverse_arrow(edit pebbles, visits[parent].node, visits[at].node)
     at = parent
   }
 }
 
 fn reverse_arrow(edit pebbles: [Pebbles], from: Size, to: Size) {
+  claim every set: Nodes { unspent(pebbles, set) == unspent(old pebbles, set) }
+
   pebbles[from].uncover(to)
+  proof unspent_after_change(old pebbles, pebbles, from)
+  spec between = pebbles
   pebbles[to].cover(from)
+  proof unspent_after_change(between, pebbles, to)
 }
 
 pub type Game { pub readonly accepted: List<Bar>, pebbles: List<Pebbles>, search: Search }
+  claim accounts_for(@pebbles, @accepted)
+  claim every bar in @accepted { fits(bar, @pebbles.size) }
 
 pub fn Game.new(node_count: Size) -> Game {
+  proof no_pebbles_no_bars()
+  proof new_nodes_spend_nothing([], List.filled(node_count, Pebbles {}))
   Game {
     accepted: [],
     pebbles: List.filled(node_count, Pebbles {}),
@@ -84,19 +101,29 @@ pub fn Game.node_count(self) -> Size { @pebbles.size }
 
 pub fn Game.add_node(edit self) {
   @pebbles.push(Pebbles {})
+  proof new_nodes_spend_nothing(old @pebbles, @pebbles)
   @search.is_visited.push(false)
 }
 
 // Accepts a bar between two different nodes if four pebbles can be gathered at its ends.
 pub fn Game.offer(edit self, a: Size, b: Size) -> Bool {
+  proved require fits(Bar { a, b }, @node_count()), is_sparse(@accepted)
+  claim @accepted == if result { old @accepted + [Bar { a, b }] } else { old @accepted }
+  claim is_sparse(@accepted)
+
   if not @gather(a, b) { return false }
+  proof four_pebbles_leave_room(@pebbles, @accepted, Bar { a, b })
   @accept(a, b)
   true
 }
 
 // Covers a new bar with a pebble from its second end.
 fn Game.accept(edit self, a: Size, b: Size) {
+  require a < @pebbles.size, a != b
+  claim @accepted == old @accepted + [Bar { a, b }]
+
   @pebbles[b].cover(a)
+  proof unspent_after_change(old @pebbles, @pebbles, b)
   @accepted.push(Bar { a, b })
 }
 

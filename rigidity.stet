@@ -7,6 +7,7 @@ pub module
 import ./bars
 import ./bracing { suggest_bars }
 import ./clusters { find_clusters, find_hinges }
+import ./counting { fits, is_sparse }
 import ./pebbles { Game }
 
 pub type Bar = bars.Bar
@@ -29,6 +30,7 @@ pub type Verdict = accepted | redundant(List<Int>)
 
 // Nodes that are numbered from 0, and the bars between them.
 pub type Framework { game: Game, spare: List<Bar> }
+  claim is_sparse(@game.accepted)
 
 // Returns a framework that has no bars yet.
 pub fn Framework.new(node_count: Size = 0) -> Framework {
