@@ -5,9 +5,12 @@
 // that have a neighbor in common, wherever there are any.
 
 import ./bars { Bar, Link, links_by_node }
+import ./counting { is_sparse }
 import ./pebbles { Game }
 
 pub fn suggest_bars(take game: Game) -> List<Bar> {
+  proved require is_sparse(game.accepted)
+
   if game.node_count() < 2 { return [] }
   given_count = game.accepted.size
   links = links_by_node(game.node_count(), game.accepted)

@@ -1,6 +1,7 @@
 // Splits a framework into its rigid clusters, and finds the hinges between them.
 
 import ./bars { Link, links_by_node }
+import ./counting { is_sparse }
 import ./pebbles { Game }
 
 // A node that several clusters share, and their positions in the list of clusters.
@@ -8,6 +9,8 @@ pub data Hinge { node: Int, clusters: List<Int> }
 
 // Returns the clusters. They're sorted, so that the list doesn't show what order the bars came in.
 pub fn find_clusters(take game: Game) -> List<List<Int>> {
+  proved require is_sparse(game.accepted)
+
   bars = copy game.accepted
   links = links_by_node(game.node_count(), bars)
   var clusters = List<List<Int>>(), is_placed = List.filled(bars.size, false)

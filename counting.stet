@@ -16,6 +16,23 @@ pub spec fn is_sparse(bars: [Bar]) -> Bool {
   }
 }
 
+// By Laman's theorem, a set holds its shape exactly when it has all the sparse bars that it may.
+pub spec fn is_rigid_set(bars: [Bar], set: Nodes) -> Bool {
+  set.size() >= 2 and held(bars, set) == 2 * set.size() - 3
+}
+
+// Whether the bars already fix the distance between the ends of another.
+pub spec fn fixes(bars: [Bar], bar: Bar) -> Bool {
+  any set: Nodes { is_rigid_set(bars, set) and holds(set, bar) }
+}
+
+// Whether a set is rigid and has both ends of a bar, and lies inside every other such set.
+pub spec fn is_overbraced_set(bars: [Bar], bar: Bar, set: Nodes) -> Bool {
+  is_rigid_set(bars, set) and holds(set, bar) and every other: Nodes {
+    if is_rigid_set(bars, other) and holds(other, bar) { other.has_all(set) }
+  }
+}
+
 // Whether a bar joins two different nodes of a framework.
 pub spec fn fits(bar: Bar, node_count: Int) -> Bool {
   0 <= bar.a < node_count and 0 <= bar.b < node_count and bar.a != bar.b

@@ -7,7 +7,7 @@
 part proofs/pebbles
 
 import ./bars { Bar }
-import ./counting { Nodes, fits, held, holds, is_sparse }
+import ./counting { Nodes, fits, fixes, held, holds, is_overbraced_set, is_rigid_set, is_sparse }
 import ./proofs/sums { total, total_differs_at, total_without }
 
 // A pebble is none while it's free. Otherwise it holds the node that its arrow points to.
@@ -33,6 +33,13 @@ data Visit { node: Size, parent: Size? }
 // A breadth-first search. It starts from the visits that have no parent, and leaves their pebbles
 // alone.
 type Search { visits: List<Visit>, is_visited: List<Bool> }
+  claim every visit in @visits { @is_visited.get(visit.node) == true }
+  claim every node, is_marked in @is_visited {
+    if is_marked {
+      any visit in @visits { visit.node == node }
+    }
+  }
+  claim @visits.all_distinct(visit => visit.node)
 
 fn Search.visit(edit self, node: Size, parent: Size?) {
   if @is_visited[node] { return }
@@ -42,14 +49,28 @@ fn Search.visit(edit self, node: Size, parent: Size?) {
 
 // Forgets all but the first visits, in time that doesn't depend on the size of the framework.
 fn Search.rewind(edit self, count: Size) {
+  proved require count <= @visits.size
+  claim @visits == (old @visits)[..count], @is_visited.size == old @is_visited.size
+
   for at in count..@visits.size { @is_visited[@visits[at].node] = false }
   @visits.truncate(count)
 }
 
 // Follows the arrows from each visit in turn, and returns the first visit that has a free pebble.
 fn Search.find_free(edit self, pebbles: [Pebbles], from: Size) -> Size? {
+  claim (old @visits).is_prefix_of(@visits), @is_visited.size == old @is_visited.size
+  claim @follows_arrows(pebbles, from, old @visits.size)
+  claim match result {
+    some(found) => from <= found < @visits.size and @visits[found].parent is not none
+    none => every i in from..@visits.size { @has_exhausted(pebbles, @visits[i]) }
+  }
+
   var at = from
   while at < @visits.size {
+    invariant (old @visits).is_prefix_of(@visits), @is_visited.size == old @is_visited.size
+    invariant @follows_arrows(pebbles, from, old @visits.size)
+    invariant every i in from..at { @has_exhausted(pebbles, @visits[i]) }
+
     here = pebbles[@visits[at].node]
     if @visits[at].parent is not none and here.free_count() > 0 { return at }
     if here.first is some(target) { @visit(target, at) }
@@ -84,6 +105,7 @@ fn reverse_arrow(edit pebbles: [Pebbles], from: Size, to: Size) {
 }
 
 pub type Game { pub readonly accepted: List<Bar>, pebbles: List<Pebbles>, search: Search }
+  claim @search.is_visited.size == @pebbles.size
   claim accounts_for(@pebbles, @accepted)
   claim every bar in @accepted { fits(bar, @pebbles.size) }
 
@@ -109,7 +131,9 @@ pub fn Game.add_node(edit self) {
 pub fn Game.offer(edit self, a: Size, b: Size) -> Bool {
   proved require fits(Bar { a, b }, @node_count()), is_sparse(@accepted)
   claim @accepted == if result { old @accepted + [Bar { a, b }] } else { old @accepted }
-  claim is_sparse(@accepted)
+  claim is_sparse(@accepted), @node_count() == old @node_count()
+  claim result == not fixes(old @accepted, Bar { a, b })
+  claim result or is_overbraced_set(@accepted, Bar { a, b }, @reached())
 
   if not @gather(a, b) { return false }
   proof four_pebbles_leave_room(@pebbles, @accepted, Bar { a, b })
@@ -130,19 +154,35 @@ fn Game.accept(edit self, a: Size, b: Size) {
 // Fetches as many pebbles as it can to two different nodes, and returns whether they got all four.
 // If they didn't, the search has reached just the smallest rigid set that has them both.
 pub fn Game.gather(edit self, a: Size, b: Size) -> Bool {
+  proved require fits(Bar { a, b }, @node_count()), is_sparse(@accepted)
+  claim @accepted == old @accepted, @node_count() == old @node_count()
+  claim result == not fixes(@accepted, Bar { a, b })
+  claim if result {
+    @pebbles[a].free_count() + @pebbles[b].free_count() >= 4
+  } else {
+    is_overbraced_set(@accepted, Bar { a, b }, @reached()) and is_closed(@pebbles, @reached())
+  }
+
   while @pebbles[a].free_count() + @pebbles[b].free_count() < 4 {
     @search.rewind(0)
     @search.visit(a, none)
     @search.visit(b, none)
-    found = @search.find_free(@pebbles, 0) else return false
+    found = @search.find_free(@pebbles, 0) else {
+      proof failed_search_is_overbraced(@search, @pebbles, @accepted, Bar { a, b })
+      return false
+    }
+
     reverse_path(edit @pebbles, @search.visits, found)
   }
 
+  proof four_pebbles_leave_room(@pebbles, @accepted, Bar { a, b })
   true
 }
 
 // Starts a rigid set that has just the two ends of an accepted bar.
 pub fn Game.reach_ends(edit self, a: Size, b: Size) {
+  proved require fits(Bar { a, b }, @node_count()), is_sparse(@accepted)
+
   if @gather(a, b) { panic("an accepted bar has four pebbles at its ends") }
 }
 
@@ -180,6 +220,8 @@ fn Game.fetch(edit self, node: Size) -> Bool {
   true
 }
 
+pub spec fn Game.reached(self) -> Nodes { @search.reached() }
+
 pub fn Game.has_reached(self, node: Size) -> Bool { @search.is_visited[node] }
 
 pub fn Game.reached_count(self) -> Size { @search.visits.size }
@@ -190,6 +232,8 @@ pub fn Game.reached_node(self, at: Size) -> Size { @search.visits[at].node }
 
 // Returns the nodes that the last search reached, in ascending order.
 pub fn Game.reached_nodes(self) -> List<Int> {
+  claim SpecSet.of(result) == @reached(), result.size == @reached().size(), result.is_sorted()
+
   var nodes = @search.visits.map(visit => Int(visit.node))
   nodes.sort_by_int(node => node)
   nodes

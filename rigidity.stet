@@ -7,7 +7,7 @@ pub module
 import ./bars
 import ./bracing { suggest_bars }
 import ./clusters { find_clusters, find_hinges }
-import ./counting { fits, is_sparse }
+import ./counting { fits, fixes, is_overbraced_set, is_sparse }
 import ./pebbles { Game }
 
 pub type Bar = bars.Bar
@@ -59,6 +59,21 @@ pub fn Framework.add_node(edit self) -> Int {
 
 // Adds a bar. It's redundant if the earlier bars already fix the distance between its ends.
 pub fn Framework.add_bar(edit self, a: Int, b: Int) -> Verdict fails BarError {
+  spec bar = Bar { a, b }
+
+  claim fails == not fits(bar, @node_count()), @node_count() == old @node_count()
+  claim if fails { identical(self, old self) }
+  claim if succeeds {
+    match result {
+      :accepted => not fixes(old @accepted(), bar)
+        and @accepted() == old @accepted() + [bar]
+        and @redundant() == old @redundant()
+      :redundant(nodes) => is_overbraced_set(@accepted(), bar, SpecSet.of(nodes))
+        and @accepted() == old @accepted()
+        and @redundant() == old @redundant() + [bar]
+    }
+  }
+
   if @place(Bar { a, b }) { :accepted } else { :redundant(@game.reached_nodes()) }
 }
 
@@ -66,6 +81,17 @@ pub fn Framework.add_bar(edit self, a: Int, b: Int) -> Verdict fails BarError {
 // none if their distance is still free. For a redundant bar, it's the set that add_bar returned.
 // This only edits the framework to move its pebbles, which changes no answer.
 pub fn Framework.overbraced_set(edit self, a: Int, b: Int) -> List<Int>? fails BarError {
+  spec bar = Bar { a, b }
+
+  claim fails == not fits(bar, @node_count()), @node_count() == old @node_count()
+  claim @accepted() == old @accepted(), @redundant() == old @redundant()
+  claim if succeeds {
+    match result {
+      some(nodes) => is_overbraced_set(@accepted(), bar, SpecSet.of(nodes))
+      none => not fixes(@accepted(), bar)
+    }
+  }
+
   @check_ends(a, b)
   if @game.gather(a, b) { none } else { @game.reached_nodes() }
 }

@@ -71,11 +71,118 @@ proof fn unspent_of_two(pebbles: [Pebbles], set: Nodes, a: Int, b: Int) {
 proof fn four_pebbles_leave_room(pebbles: [Pebbles], bars: [Bar], bar: Bar) {
   require accounts_for(pebbles, bars), is_sparse(bars), fits(bar, pebbles.size)
   require pebbles[bar.a].free_count() + pebbles[bar.b].free_count() >= 4
-  claim is_sparse(bars + [bar])
+  claim is_sparse(bars + [bar]), not fixes(bars, bar)
 
   prove every set: Nodes {
     if holds(set, bar) { unspent(pebbles, set) >= 4 }
   } by {
     unspent_of_two(pebbles, set, bar.a, bar.b)
+  }
+}
+
+spec fn Pebbles.points_to(self, node: Int) -> Bool {
+  (@first is some(one) and one == node) or (@second is some(two) and two == node)
+}
+
+spec fn Pebbles.stays_in(self, set: Nodes) -> Bool {
+  (if @first is some(one) { set.has(one) }) and (if @second is some(two) { set.has(two) })
+}
+
+// Whether no arrow leaves the set.
+spec fn is_closed(pebbles: [Pebbles], set: Nodes) -> Bool {
+  every node in 0..pebbles.size {
+    if set.has(node) { pebbles[node].stays_in(set) }
+  }
+}
+
+spec fn Search.reached(self) -> Nodes { SpecSet.of(@visits.map(visit => Int(visit.node))) }
+
+// Whether a search that started with the visits in from..starts_end reached each later one by an
+// arrow from its parent.
+spec fn Search.follows_arrows(self, pebbles: [Pebbles], from: Int, starts_end: Int) -> Bool {
+  every at, visit in @visits {
+    if at >= starts_end {
+      visit.parent is some(parent)
+        and from <= parent < at
+        and pebbles.get(@visits[parent].node) is some(there)
+        and there.points_to(visit.node)
+    }
+  }
+}
+
+// Whether the search has followed a visit's arrows, and found no pebble to fetch there.
+spec fn Search.has_exhausted(self, pebbles: [Pebbles], visit: Visit) -> Bool {
+  pebbles.get(visit.node) is some(here)
+    and (visit.parent is none or here.free_count() == 0)
+    and (if here.first is some(one) { @is_visited.get(one) == true })
+    and (if here.second is some(two) { @is_visited.get(two) == true })
+}
+
+proof fn reached_is_visited(search: Search) {
+  claim every node: Int {
+    search.reached().has(node) == (search.is_visited.get(node) == true)
+  }
+
+  claim search.reached().size() == search.visits.size
+}
+
+// If a closed set has no free pebbles but the few at a bar's ends, it has three, and is rigid.
+proof fn three_pebbles_are_rigid(pebbles: [Pebbles], bars: [Bar], bar: Bar, set: Nodes) {
+  require accounts_for(pebbles, bars), is_sparse(bars), fits(bar, pebbles.size)
+  require is_closed(pebbles, set), holds(set, bar)
+  require pebbles[bar.a].free_count() + pebbles[bar.b].free_count() < 4
+  require every node in set.keys() {
+    node == bar.a or node == bar.b or pebbles.get(node) is some(here) and here.free_count() == 0
+  }
+
+  claim is_rigid_set(bars, set)
+  claim pebbles[bar.a].free_count() + pebbles[bar.b].free_count() == 3
+
+  unspent_of_two(pebbles, set, bar.a, bar.b)
+  sum_bounds(set.without(bar.a).without(bar.b).keys(), n => unspent_at(pebbles, set, n), 0, 0)
+}
+
+// If three pebbles are at a bar's ends, a rigid set that has them has none left for an arrow out.
+proof fn rigid_set_is_closed(pebbles: [Pebbles], bars: [Bar], bar: Bar, set: Nodes) {
+  require accounts_for(pebbles, bars), fits(bar, pebbles.size)
+  require is_rigid_set(bars, set), holds(set, bar)
+  require pebbles[bar.a].free_count() + pebbles[bar.b].free_count() == 3
+  claim is_closed(pebbles, set)
+
+  unspent_of_two(pebbles, set, bar.a, bar.b)
+  spec rest = set.without(bar.a).without(bar.b)
+  prove every node in 0..pebbles.size {
+    if rest.has(node) { unspent_at(pebbles, set, node) == 0 }
+  } by {
+    total_without(rest, node, n => unspent_at(pebbles, set, n))
+  }
+}
+
+proof fn search_stays_in_closed_set(search: Search, pebbles: [Pebbles], set: Nodes, count: Int) {
+  require search.follows_arrows(pebbles, 0, 2), is_closed(pebbles, set)
+  require 2 <= count <= search.visits.size
+  require set.has(search.visits[0].node), set.has(search.visits[1].node)
+  claim every at in 0..count { set.has(search.visits[at].node) }
+  decreases count
+
+  if count > 2 { search_stays_in_closed_set(search, pebbles, set, count - 1) }
+}
+
+// A search from a bar's ends that finds no fourth pebble has reached just the overbraced set.
+proof fn failed_search_is_overbraced(search: Search, pebbles: [Pebbles], bars: [Bar], bar: Bar) {
+  require accounts_for(pebbles, bars), is_sparse(bars), fits(bar, pebbles.size)
+  require pebbles[bar.a].free_count() + pebbles[bar.b].free_count() < 4
+  require search.visits.size >= 2, search.visits[0].node == bar.a, search.visits[1].node == bar.b
+  require search.follows_arrows(pebbles, 0, 2)
+  require every visit in search.visits { search.has_exhausted(pebbles, visit) }
+  claim is_closed(pebbles, search.reached()), is_overbraced_set(bars, bar, search.reached())
+
+  reached_is_visited(search)
+  three_pebbles_are_rigid(pebbles, bars, bar, search.reached())
+  prove every other: Nodes {
+    if is_rigid_set(bars, other) and holds(other, bar) { other.has_all(search.reached()) }
+  } by {
+    rigid_set_is_closed(pebbles, bars, bar, other)
+    search_stays_in_closed_set(search, pebbles, other, search.visits.size)
   }
 }

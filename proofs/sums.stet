@@ -36,3 +36,24 @@ pub proof fn total_differs_at(set: Nodes, node: Int, f: fn(Int) -> Int, g: fn(In
     sum_same(set.keys(), f, g)
   }
 }
+
+// Compares two totals node by node. A node that a set lacks counts as 0.
+pub proof fn total_at_most(low: Nodes, high: Nodes, f: fn(Int) -> Int, g: fn(Int) -> Int) {
+  require every node in low.keys() {
+    f(node) <= if high.has(node) { g(node) } else { 0 }
+  }
+
+  require every node in high.keys() { low.has(node) or g(node) >= 0 }
+  claim total(low, f) <= total(high, g)
+  decreases low.size()
+
+  if low.keys().first() is some(node) {
+    total_without(low, node, f)
+    if high.has(node) {
+      total_without(high, node, g)
+      total_at_most(low.without(node), high.without(node), f, g)
+    } else {
+      total_at_most(low.without(node), high, f, g)
+    }
+  }
+}
