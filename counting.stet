@@ -21,6 +21,13 @@ pub spec fn is_rigid_set(bars: [Bar], set: Nodes) -> Bool {
   set.size() >= 2 and held(bars, set) == 2 * set.size() - 3
 }
 
+// Whether a set is rigid, and lies in no larger rigid set.
+pub spec fn is_cluster(bars: [Bar], set: Nodes) -> Bool {
+  is_rigid_set(bars, set) and every larger: Nodes {
+    if is_rigid_set(bars, larger) and larger.has_all(set) { set.has_all(larger) }
+  }
+}
+
 // Whether the bars already fix the distance between the ends of another.
 pub spec fn fixes(bars: [Bar], bar: Bar) -> Bool {
   any set: Nodes { is_rigid_set(bars, set) and holds(set, bar) }
@@ -31,6 +38,10 @@ pub spec fn is_overbraced_set(bars: [Bar], bar: Bar, set: Nodes) -> Bool {
   is_rigid_set(bars, set) and holds(set, bar) and every other: Nodes {
     if is_rigid_set(bars, other) and holds(other, bar) { other.has_all(set) }
   }
+}
+
+pub spec fn joins(bars: [Bar], a: Int, b: Int) -> Bool {
+  any bar in bars { (bar.a == a and bar.b == b) or (bar.a == b and bar.b == a) }
 }
 
 // Whether a bar joins two different nodes of a framework.

@@ -9,6 +9,7 @@ import ./bracing { suggest_bars }
 import ./clusters { find_clusters, find_hinges }
 import ./counting { fits, fixes, is_overbraced_set, is_sparse }
 import ./pebbles { Game }
+import ./proofs/rigid_sets { fixed_stays_fixed }
 
 pub type Bar = bars.Bar
 pub type Hinge = clusters.Hinge
@@ -31,16 +32,33 @@ pub type Verdict = accepted | redundant(List<Int>)
 // Nodes that are numbered from 0, and the bars between them.
 pub type Framework { game: Game, spare: List<Bar> }
   claim is_sparse(@game.accepted)
+  claim every bar in @game.accepted + @spare { fixes(@game.accepted, bar) }
+
+pub spec fn Framework.all_bars(self) -> [Bar] { @game.accepted + @spare }
 
 // Returns a framework that has no bars yet.
 pub fn Framework.new(node_count: Size = 0) -> Framework {
+  claim result.node_count() == node_count, result.all_bars().is_empty()
+
   Framework { game: Game.new(node_count), spare: [] }
 }
 
 // Returns a framework with these bars, added in order.
-pub fn Framework.of(node_count: Size, all_bars: [Bar]) -> Framework fails BarError {
+pub fn Framework.of(node_count: Size, given: [Bar]) -> Framework fails BarError {
+  claim fails == any bar in given { not fits(bar, node_count) }
+  claim if succeeds {
+    result.node_count() == node_count and is_permutation(result.all_bars(), given)
+  }
+
   var framework = Framework.new(node_count)
-  for bar in all_bars { _ = framework.place(bar) }
+  for at, bar in given {
+    invariant framework.node_count() == node_count,
+      is_permutation(framework.all_bars(), given[..at])
+    invariant every done in given[..at] { fits(done, node_count) }
+
+    _ = framework.place(bar)
+  }
+
   framework
 }
 
@@ -53,6 +71,9 @@ pub fn Framework.redundant(self) -> [Bar] { @spare }
 
 // Adds a node that has no bars, and returns its number.
 pub fn Framework.add_node(edit self) -> Int {
+  claim result == old @node_count(), @node_count() == result + 1
+  claim @accepted() == old @accepted(), @redundant() == old @redundant()
+
   @game.add_node()
   @node_count() - 1
 }
@@ -118,6 +139,7 @@ pub fn Framework.suggested_bars(self) -> List<Bar> { suggest_bars(@game) }
 fn Framework.place(edit self, bar: Bar) -> Bool fails BarError {
   @check_ends(bar.a, bar.b)
   is_accepted = @game.offer(bar.a, bar.b)
+  proof if is_accepted { fixed_stays_fixed(old @game.accepted, bar) }
   if not is_accepted { @spare.push(bar) }
   is_accepted
 }

@@ -1,0 +1,91 @@
+// Facts about rigid sets and clusters, which depend only on counting bars.
+
+import ../bars { Bar }
+import ../counting { Nodes, fits, fixes, held, holds, is_cluster, is_rigid_set, is_sparse }
+
+pub proof fn has_two(set: Nodes, a: Int, b: Int) {
+  require set.has(a), set.has(b), a != b
+  claim set.size() >= 2
+
+  prove set.without(a).without(b).size() >= 0
+}
+
+pub proof fn held_grows(bars: [Bar], inner: Nodes, outer: Nodes) {
+  require outer.has_all(inner)
+  claim held(bars, inner) <= held(bars, outer)
+}
+
+// Two rigid sets that share two nodes are rigid together.
+pub proof fn rigid_sets_merge(bars: [Bar], one: Nodes, other: Nodes) {
+  require is_sparse(bars), is_rigid_set(bars, one), is_rigid_set(bars, other)
+  require one.intersection(other).size() >= 2
+  claim is_rigid_set(bars, one.union(other))
+
+  prove held(bars, one) + held(bars, other)
+    <= held(bars, one.union(other)) + held(bars, one.intersection(other))
+}
+
+pub proof fn cluster_swallows(bars: [Bar], cluster: Nodes, set: Nodes, bar: Bar) {
+  require is_sparse(bars), is_cluster(bars, cluster), is_rigid_set(bars, set)
+  require holds(cluster, bar), holds(set, bar), bar.a != bar.b
+  claim cluster.has_all(set)
+
+  has_two(cluster.intersection(set), bar.a, bar.b)
+  rigid_sets_merge(bars, cluster, set)
+}
+
+pub proof fn rigid_set_is_in_cluster(bars: [Bar], set: Nodes) {
+  require is_rigid_set(bars, set)
+  claim any cluster: Nodes { is_cluster(bars, cluster) and cluster.has_all(set) }
+  decreases bars.size - held(bars, set)
+
+  prove every larger: Nodes {
+    if is_rigid_set(bars, larger) and larger.has_all(set) and not set.has_all(larger) {
+      any cluster: Nodes { is_cluster(bars, cluster) and cluster.has_all(set) }
+    }
+  } by {
+    strict_subset_is_smaller(set, larger)
+    rigid_set_is_in_cluster(bars, larger)
+  }
+
+  prove is_cluster(bars, set)
+    or any cluster: Nodes { is_cluster(bars, cluster) and cluster.has_all(set) }
+}
+
+pub proof fn strict_subset_is_smaller(inner: Nodes, outer: Nodes) {
+  require outer.has_all(inner), not inner.has_all(outer)
+  claim inner.size() < outer.size()
+
+  prove every node: Int {
+    if outer.has(node) and not inner.has(node) { inner.size() < outer.size() }
+  } by {
+    prove outer.without(node).has_all(inner)
+  }
+}
+
+pub spec fn ends(bar: Bar) -> Nodes { SpecSet<Int>().with_key(bar.a).with_key(bar.b) }
+
+// A bar fixes its own length.
+pub proof fn ends_are_rigid(bars: [Bar], bar: Bar) {
+  require is_sparse(bars), bars.has(bar), bar.a != bar.b
+  claim is_rigid_set(bars, ends(bar)), fixes(bars, bar)
+
+  prove ends(bar).size() == 2 and holds(ends(bar), bar)
+  prove held(bars, ends(bar)) >= 1
+}
+
+// A further bar leaves each distance fixed, and fixes its own.
+pub proof fn fixed_stays_fixed(bars: [Bar], added: Bar) {
+  require is_sparse(bars + [added]), added.a != added.b
+  claim every bar: Bar {
+    if fixes(bars, bar) { fixes(bars + [added], bar) }
+  }
+
+  claim fixes(bars + [added], added)
+
+  prove every set: Nodes {
+    if is_rigid_set(bars, set) { is_rigid_set(bars + [added], set) }
+  }
+
+  ends_are_rigid(bars + [added], added)
+}
