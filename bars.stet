@@ -6,10 +6,27 @@ pub data Bar { a: Int, b: Int }
 // One of a node's bars, by its position in the list of bars, and the node at its other end.
 pub data Link { bar: Size, neighbor: Size }
 
+pub spec fn connects(bar: Bar, a: Int, b: Int) -> Bool {
+  (bar.a == a and bar.b == b) or (bar.a == b and bar.b == a)
+}
+
+// Whether each link is one of these bars.
+pub spec fn are_links_of(links: [List<Link>], bars: [Bar]) -> Bool {
+  every node, own in links {
+    every link in own {
+      link.bar < bars.size and connects(bars[link.bar], node, link.neighbor)
+    }
+  }
+}
+
 // Returns the links of each node.
 pub fn links_by_node(node_count: Size, bars: [Bar]) -> List<List<Link>> {
+  claim result.size == node_count, are_links_of(result, bars)
+
   var links = List.filled(node_count, List<Link>())
   for index, bar in bars {
+    invariant links.size == node_count, are_links_of(links, bars)
+
     links[bar.a].push(Link { bar: index, neighbor: bar.b })
     links[bar.b].push(Link { bar: index, neighbor: bar.a })
   }

@@ -34,11 +34,18 @@ pub fn find_clusters(take game: Game) -> List<List<Int>> {
 // No single node cuts a cluster in two, so we can skip the neighbors of one member and still find
 // all the rest. We skip the busiest, or a hinge would be searched once for each of its clusters.
 fn grow_cluster(edit game: Game, links: [List<Link>], edit is_placed: [Bool]) {
+  proved require game.has_rigid_set()
+  claim game.has_rigid_set(), game.follows(old game), game.accepted == old game.accepted
+
   var skipped = game.reached_node(0), at = 1
   while at < game.reached_count() {
+    invariant game.has_rigid_set(), game.follows(old game), game.accepted == old game.accepted
+
     var node = game.reached_node(at)
     if links[node].size > links[skipped].size { swap(edit node, edit skipped) }
     for link in links[node] {
+      invariant game.has_rigid_set(), game.follows(old game), game.accepted == old game.accepted
+
       if game.absorb(link.neighbor) { is_placed[link.bar] = true }
     }
 

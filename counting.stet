@@ -1,7 +1,7 @@
 // What rigidity means, in terms of counting bars. The claims are written in these terms, and none
 // of this is compiled.
 
-import ./bars { Bar }
+import ./bars { Bar, connects }
 
 pub type Nodes = SpecSet<Int>
 
@@ -28,6 +28,13 @@ pub spec fn is_cluster(bars: [Bar], set: Nodes) -> Bool {
   }
 }
 
+// Whether a node can move while a rigid set stays still.
+pub spec fn is_loose(bars: [Bar], set: Nodes, node: Int) -> Bool {
+  every larger: Nodes {
+    if is_rigid_set(bars, larger) and larger.has_all(set) { not larger.has(node) }
+  }
+}
+
 // Whether the bars already fix the distance between the ends of another.
 pub spec fn fixes(bars: [Bar], bar: Bar) -> Bool {
   any set: Nodes { is_rigid_set(bars, set) and holds(set, bar) }
@@ -41,7 +48,7 @@ pub spec fn is_overbraced_set(bars: [Bar], bar: Bar, set: Nodes) -> Bool {
 }
 
 pub spec fn joins(bars: [Bar], a: Int, b: Int) -> Bool {
-  any bar in bars { (bar.a == a and bar.b == b) or (bar.a == b and bar.b == a) }
+  any bar in bars { connects(bar, a, b) }
 }
 
 // Whether a bar joins two different nodes of a framework.

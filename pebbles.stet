@@ -7,8 +7,11 @@
 part proofs/pebbles
 
 import ./bars { Bar }
-import ./counting { Nodes, fits, fixes, held, holds, is_overbraced_set, is_rigid_set, is_sparse }
-import ./proofs/sums { total, total_differs_at, total_without }
+import ./counting {
+  Nodes, fits, fixes, held, holds, is_loose, is_overbraced_set, is_rigid_set, is_sparse, joins,
+}
+import ./proofs/rigid_sets { ends, has_two }
+import ./proofs/sums { total, total_at_most, total_differs_at, total_without }
 
 // A pebble is none while it's free. Otherwise it holds the node that its arrow points to.
 data Pebbles { first: Size? = none, second: Size? = none }
@@ -40,8 +43,13 @@ type Search { visits: List<Visit>, is_visited: List<Bool> }
     }
   }
   claim @visits.all_distinct(visit => visit.node)
+  claim every at, visit in @visits {
+    if visit.parent is some(parent) { parent < at }
+  }
 
 fn Search.visit(edit self, node: Size, parent: Size?) {
+  proved require if parent is some(at) { at < @visits.size }
+
   if @is_visited[node] { return }
   @is_visited[node] = true
   @visits.push(Visit { node, parent })
@@ -82,14 +90,23 @@ fn Search.find_free(edit self, pebbles: [Pebbles], from: Size) -> Size? {
 }
 
 // Brings a free pebble from a visit back to where its path started.
-fn reverse_path(edit pebbles: [Pebbles], visits: [Visit], end: Size) {
+fn Search.reverse_path(self, edit pebbles: [Pebbles], end: Size) {
   claim every set: Nodes { unspent(pebbles, set) == unspent(old pebbles, set) }
+  claim every start in 0..end {
+    if @is_last_start(start) {
+      pebbles[@visits[start].node].free_count() > 0 and @spares(old pebbles, pebbles, start)
+    }
+  }
 
   var at = end
-  while visits[at].parent is some(parent) {
+  while @visits[at].parent is some(parent) {
     invariant every set: Nodes { unspent(pebbles, set) == unspent(old pebbles, set) }
+    invariant at == end or pebbles[@visits[at].node].free_count() > 0
+    invariant every start in 0..end {
+      if @is_last_start(start) { start <= at and @spares(old pebbles, pebbles, start) }
+    }
 
-    reverse_arrow(edit pebbles, visits[parent].node, visits[at].node)
+    reverse_arrow(edit pebbles, @visits[parent].node, @visits[at].node)
     at = parent
   }
 }
@@ -172,7 +189,7 @@ pub fn Game.gather(edit self, a: Size, b: Size) -> Bool {
       return false
     }
 
-    reverse_path(edit @pebbles, @search.visits, found)
+    @search.reverse_path(edit @pebbles, found)
   }
 
   proof four_pebbles_leave_room(@pebbles, @accepted, Bar { a, b })
@@ -182,6 +199,8 @@ pub fn Game.gather(edit self, a: Size, b: Size) -> Bool {
 // Starts a rigid set that has just the two ends of an accepted bar.
 pub fn Game.reach_ends(edit self, a: Size, b: Size) {
   proved require fits(Bar { a, b }, @node_count()), is_sparse(@accepted)
+  claim @has_rigid_set(), holds(@reached(), Bar { a, b })
+  claim @accepted == old @accepted, @node_count() == old @node_count()
 
   if @gather(a, b) { panic("an accepted bar has four pebbles at its ends") }
 }
@@ -192,12 +211,36 @@ pub fn Game.reach_ends(edit self, a: Size, b: Size) {
 // Returns whether a node is rigidly attached to the set, and if so adds it, along with the nodes
 // that hold it in place. If it isn't, it's left with a free pebble.
 pub fn Game.absorb(edit self, node: Size) -> Bool {
-  @has_reached(node) or (@pebbles[node].free_count() == 0 and not @fetch(node))
+  proved require @has_rigid_set()
+  claim @has_rigid_set(), @follows(old self), @accepted == old @accepted
+  claim result == @reached().has(node)
+  claim result or is_loose(@accepted, @reached(), node)
+  claim result or every member in @reached().keys() {
+    if joins(@accepted, member, node) { @hangs_from(node, member) }
+  }
+
+  if @has_reached(node) { return true }
+  if @pebbles[node].free_count() == 0 and not @fetch(node) { return true }
+  proof free_pebble_is_loose(@pebbles, @accepted, @reached(), node)
+  prove every member in @reached().keys() {
+    if joins(@accepted, member, node) { @hangs_from(node, member) }
+  } by {
+    bar_has_arrow(@pebbles, @accepted, member, node)
+  }
+
+  false
 }
 
 // Frees both pebbles of a node that no path of bars joins to the set.
 pub fn Game.loosen(edit self, node: Size) {
+  proved require @has_rigid_set(), not @reached().has(node)
+  claim @has_rigid_set(), @follows(old self), @accepted == old @accepted
+  claim @reached_count() == old @reached_count(), @has_both_pebbles(node), not @reached().has(node)
+
   while @pebbles[node].free_count() < 2 {
+    invariant @has_rigid_set(), @search.visits == old @search.visits
+    invariant @accepted == old @accepted, @node_count() == old @node_count()
+
     if not @fetch(node) { panic("a separate piece has fewer than two free pebbles") }
   }
 }
@@ -205,30 +248,96 @@ pub fn Game.loosen(edit self, node: Size) {
 // Accepts a bar from a loose node to a member of the set. The node's other pebble has to be free,
 // or to cover a bar to another member, and in that case the node joins the set.
 pub fn Game.tie(edit self, node: Size, anchor: Size) {
+  proved require @has_rigid_set(), not @reached().has(node), @reached().has(anchor)
+  proved require @has_both_pebbles(node)
+    or any member in @reached().keys() { member != anchor and @hangs_from(node, member) }
+  claim @has_rigid_set(),
+    @follows(old self),
+    @accepted == old @accepted + [Bar { a: anchor, b: node }]
+  claim @reached().has(node) == not (old self).has_both_pebbles(node)
+  claim @reached().has(node) or @hangs_from(node, anchor)
+
+  proof tie_leaves_room(@pebbles, @accepted, @reached(), Bar { a: anchor, b: node })
   @accept(anchor, node)
-  if @pebbles[node].free_count() == 0 { @search.visit(node, none) }
+  prove @has_rigid_set()
+  if @pebbles[node].free_count() == 0 {
+    @search.visit(node, none)
+    proof reached_is_visited((old self).search)
+    proof reached_is_visited(@search)
+    proof pinned_nodes_are_rigid(@pebbles, @accepted, (old self).reached(), @reached())
+  }
 }
 
 // Brings one more pebble to a node outside the set. If there's none to be had, it returns false,
 // and adds all that it searched to the set.
 fn Game.fetch(edit self, node: Size) -> Bool {
+  proved require @has_rigid_set(), not @reached().has(node)
+  claim @follows(old self), @accepted == old @accepted
+  claim if result {
+    @search.visits == old @search.visits and @has_rigid_set() and @has_free_pebble(node)
+  } else {
+    @reached().has(node) and ((old self).has_free_pebble(node) or @has_rigid_set())
+  }
+
+  proof reached_is_visited(@search)
   rigid_count = @reached_count()
   @search.visit(node, none)
-  found = @search.find_free(@pebbles, rigid_count) else return false
-  reverse_path(edit @pebbles, @search.visits, found)
+  found = @search.find_free(@pebbles, rigid_count) else {
+    proof reached_is_visited(@search)
+    proof if @pebbles[node].free_count() == 0 {
+      pinned_nodes_are_rigid(@pebbles, @accepted, (old self).reached(), @reached())
+    }
+
+    return false
+  }
+
+  prove @search.is_last_start(rigid_count)
+  @search.reverse_path(edit @pebbles, found)
   @search.rewind(rigid_count)
   true
 }
 
 pub spec fn Game.reached(self) -> Nodes { @search.reached() }
 
-pub fn Game.has_reached(self, node: Size) -> Bool { @search.is_visited[node] }
+pub spec fn Game.has_rigid_set(self) -> Bool {
+  is_sparse(@accepted) and is_rigid_set(@accepted, @reached()) and is_closed(@pebbles, @reached())
+}
+
+pub spec fn Game.has_free_pebble(self, node: Int) -> Bool {
+  @pebbles.get(node) is some(here) and here.free_count() > 0
+}
+
+pub spec fn Game.has_both_pebbles(self, node: Int) -> Bool { @pebbles.get(node) == Pebbles {} }
+
+// Whether one of a node's pebbles is free, and the other covers a bar to this member.
+pub spec fn Game.hangs_from(self, node: Int, member: Int) -> Bool {
+  @has_free_pebble(node) and @pebbles[node].points_to(member)
+}
+
+// Whether the game has the nodes of an earlier one, and has only added to the set that it reached.
+pub spec fn Game.follows(self, earlier: Game) -> Bool {
+  @node_count() == earlier.node_count()
+    and earlier.search.visits.is_prefix_of(@search.visits)
+    and @reached().has_all(earlier.reached())
+}
+
+pub fn Game.has_reached(self, node: Size) -> Bool {
+  claim result == @reached().has(node)
+
+  proof reached_is_visited(@search)
+  @search.is_visited[node]
+}
 
 pub fn Game.reached_count(self) -> Size { @search.visits.size }
 
 // Returns one of the nodes that the last search reached, counting in the order that it came to
 // them.
-pub fn Game.reached_node(self, at: Size) -> Size { @search.visits[at].node }
+pub fn Game.reached_node(self, at: Size) -> Size {
+  claim @reached().has(result), result < @node_count()
+
+  proof reached_is_visited(@search)
+  @search.visits[at].node
+}
 
 // Returns the nodes that the last search reached, in ascending order.
 pub fn Game.reached_nodes(self) -> List<Int> {
@@ -237,4 +346,18 @@ pub fn Game.reached_nodes(self) -> List<Int> {
   var nodes = @search.visits.map(visit => Int(visit.node))
   nodes.sort_by_int(node => node)
   nodes
+}
+
+pub proof fn Game.is_rigid_when_all_reached(self) {
+  require @has_rigid_set(), every node in 0..@node_count() { @reached().has(node) }
+  claim @accepted.size == 2 * @node_count() - 3
+
+  reached_is_visited(@search)
+  spec all = SpecSet.of(range_list(0, @node_count()))
+  prove every node in 0..@node_count() {
+    range_list(0, @node_count())[node] == node and all.has(node)
+  }
+
+  prove all.has_all(@reached()) and @reached().has_all(all)
+  prove held(@accepted, @reached()) == @accepted.size
 }

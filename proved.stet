@@ -1,8 +1,8 @@
 // Rules that compare several frameworks or calls. This file is only here for its proofs.
 
-import ./counting { Nodes, fixes, joins }
+import ./counting { Nodes, fixes, held, holds, is_sparse, joins }
 import ./proofs/exchange { replacement_is_no_smaller, replaces }
-import ./rigidity { Bar, Framework }
+import ./rigidity { Bar, BarError, Framework }
 
 // Whether two frameworks have the same nodes and bars, whatever their order, direction or repeats.
 pub spec fn are_same_graph(one: Framework, other: Framework) -> Bool {
@@ -24,4 +24,45 @@ pub proof fn order_changes_no_freedom(one: Framework, other: Framework) {
 proof fn either_will_do(one: Framework, other: Framework) {
   require are_same_graph(one, other)
   claim replaces(one.accepted(), other.accepted())
+}
+
+// Adds the suggested bars in the order that any swaps leave them, and returns the freedom after
+// each. It counts down to 0.
+pub fn freedom_after_each(take framework: Framework, swaps: [(Size, Size)]) -> List<Int>
+    fails BarError {
+  claim succeeds and result.size == (old framework).freedom()
+  claim succeeds and every at, freedom in result { freedom == result.size - at - 1 }
+
+  suggested = framework.suggested_bars()
+  var order = copy suggested
+  for (one, other) in swaps {
+    invariant is_permutation(order, suggested)
+
+    order.swap(one, other)
+  }
+
+  var freedoms = List<Int>()
+  for at, bar in order {
+    invariant framework.node_count() == (old framework).node_count(), freedoms.size == at
+    invariant framework.accepted() == (old framework).accepted() + order[..at]
+    invariant every done, freedom in freedoms { freedom == order.size - done - 1 }
+
+    proof has_room_for_each((old framework).accepted(), suggested, order, at)
+    _ = framework.add_bar(bar.a, bar.b)
+    freedoms.push(framework.freedom())
+  }
+
+  freedoms
+}
+
+proof fn has_room_for_each(bars: [Bar], suggested: [Bar], order: [Bar], at: Int) {
+  require is_sparse(bars + suggested), is_permutation(order, suggested), 0 <= at < order.size
+  claim not fixes(bars + order[..at], order[at])
+
+  prove every set: Nodes {
+    held(bars + order[..at], set) + Int(holds(set, order[at])) <= held(bars + suggested, set)
+  } by {
+    prove held(order, set) == held(suggested, set)
+    prove held(order[..at + 1], set) <= held(order, set)
+  }
 }

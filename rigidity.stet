@@ -133,7 +133,12 @@ pub fn Framework.hinges(self) -> List<Hinge> { find_hinges(@node_count(), @clust
 
 // Returns new bars that make the framework rigid. Each removes one freedom, whichever of the others
 // are added first.
-pub fn Framework.suggested_bars(self) -> List<Bar> { suggest_bars(@game) }
+pub fn Framework.suggested_bars(self) -> List<Bar> {
+  claim result.size == @freedom()
+  claim is_sparse(@accepted() + result), every bar in result { fits(bar, @node_count()) }
+
+  suggest_bars(@game)
+}
 
 // Adds a bar, and returns whether it was accepted.
 fn Framework.place(edit self, bar: Bar) -> Bool fails BarError {

@@ -186,3 +186,107 @@ proof fn failed_search_is_overbraced(search: Search, pebbles: [Pebbles], bars: [
     search_stays_in_closed_set(search, pebbles, other, search.visits.size)
   }
 }
+
+// Whether every later visit's path leads back to this one.
+spec fn Search.is_last_start(self, start: Int) -> Bool {
+  0 <= start < @visits.size
+    and @visits[start].parent is none
+    and every at in start + 1..@visits.size {
+      @visits[at].parent is some(parent) and parent >= start
+    }
+}
+
+// Whether the pebbles of the first few visits are as they were.
+spec fn Search.spares(self, before: [Pebbles], after: [Pebbles], count: Int) -> Bool {
+  every at, visit in @visits {
+    if at < count { after.get(visit.node) == before.get(visit.node) }
+  }
+}
+
+// A closed rigid set has three free pebbles, so no rigid set has both it and a fourth.
+proof fn free_pebble_is_loose(pebbles: [Pebbles], bars: [Bar], set: Nodes, node: Int) {
+  require accounts_for(pebbles, bars), is_rigid_set(bars, set), is_closed(pebbles, set)
+  require not set.has(node), pebbles.get(node) is some(here) and here.free_count() > 0
+  claim is_loose(bars, set, node)
+
+  prove every larger: Nodes {
+    if larger.has_all(set) and larger.has(node) { unspent(pebbles, larger) > 3 }
+  } by {
+    total_without(larger, node, n => unspent_at(pebbles, larger, n))
+    total_at_most(
+      set,
+      larger.without(node),
+      n => unspent_at(pebbles, set, n),
+      n => unspent_at(pebbles, larger, n),
+    )
+  }
+}
+
+// Nodes that spend both their pebbles within a set add no freedom to it.
+proof fn pinned_nodes_are_rigid(pebbles: [Pebbles], bars: [Bar], set: Nodes, larger: Nodes) {
+  require accounts_for(pebbles, bars), is_sparse(bars), is_rigid_set(bars, set), larger.has_all(set)
+  require is_closed(pebbles, set),
+    every node in larger.keys() {
+      set.has(node)
+        or pebbles.get(node) is some(here) and here.free_count() == 0 and here.stays_in(larger)
+    }
+
+  claim is_rigid_set(bars, larger), is_closed(pebbles, larger)
+
+  total_at_most(larger, set, n => unspent_at(pebbles, larger, n), n => unspent_at(pebbles, set, n))
+}
+
+proof fn bar_has_arrow(pebbles: [Pebbles], bars: [Bar], a: Int, b: Int) {
+  require accounts_for(pebbles, bars),
+    every bar in bars { fits(bar, pebbles.size) },
+    joins(bars, a, b)
+  claim pebbles[a].points_to(b) or pebbles[b].points_to(a)
+
+  spec both = ends(Bar { a, b })
+  prove held(bars, both) >= 1 and both.size() == 2
+  unspent_of_two(pebbles, both, a, b)
+  no_arrow_loops(pebbles, bars, a)
+  no_arrow_loops(pebbles, bars, b)
+}
+
+proof fn no_arrow_loops(pebbles: [Pebbles], bars: [Bar], node: Int) {
+  require accounts_for(pebbles, bars), every bar in bars { fits(bar, pebbles.size) }
+  require 0 <= node < pebbles.size
+  claim not pebbles[node].points_to(node)
+
+  spec alone = SpecSet<Int>().with_key(node)
+  prove held(bars, alone) == 0
+  total_without(alone, node, n => unspent_at(pebbles, alone, n))
+}
+
+// A node can always have a second bar to a closed set, if it goes to a different member.
+proof fn tie_leaves_room(pebbles: [Pebbles], bars: [Bar], set: Nodes, bar: Bar) {
+  require accounts_for(pebbles, bars),
+    is_sparse(bars),
+    every each in bars { fits(each, pebbles.size) }
+  require is_closed(pebbles, set), set.has(bar.a), not set.has(bar.b), fits(bar, pebbles.size)
+  require pebbles[bar.b].free_count() > 0, pebbles[bar.b].stays_in(set.without(bar.a))
+  claim is_sparse(bars + [bar])
+
+  prove every other: Nodes {
+    if holds(other, bar) { unspent(pebbles, other) >= 4 }
+  } by {
+    spec shared = other.intersection(set)
+    total_without(other, bar.b, n => unspent_at(pebbles, other, n))
+    total_at_most(
+      shared,
+      other.without(bar.b),
+      n => unspent_at(pebbles, shared, n),
+      n => unspent_at(pebbles, other, n),
+    )
+    if shared.size() < 2 {
+      prove every node: Int {
+        if shared.has(node) and node != bar.a { false }
+      } by {
+        has_two(shared, node, bar.a)
+      }
+
+      prove held(bars, shared) == 0 and shared.size() == 1
+    }
+  }
+}
