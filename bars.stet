@@ -19,13 +19,25 @@ pub spec fn are_links_of(links: [List<Link>], bars: [Bar]) -> Bool {
   }
 }
 
+// Whether each of these bars is among the links of both its ends.
+pub spec fn has_links_for(links: [List<Link>], bars: [Bar]) -> Bool {
+  every index, bar in bars {
+    has_link(links, bar.a, index) and has_link(links, bar.b, index)
+  }
+}
+
+pub spec fn has_link(links: [List<Link>], node: Int, index: Int) -> Bool {
+  links.get(node) is some(own) and any link in own { link.bar == index }
+}
+
 // Returns the links of each node.
 pub fn links_by_node(node_count: Size, bars: [Bar]) -> List<List<Link>> {
-  claim result.size == node_count, are_links_of(result, bars)
+  claim result.size == node_count, are_links_of(result, bars), has_links_for(result, bars)
 
   var links = List.filled(node_count, List<Link>())
   for index, bar in bars {
     invariant links.size == node_count, are_links_of(links, bars)
+    invariant has_links_for(links, bars[..index])
 
     links[bar.a].push(Link { bar: index, neighbor: bar.b })
     links[bar.b].push(Link { bar: index, neighbor: bar.a })

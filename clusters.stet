@@ -1,8 +1,14 @@
 // Splits a framework into its rigid clusters, and finds the hinges between them.
 
-import ./bars { Link, links_by_node }
-import ./counting { is_sparse }
+part proofs/clusters
+
+import ./bars { Bar, Link, are_links_of, connects, has_link, has_links_for, links_by_node }
+import ./counting {
+  Nodes, fits, held, holds, is_ascending, is_cluster, is_loose, is_rigid_set, is_sparse,
+  lists_cluster, lists_every_cluster,
+}
 import ./pebbles { Game }
+import ./proofs/rigid_sets { cluster_swallows, has_two, rigid_sets_merge, strict_subset_is_smaller }
 
 // A node that several clusters share, and their positions in the list of clusters.
 pub data Hinge { node: Int, clusters: List<Int> }
@@ -10,18 +16,40 @@ pub data Hinge { node: Int, clusters: List<Int> }
 // Returns the clusters. They're sorted, so that the list doesn't show what order the bars came in.
 pub fn find_clusters(take game: Game) -> List<List<Int>> {
   proved require is_sparse(game.accepted)
+  claim lists_every_cluster(old game.accepted, (old game).node_count(), result)
 
   bars = copy game.accepted
   links = links_by_node(game.node_count(), bars)
   var clusters = List<List<Int>>(), is_placed = List.filled(bars.size, false)
   for index, bar in bars {
+    invariant game.accepted == bars, game.node_count() == links.size, is_placed.size == bars.size
+    invariant every nodes in clusters { nodes.size >= 2 and lists_cluster(bars, links.size, nodes) }
+    invariant clusters.all_distinct(nodes => nodes)
+    invariant every i, each in bars {
+      is_placed[i] == any nodes in clusters { holds(SpecSet.of(nodes), each) }
+    }
+
+    invariant every i in 0..index { is_placed[i] }
+
     if is_placed[index] { continue }
     game.reach_ends(bar.a, bar.b)
     grow_cluster(edit game, links, edit is_placed)
     clusters.push(game.reached_nodes())
   }
 
+  proof placed_bars_cover_clusters(bars, links.size, clusters)
   for node, own_links in links {
+    invariant clusters.all_distinct(nodes => nodes)
+    invariant every nodes in clusters {
+      lists_cluster(bars, links.size, nodes) and (nodes.size >= 2 or nodes[0] < node)
+    }
+
+    invariant every nodes: List<Int> {
+      if lists_cluster(bars, links.size, nodes) and (nodes.size != 1 or nodes[0] < node) {
+        clusters.has(nodes)
+      }
+    }
+
     if own_links.is_empty() { clusters.push([node]) }
   }
 
@@ -34,23 +62,49 @@ pub fn find_clusters(take game: Game) -> List<List<Int>> {
 // No single node cuts a cluster in two, so we can skip the neighbors of one member and still find
 // all the rest. We skip the busiest, or a hinge would be searched once for each of its clusters.
 fn grow_cluster(edit game: Game, links: [List<Link>], edit is_placed: [Bool]) {
-  proved require game.has_rigid_set()
-  claim game.has_rigid_set(), game.follows(old game), game.accepted == old game.accepted
+  spec bars = old game.accepted
+  spec seed = (old game).reached()
+
+  proved require game.has_rigid_set(), is_placed.size == bars.size
+  proved require links.size == game.node_count(),
+    are_links_of(links, bars),
+    has_links_for(links, bars)
+  claim game.follows(old game), game.accepted == bars, is_cluster(bars, game.reached())
+  claim every index, bar in bars {
+    is_placed[index] == ((old is_placed)[index] or holds(game.reached(), bar))
+  }
 
   var skipped = game.reached_node(0), at = 1
   while at < game.reached_count() {
-    invariant game.has_rigid_set(), game.follows(old game), game.accepted == old game.accepted
+    invariant game.has_rigid_set(), game.follows(old game), game.accepted == bars
+    invariant only_marks_inside(bars, game.reached(), old is_placed, is_placed)
+    invariant game.reached().has(skipped), at <= game.reached_count()
+    invariant every done in 0..at {
+      game.member(done) == skipped
+        or are_settled(bars, seed, is_placed, game.reached(), links[game.member(done)])
+    }
 
     var node = game.reached_node(at)
     if links[node].size > links[skipped].size { swap(edit node, edit skipped) }
-    for link in links[node] {
-      invariant game.has_rigid_set(), game.follows(old game), game.accepted == old game.accepted
+    spec before = game
+    spec placed_before = is_placed
+    for i, link in links[node] {
+      invariant game.has_rigid_set(), game.follows(before), game.accepted == bars
+      invariant only_marks_inside(bars, game.reached(), placed_before, is_placed)
+      invariant are_settled(bars, seed, is_placed, game.reached(), links[node][..i])
 
       if game.absorb(link.neighbor) { is_placed[link.bar] = true }
+      proof loose_from_seed(bars, seed, game.reached(), link.neighbor)
     }
 
     at += 1
   }
+
+  prove every node in game.reached().keys() {
+    any done in 0..at { game.member(done) == node }
+  }
+
+  proof settled_set_is_cluster(bars, seed, is_placed, game.reached(), links, skipped)
 }
 
 // Returns the nodes that are in more than one of the clusters, in ascending order.

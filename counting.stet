@@ -28,6 +28,26 @@ pub spec fn is_cluster(bars: [Bar], set: Nodes) -> Bool {
   }
 }
 
+// Whether a list has the nodes of a cluster in ascending order, or just a node that has no bars.
+pub spec fn lists_cluster(bars: [Bar], node_count: Int, nodes: [Int]) -> Bool {
+  if nodes.size == 1 {
+    0 <= nodes[0] < node_count and every bar in bars { bar.a != nodes[0] and bar.b != nodes[0] }
+  } else {
+    is_ascending(nodes) and is_cluster(bars, SpecSet.of(nodes))
+  }
+}
+
+// Whether these are all the clusters, once each and in ascending order.
+pub spec fn lists_every_cluster(bars: [Bar], node_count: Int, clusters: [List<Int>]) -> Bool {
+  clusters.strictly_sorted((x, y) => x < y)
+    and (every nodes in clusters { lists_cluster(bars, node_count, nodes) })
+    and every nodes: List<Int> {
+      if lists_cluster(bars, node_count, nodes) { clusters.has(nodes) }
+    }
+}
+
+pub spec fn is_ascending(nodes: [Int]) -> Bool { nodes.strictly_sorted((x, y) => x < y) }
+
 // Whether a node can move while a rigid set stays still.
 pub spec fn is_loose(bars: [Bar], set: Nodes, node: Int) -> Bool {
   every larger: Nodes {

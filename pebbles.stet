@@ -8,7 +8,8 @@ part proofs/pebbles
 
 import ./bars { Bar }
 import ./counting {
-  Nodes, fits, fixes, held, holds, is_loose, is_overbraced_set, is_rigid_set, is_sparse, joins,
+  Nodes, fits, fixes, held, holds, is_ascending, is_loose, is_overbraced_set, is_rigid_set,
+  is_sparse, joins,
 }
 import ./proofs/rigid_sets { ends, has_two }
 import ./proofs/sums { total, total_at_most, total_differs_at, total_without }
@@ -299,6 +300,8 @@ fn Game.fetch(edit self, node: Size) -> Bool {
 
 pub spec fn Game.reached(self) -> Nodes { @search.reached() }
 
+pub spec fn Game.member(self, at: Int) -> Int { @search.visits[at].node }
+
 pub spec fn Game.has_rigid_set(self) -> Bool {
   is_sparse(@accepted) and is_rigid_set(@accepted, @reached()) and is_closed(@pebbles, @reached())
 }
@@ -341,7 +344,7 @@ pub fn Game.reached_node(self, at: Size) -> Size {
 
 // Returns the nodes that the last search reached, in ascending order.
 pub fn Game.reached_nodes(self) -> List<Int> {
-  claim SpecSet.of(result) == @reached(), result.size == @reached().size(), result.is_sorted()
+  claim SpecSet.of(result) == @reached(), result.size == @reached().size(), is_ascending(result)
 
   var nodes = @search.visits.map(visit => Int(visit.node))
   nodes.sort_by_int(node => node)

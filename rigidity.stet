@@ -7,7 +7,7 @@ pub module
 import ./bars
 import ./bracing { suggest_bars }
 import ./clusters { find_clusters, find_hinges }
-import ./counting { fits, fixes, is_overbraced_set, is_sparse }
+import ./counting { fits, fixes, is_overbraced_set, is_sparse, lists_every_cluster }
 import ./pebbles { Game }
 import ./proofs/rigid_sets { fixed_stays_fixed }
 
@@ -126,7 +126,11 @@ pub fn Framework.is_rigid(self) -> Bool { @freedom() == 0 }
 
 // Returns the largest sets of nodes that hold their shape. Two of them share at most one node, and
 // a node without bars is a cluster of its own. Each is in ascending order, and so is the list.
-pub fn Framework.clusters(self) -> List<List<Int>> { find_clusters(@game) }
+pub fn Framework.clusters(self) -> List<List<Int>> {
+  claim lists_every_cluster(@accepted(), @node_count(), result)
+
+  find_clusters(@game)
+}
 
 // Returns the nodes that are in more than one cluster, in ascending order.
 pub fn Framework.hinges(self) -> List<Hinge> { find_hinges(@node_count(), @clusters()) }
