@@ -5,7 +5,7 @@ part proofs/clusters
 import ./bars { Bar, Link, are_links_of, connects, has_link, has_links_for, links_by_node }
 import ./counting {
   Nodes, fits, held, holds, is_ascending, is_cluster, is_loose, is_rigid_set, is_sparse,
-  lists_cluster, lists_every_cluster,
+  lists_cluster, lists_every_cluster, positions_with,
 }
 import ./pebbles { Game }
 import ./proofs/rigid_sets { cluster_swallows, has_two, rigid_sets_merge, strict_subset_is_smaller }
@@ -107,11 +107,41 @@ fn grow_cluster(edit game: Game, links: [List<Link>], edit is_placed: [Bool]) {
   proof settled_set_is_cluster(bars, seed, is_placed, game.reached(), links, skipped)
 }
 
+pub spec fn lists_every_hinge(clusters: [List<Int>], node_count: Int, hinges: [Hinge]) -> Bool {
+  hinges.strictly_sorted((x, y) => x.node < y.node)
+    and (every hinge in hinges {
+      hinge.clusters.size >= 2 and hinge.clusters == positions_with(clusters, hinge.node)
+    })
+    and every node in 0..node_count {
+      if positions_with(clusters, node).size >= 2 {
+        any hinge in hinges { hinge.node == node }
+      }
+    }
+}
+
 // Returns the nodes that are in more than one of the clusters, in ascending order.
 pub fn find_hinges(node_count: Size, clusters: [List<Int>]) -> List<Hinge> {
+  proved require every cluster in clusters { is_ascending(cluster) }
+  claim lists_every_hinge(clusters, node_count, result)
+
   var hinges = List.filled_by(node_count, node => Hinge { node, clusters: [] })
   for index, cluster in clusters {
-    for node in cluster { hinges[node].clusters.push(index) }
+    invariant hinges.size == node_count,
+      every node, hinge in hinges {
+        hinge.node == node and hinge.clusters == positions_with(clusters[..index], node)
+      }
+
+    for at, member in cluster {
+      invariant hinges.size == node_count,
+        every node, hinge in hinges {
+          hinge.node == node
+            and hinge.clusters
+              == positions_with(clusters[..index], node)
+                + if cluster[..at].has(node) { [index] } else { [] }
+        }
+
+      hinges[member].clusters.push(index)
+    }
   }
 
   hinges.retain(hinge => hinge.clusters.size >= 2)

@@ -46,6 +46,13 @@ pub spec fn lists_every_cluster(bars: [Bar], node_count: Int, clusters: [List<In
     }
 }
 
+// The positions of the clusters that have a node.
+pub spec fn positions_with(clusters: [List<Int>], node: Int) -> [Int] {
+  last = clusters.last() else return []
+  positions_with(clusters[..clusters.size - 1], node)
+    + if last.has(node) { [clusters.size - 1] } else { [] }
+}
+
 pub spec fn is_ascending(nodes: [Int]) -> Bool { nodes.strictly_sorted((x, y) => x < y) }
 
 // Whether a node can move while a rigid set stays still.

@@ -1,7 +1,7 @@
 // Rules that compare several frameworks or calls. This file is only here for its proofs.
 
 import ./counting { Nodes, fixes, held, holds, is_sparse, joins }
-import ./proofs/exchange { replacement_is_no_smaller, replaces }
+import ./proofs/exchange { lists_agree, replacement_is_no_smaller, replaces }
 import ./rigidity { Bar, BarError, Framework }
 
 // Whether two frameworks have the same nodes and bars, whatever their order, direction or repeats.
@@ -19,6 +19,25 @@ pub proof fn order_changes_no_freedom(one: Framework, other: Framework) {
   either_will_do(other, one)
   replacement_is_no_smaller(one.accepted(), other.accepted(), one.node_count())
   replacement_is_no_smaller(other.accepted(), one.accepted(), one.node_count())
+}
+
+pub proof fn order_changes_no_cluster(one: Framework, other: Framework) {
+  require are_same_graph(one, other)
+  claim if one.clusters() returns ours and other.clusters() returns theirs { ours == theirs }
+
+  either_will_do(one, other)
+  either_will_do(other, one)
+  if one.clusters() returns ours and other.clusters() returns theirs {
+    prove every nodes in ours { theirs.has(nodes) } by {
+      lists_agree(one.accepted(), other.accepted(), one.node_count(), nodes)
+    }
+
+    prove every nodes in theirs { ours.has(nodes) } by {
+      lists_agree(other.accepted(), one.accepted(), one.node_count(), nodes)
+    }
+
+    same_members_sorted(ours, theirs, (x, y) => x < y)
+  }
 }
 
 proof fn either_will_do(one: Framework, other: Framework) {

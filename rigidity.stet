@@ -6,7 +6,7 @@ pub module
 
 import ./bars
 import ./bracing { suggest_bars }
-import ./clusters { find_clusters, find_hinges }
+import ./clusters { find_clusters, find_hinges, lists_every_hinge }
 import ./counting { fits, fixes, is_overbraced_set, is_sparse, lists_every_cluster }
 import ./pebbles { Game }
 import ./proofs/rigid_sets { fixed_stays_fixed }
@@ -133,7 +133,11 @@ pub fn Framework.clusters(self) -> List<List<Int>> {
 }
 
 // Returns the nodes that are in more than one cluster, in ascending order.
-pub fn Framework.hinges(self) -> List<Hinge> { find_hinges(@node_count(), @clusters()) }
+pub fn Framework.hinges(self) -> List<Hinge> {
+  claim if @clusters() returns found { lists_every_hinge(found, @node_count(), result) }
+
+  find_hinges(@node_count(), @clusters())
+}
 
 // Returns new bars that make the framework rigid. Each removes one freedom, whichever of the others
 // are added first.

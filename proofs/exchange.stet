@@ -1,7 +1,9 @@
 // Why it doesn't matter which of the bars were accepted, and which were left as redundant.
 
 import ../bars { Bar }
-import ../counting { Nodes, fits, fixes, held, holds, is_cluster, is_rigid_set, is_sparse }
+import ../counting {
+  Nodes, fits, fixes, held, holds, is_cluster, is_rigid_set, is_sparse, lists_cluster,
+}
 import ./rigid_sets { cluster_swallows, has_two, held_grows, rigid_set_is_in_cluster }
 
 // Whether both lists are sparse, and the first fixes every distance that's a bar of the second.
@@ -127,4 +129,62 @@ pub proof fn replacement_is_no_smaller(ours: [Bar], theirs: [Bar], node_count: I
   prove every node in 0..node_count { range_list(0, node_count)[node] == node and all.has(node) }
   prove held(theirs, all) == theirs.size
   stiffer_cover(ours, theirs, all)
+}
+
+proof fn rigid_set_has_rigid_cover(ours: [Bar], theirs: [Bar], set: Nodes) {
+  require replaces(ours, theirs), is_rigid_set(theirs, set)
+  claim any cover: Nodes { is_rigid_set(ours, cover) and cover.has_all(set) }
+
+  stiffer_cover(ours, theirs, set)
+}
+
+// Each of our clusters lies in a rigid set of theirs, and that in one of ours, so they're all
+// equal.
+proof fn clusters_agree(ours: [Bar], theirs: [Bar], cluster: Nodes) {
+  require replaces(ours, theirs), replaces(theirs, ours), is_cluster(ours, cluster)
+  claim is_cluster(theirs, cluster)
+
+  prove every larger: Nodes {
+    if is_rigid_set(theirs, larger) and larger.has_all(cluster) {
+      cluster.has_all(larger) and is_rigid_set(theirs, cluster)
+    }
+  } by {
+    rigid_set_has_rigid_cover(ours, theirs, larger)
+    prove every cover: Nodes {
+      if cover.has_all(larger) { cover.has_all(cluster) }
+    }
+
+    prove cluster.has_all(larger)
+    held_grows(theirs, larger, cluster)
+  }
+
+  rigid_set_has_rigid_cover(theirs, ours, cluster)
+}
+
+// A rigid set has a bar at each of its nodes.
+proof fn lone_node_is_in_no_rigid_set(bars: [Bar], set: Nodes, node: Int) {
+  require is_sparse(bars), every bar in bars { bar.a != bar.b and bar.a != node and bar.b != node }
+  require set.has(node)
+  claim not is_rigid_set(bars, set)
+
+  prove held(bars, set) == held(bars, set.without(node))
+
+  if bars.first_where(each => holds(set, each)) is some(bar) {
+    has_two(set.without(node), bar.a, bar.b)
+  }
+}
+
+pub proof fn lists_agree(ours: [Bar], theirs: [Bar], node_count: Int, nodes: [Int]) {
+  require replaces(ours, theirs), replaces(theirs, ours), lists_cluster(ours, node_count, nodes)
+  claim lists_cluster(theirs, node_count, nodes)
+
+  if nodes.size == 1 {
+    prove every set: Nodes {
+      if set.has(nodes[0]) { not is_rigid_set(ours, set) }
+    } by {
+      lone_node_is_in_no_rigid_set(ours, set, nodes[0])
+    }
+  } else {
+    clusters_agree(ours, theirs, SpecSet.of(nodes))
+  }
 }
