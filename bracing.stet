@@ -47,7 +47,9 @@ pub fn suggest_bars(take game: Game) -> List<Bar> {
 
 // Adds to the rigid set every node that bars lead to, from its members at this position or later.
 fn tie_piece(edit game: Game, links: [List<Link>], from: Size) {
-  proved require game.has_rigid_set(), are_links_of(links, game.accepted)
+  proved require game.has_rigid_set(),
+    links.size == game.node_count(),
+    are_links_of(links, game.accepted)
   claim game.has_rigid_set(),
     game.follows(old game),
     (old game.accepted).is_prefix_of(game.accepted)
@@ -78,8 +80,9 @@ fn tie_piece(edit game: Game, links: [List<Link>], from: Size) {
 // Returns another member of the rigid set, which is a neighbor of this one unless it starts a
 // piece.
 fn first_anchor(game: Game, links: [List<Link>], at: Size) -> Size {
-  proved require are_links_of(links, game.accepted)
-  claim game.reached().has(result), result != game.reached_node(at)
+  proved require game.has_rigid_set(), at < game.reached_count()
+  proved require links.size == game.node_count(), are_links_of(links, game.accepted)
+  claim game.reached().has(result), result != game.member(at)
 
   inward = links[game.reached_node(at)].first_where(link => game.has_reached(link.neighbor))
   inward?.neighbor else game.reached_node(if at == 0 { 1 } else { at - 1 })

@@ -17,6 +17,9 @@ pub data Hinge { node: Int, clusters: List<Int> }
 pub fn find_clusters(take game: Game) -> List<List<Int>> {
   proved require is_sparse(game.accepted)
   claim lists_every_cluster(old game.accepted, (old game).node_count(), result)
+  claim every nodes in result {
+    every node in nodes { 0 <= node < (old game).node_count() }
+  }
 
   bars = copy game.accepted
   links = links_by_node(game.node_count(), bars)
@@ -25,6 +28,10 @@ pub fn find_clusters(take game: Game) -> List<List<Int>> {
     invariant game.accepted == bars, game.node_count() == links.size, is_placed.size == bars.size
     invariant every nodes in clusters { nodes.size >= 2 and lists_cluster(bars, links.size, nodes) }
     invariant clusters.all_distinct(nodes => nodes)
+    invariant every nodes in clusters {
+      every node in nodes { 0 <= node < links.size }
+    }
+
     invariant every i, each in bars {
       is_placed[i] == any nodes in clusters { holds(SpecSet.of(nodes), each) }
     }
@@ -39,6 +46,10 @@ pub fn find_clusters(take game: Game) -> List<List<Int>> {
 
   proof placed_bars_cover_clusters(bars, links.size, clusters)
   for node, own_links in links {
+    invariant every nodes in clusters {
+      every each in nodes { 0 <= each < links.size }
+    }
+
     invariant clusters.all_distinct(nodes => nodes)
     invariant every nodes in clusters {
       lists_cluster(bars, links.size, nodes) and (nodes.size >= 2 or nodes[0] < node)
@@ -121,7 +132,10 @@ pub spec fn lists_every_hinge(clusters: [List<Int>], node_count: Int, hinges: [H
 
 // Returns the nodes that are in more than one of the clusters, in ascending order.
 pub fn find_hinges(node_count: Size, clusters: [List<Int>]) -> List<Hinge> {
-  proved require every cluster in clusters { is_ascending(cluster) }
+  proved require every cluster in clusters {
+    is_ascending(cluster) and every node in cluster { 0 <= node < node_count }
+  }
+
   claim lists_every_hinge(clusters, node_count, result)
 
   var hinges = List.filled_by(node_count, node => Hinge { node, clusters: [] })

@@ -49,7 +49,7 @@ type Search { visits: List<Visit>, is_visited: List<Bool> }
   }
 
 fn Search.visit(edit self, node: Size, parent: Size?) {
-  proved require if parent is some(at) { at < @visits.size }
+  proved require node < @is_visited.size, if parent is some(at) { at < @visits.size }
 
   if @is_visited[node] { return }
   @is_visited[node] = true
@@ -67,10 +67,13 @@ fn Search.rewind(edit self, count: Size) {
 
 // Follows the arrows from each visit in turn, and returns the first visit that has a free pebble.
 fn Search.find_free(edit self, pebbles: [Pebbles], from: Size) -> Size? {
+  proved require pebbles.size == @is_visited.size, point_at_nodes(pebbles)
   claim (old @visits).is_prefix_of(@visits), @is_visited.size == old @is_visited.size
   claim @follows_arrows(pebbles, from, old @visits.size)
   claim match result {
-    some(found) => from <= found < @visits.size and @visits[found].parent is not none
+    some(found) => from <= found < @visits.size
+      and @visits[found].parent is not none
+      and pebbles[@visits[found].node].free_count() > 0
     none => every i in from..@visits.size { @has_exhausted(pebbles, @visits[i]) }
   }
 
@@ -90,22 +93,23 @@ fn Search.find_free(edit self, pebbles: [Pebbles], from: Size) -> Size? {
   none
 }
 
-// Brings a free pebble from a visit back to where its path started.
-fn Search.reverse_path(self, edit pebbles: [Pebbles], end: Size) {
+// Brings a free pebble from a visit back to where its path started, which is at from or later.
+fn Search.reverse_path(self, edit pebbles: [Pebbles], end: Size, from: ProofOnly<Size>) {
+  proved require pebbles.size == @is_visited.size, point_at_nodes(pebbles)
+  proved require from <= end < @visits.size, pebbles[@visits[end].node].free_count() > 0
+  proved require @has_paths(pebbles, from, end), @visits[end].parent is not none
+  claim point_at_nodes(pebbles), @spares(old pebbles, pebbles, from)
   claim every set: Nodes { unspent(pebbles, set) == unspent(old pebbles, set) }
-  claim every start in 0..end {
-    if @is_last_start(start) {
-      pebbles[@visits[start].node].free_count() > 0 and @spares(old pebbles, pebbles, start)
-    }
+  claim any start in from..end {
+    @visits[start].parent is none and pebbles[@visits[start].node].free_count() > 0
   }
 
   var at = end
   while @visits[at].parent is some(parent) {
+    invariant from <= at <= end, pebbles[@visits[at].node].free_count() > 0
+    invariant @has_paths(pebbles, from, at)
+    invariant point_at_nodes(pebbles), @spares(old pebbles, pebbles, from)
     invariant every set: Nodes { unspent(pebbles, set) == unspent(old pebbles, set) }
-    invariant at == end or pebbles[@visits[at].node].free_count() > 0
-    invariant every start in 0..end {
-      if @is_last_start(start) { start <= at and @spares(old pebbles, pebbles, start) }
-    }
 
     reverse_arrow(edit pebbles, @visits[parent].node, @visits[at].node)
     at = parent
@@ -113,6 +117,8 @@ fn Search.reverse_path(self, edit pebbles: [Pebbles], end: Size) {
 }
 
 fn reverse_arrow(edit pebbles: [Pebbles], from: Size, to: Size) {
+  proved require from < pebbles.size, pebbles[from].points_to(to)
+  proved require to < pebbles.size, pebbles[to].free_count() > 0
   claim every set: Nodes { unspent(pebbles, set) == unspent(old pebbles, set) }
 
   pebbles[from].uncover(to)
@@ -123,7 +129,7 @@ fn reverse_arrow(edit pebbles: [Pebbles], from: Size, to: Size) {
 }
 
 pub type Game { pub readonly accepted: List<Bar>, pebbles: List<Pebbles>, search: Search }
-  claim @search.is_visited.size == @pebbles.size
+  claim @search.is_visited.size == @pebbles.size, point_at_nodes(@pebbles)
   claim accounts_for(@pebbles, @accepted)
   claim every bar in @accepted { fits(bar, @pebbles.size) }
 
@@ -161,7 +167,7 @@ pub fn Game.offer(edit self, a: Size, b: Size) -> Bool {
 
 // Covers a new bar with a pebble from its second end.
 fn Game.accept(edit self, a: Size, b: Size) {
-  require a < @pebbles.size, a != b
+  proved require fits(Bar { a, b }, @node_count()), @has_free_pebble(b)
   claim @accepted == old @accepted + [Bar { a, b }]
 
   @pebbles[b].cover(a)
@@ -190,7 +196,7 @@ pub fn Game.gather(edit self, a: Size, b: Size) -> Bool {
       return false
     }
 
-    @search.reverse_path(edit @pebbles, found)
+    @search.reverse_path(edit @pebbles, found, proof_only(0))
   }
 
   proof four_pebbles_leave_room(@pebbles, @accepted, Bar { a, b })
@@ -212,7 +218,7 @@ pub fn Game.reach_ends(edit self, a: Size, b: Size) {
 // Returns whether a node is rigidly attached to the set, and if so adds it, along with the nodes
 // that hold it in place. If it isn't, it's left with a free pebble.
 pub fn Game.absorb(edit self, node: Size) -> Bool {
-  proved require @has_rigid_set()
+  proved require @has_rigid_set(), node < @node_count()
   claim @has_rigid_set(), @follows(old self), @accepted == old @accepted
   claim result == @reached().has(node)
   claim result or is_loose(@accepted, @reached(), node)
@@ -234,7 +240,7 @@ pub fn Game.absorb(edit self, node: Size) -> Bool {
 
 // Frees both pebbles of a node that no path of bars joins to the set.
 pub fn Game.loosen(edit self, node: Size) {
-  proved require @has_rigid_set(), not @reached().has(node)
+  proved require @has_rigid_set(), node < @node_count(), not @reached().has(node)
   claim @has_rigid_set(), @follows(old self), @accepted == old @accepted
   claim @reached_count() == old @reached_count(), @has_both_pebbles(node), not @reached().has(node)
 
@@ -272,7 +278,7 @@ pub fn Game.tie(edit self, node: Size, anchor: Size) {
 // Brings one more pebble to a node outside the set. If there's none to be had, it returns false,
 // and adds all that it searched to the set.
 fn Game.fetch(edit self, node: Size) -> Bool {
-  proved require @has_rigid_set(), not @reached().has(node)
+  proved require @has_rigid_set(), node < @node_count(), not @reached().has(node)
   claim @follows(old self), @accepted == old @accepted
   claim if result {
     @search.visits == old @search.visits and @has_rigid_set() and @has_free_pebble(node)
@@ -292,8 +298,7 @@ fn Game.fetch(edit self, node: Size) -> Bool {
     return false
   }
 
-  prove @search.is_last_start(rigid_count)
-  @search.reverse_path(edit @pebbles, found)
+  @search.reverse_path(edit @pebbles, found, proof_only(rigid_count))
   @search.rewind(rigid_count)
   true
 }
@@ -325,18 +330,25 @@ pub spec fn Game.follows(self, earlier: Game) -> Bool {
 }
 
 pub fn Game.has_reached(self, node: Size) -> Bool {
+  proved require node < @node_count()
   claim result == @reached().has(node)
 
   proof reached_is_visited(@search)
   @search.is_visited[node]
 }
 
-pub fn Game.reached_count(self) -> Size { @search.visits.size }
+pub fn Game.reached_count(self) -> Size {
+  claim result == @reached().size()
+
+  proof reached_is_visited(@search)
+  @search.visits.size
+}
 
 // Returns one of the nodes that the last search reached, counting in the order that it came to
 // them.
 pub fn Game.reached_node(self, at: Size) -> Size {
-  claim @reached().has(result), result < @node_count()
+  proved require at < @reached_count()
+  claim result == @member(at), @reached().has(result), result < @node_count()
 
   proof reached_is_visited(@search)
   @search.visits[at].node
@@ -345,6 +357,7 @@ pub fn Game.reached_node(self, at: Size) -> Size {
 // Returns the nodes that the last search reached, in ascending order.
 pub fn Game.reached_nodes(self) -> List<Int> {
   claim SpecSet.of(result) == @reached(), result.size == @reached().size(), is_ascending(result)
+  claim every node in result { 0 <= node < @node_count() }
 
   var nodes = @search.visits.map(visit => Int(visit.node))
   nodes.sort_by_int(node => node)

@@ -4,6 +4,8 @@
 
 pub module
 
+must only panic explicitly
+
 import ./bars
 import ./bracing { suggest_bars }
 import ./clusters { find_clusters, find_hinges, lists_every_hinge }

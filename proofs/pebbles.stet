@@ -187,13 +187,22 @@ proof fn failed_search_is_overbraced(search: Search, pebbles: [Pebbles], bars: [
   }
 }
 
-// Whether every later visit's path leads back to this one.
-spec fn Search.is_last_start(self, start: Int) -> Bool {
-  0 <= start < @visits.size
-    and @visits[start].parent is none
-    and every at in start + 1..@visits.size {
-      @visits[at].parent is some(parent) and parent >= start
+spec fn point_at_nodes(pebbles: [Pebbles]) -> Bool {
+  every here in pebbles {
+    (if here.first is some(one) { one < pebbles.size })
+      and (if here.second is some(two) { two < pebbles.size })
+  }
+}
+
+// Whether the visits in this range still have the arrows that led to them, from within the range.
+spec fn Search.has_paths(self, pebbles: [Pebbles], from: Int, last: Int) -> Bool {
+  every at, visit in @visits {
+    if from <= at <= last and visit.parent is some(parent) {
+      from <= parent < at
+        and pebbles.get(@visits[parent].node) is some(there)
+        and there.points_to(visit.node)
     }
+  }
 }
 
 // Whether the pebbles of the first few visits are as they were.
