@@ -5,6 +5,13 @@ import ./bars { Bar, connects }
 
 pub type Nodes = SpecSet<Int>
 
+pub spec fn first_nodes(count: Int) -> Nodes {
+  claim result.size() == max(count, 0), every node: Int { result.has(node) == (0 <= node < count) }
+  decreases count
+
+  if count <= 0 { SpecSet<Int>() } else { first_nodes(count - 1).with_key(count - 1) }
+}
+
 pub spec fn holds(set: Nodes, bar: Bar) -> Bool { set.has(bar.a) and set.has(bar.b) }
 
 pub spec fn held(bars: [Bar], set: Nodes) -> Int { bars.count(bar => holds(set, bar)) }

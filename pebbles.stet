@@ -8,8 +8,8 @@ part proofs/pebbles
 
 import ./bars { Bar }
 import ./counting {
-  Nodes, fits, fixes, held, holds, is_ascending, is_loose, is_overbraced_set, is_rigid_set,
-  is_sparse, joins,
+  Nodes, first_nodes, fits, fixes, held, holds, is_ascending, is_loose, is_overbraced_set,
+  is_rigid_set, is_sparse, joins,
 }
 import ./proofs/rigid_sets { ends, has_two }
 import ./proofs/sums { total, total_at_most, total_differs_at, total_without }
@@ -362,18 +362,4 @@ pub fn Game.reached_nodes(self) -> List<Int> {
   var nodes = @search.visits.map(visit => Int(visit.node))
   nodes.sort_by_int(node => node)
   nodes
-}
-
-pub proof fn Game.is_rigid_when_all_reached(self) {
-  require @has_rigid_set(), every node in 0..@node_count() { @reached().has(node) }
-  claim @accepted.size == 2 * @node_count() - 3
-
-  reached_is_visited(@search)
-  spec all = SpecSet.of(range_list(0, @node_count()))
-  prove every node in 0..@node_count() {
-    range_list(0, @node_count())[node] == node and all.has(node)
-  }
-
-  prove all.has_all(@reached()) and @reached().has_all(all)
-  prove held(@accepted, @reached()) == @accepted.size
 }

@@ -9,7 +9,10 @@ must only panic explicitly
 import ./bars
 import ./bracing { suggest_bars }
 import ./clusters { find_clusters, find_hinges, lists_every_hinge }
-import ./counting { fits, fixes, is_overbraced_set, is_sparse, lists_every_cluster }
+import ./counting {
+  first_nodes, fits, fixes, held, is_ascending, is_rigid_set, is_overbraced_set, is_sparse,
+  lists_every_cluster,
+}
 import ./pebbles { Game }
 import ./proofs/rigid_sets { fixed_stays_fixed }
 
@@ -92,6 +95,7 @@ pub fn Framework.add_bar(edit self, a: Int, b: Int) -> Verdict fails BarError {
         and @accepted() == old @accepted() + [bar]
         and @redundant() == old @redundant()
       :redundant(nodes) => is_overbraced_set(@accepted(), bar, SpecSet.of(nodes))
+        and is_ascending(nodes)
         and @accepted() == old @accepted()
         and @redundant() == old @redundant() + [bar]
     }
@@ -110,7 +114,7 @@ pub fn Framework.overbraced_set(edit self, a: Int, b: Int) -> List<Int>? fails B
   claim @accepted() == old @accepted(), @redundant() == old @redundant()
   claim if succeeds {
     match result {
-      some(nodes) => is_overbraced_set(@accepted(), bar, SpecSet.of(nodes))
+      some(nodes) => is_overbraced_set(@accepted(), bar, SpecSet.of(nodes)) and is_ascending(nodes)
       none => not fixes(@accepted(), bar)
     }
   }
@@ -121,10 +125,18 @@ pub fn Framework.overbraced_set(edit self, a: Int, b: Int) -> List<Int>? fails B
 
 // Counts the independent ways that the framework can flex. Sliding or turning the whole isn't one.
 pub fn Framework.freedom(self) -> Int {
+  claim result >= 0
+
+  prove held(@accepted(), first_nodes(@node_count())) == @accepted().size
   if @node_count() < 2 { 0 } else { 2 * @node_count() - 3 - @accepted().size }
 }
 
-pub fn Framework.is_rigid(self) -> Bool { @freedom() == 0 }
+pub fn Framework.is_rigid(self) -> Bool {
+  claim result == (@node_count() < 2 or is_rigid_set(@accepted(), first_nodes(@node_count())))
+
+  prove held(@accepted(), first_nodes(@node_count())) == @accepted().size
+  @freedom() == 0
+}
 
 // Returns the largest sets of nodes that hold their shape. Two of them share at most one node, and
 // a node without bars is a cluster of its own. Each is in ascending order, and so is the list.

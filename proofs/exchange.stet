@@ -2,7 +2,7 @@
 
 import ../bars { Bar }
 import ../counting {
-  Nodes, fits, fixes, held, holds, is_cluster, is_rigid_set, is_sparse, lists_cluster,
+  Nodes, first_nodes, fits, fixes, held, holds, is_cluster, is_rigid_set, is_sparse, lists_cluster,
 }
 import ./rigid_sets { cluster_swallows, has_two, held_grows, rigid_set_is_in_cluster }
 
@@ -125,8 +125,7 @@ pub proof fn replacement_is_no_smaller(ours: [Bar], theirs: [Bar], node_count: I
   require replaces(ours, theirs), every bar in theirs { fits(bar, node_count) }
   claim ours.size >= theirs.size
 
-  spec all = SpecSet.of(range_list(0, node_count))
-  prove every node in 0..node_count { range_list(0, node_count)[node] == node and all.has(node) }
+  spec all = first_nodes(node_count)
   prove held(theirs, all) == theirs.size
   stiffer_cover(ours, theirs, all)
 }

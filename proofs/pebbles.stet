@@ -299,3 +299,13 @@ proof fn tie_leaves_room(pebbles: [Pebbles], bars: [Bar], set: Nodes, bar: Bar) 
     }
   }
 }
+
+pub proof fn Game.is_rigid_when_all_reached(self) {
+  require @has_rigid_set(), every node in 0..@node_count() { @reached().has(node) }
+  claim @accepted.size == 2 * @node_count() - 3
+
+  reached_is_visited(@search)
+  spec all = first_nodes(@node_count())
+  prove all.has_all(@reached()) and @reached().has_all(all)
+  prove held(@accepted, @reached()) == @accepted.size
+}
