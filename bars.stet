@@ -37,9 +37,6 @@ pub fn links_by_node(node_count: Size, bars: [Bar]) -> List<List<Link>> {
 
   var links = List.filled(node_count, List<Link>())
   for index, bar in bars {
-    invariant links.size == node_count, are_links_of(links, bars)
-    invariant has_links_for(links, bars[..index])
-
     links[bar.a].push(Link { bar: index, neighbor: bar.b })
     links[bar.b].push(Link { bar: index, neighbor: bar.a })
   }

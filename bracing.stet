@@ -29,8 +29,6 @@ pub fn suggest_bars(take game: Game) -> List<Bar> {
 
   // Any node that's left is in a piece that no bar joins to the rigid set.
   for node in 0..game.node_count() {
-    invariant game.has_rigid_set(), game.node_count() == node_count
-    invariant (old game.accepted).is_prefix_of(game.accepted)
     invariant every done in 0..node { game.reached().has(done) }
 
     if game.has_reached(node) { continue }
@@ -57,14 +55,12 @@ fn tie_piece(edit game: Game, links: [List<Link>], from: Size) {
   var at = from
   while at < game.reached_count() {
     invariant game.has_rigid_set(), game.follows(old game)
-    invariant (old game.accepted).is_prefix_of(game.accepted)
 
     member = game.reached_node(at)
 
     // A loose neighbor can only swing around this member, so a bar to any other member fixes it.
     var anchor = first_anchor(game, links, at)
     for link in links[member] {
-      invariant game.has_rigid_set(), game.follows(old game)
       invariant (old game.accepted).is_prefix_of(game.accepted)
       invariant game.reached().has(member), game.reached().has(anchor), anchor != member
 

@@ -23,6 +23,8 @@ pub fn find_clusters(take game: Game) -> List<List<Int>> {
 
   bars = copy game.accepted
   links = links_by_node(game.node_count(), bars)
+
+  // Each bar is in exactly one cluster, so each that isn't placed yet starts a new one.
   var clusters = List<List<Int>>(), is_placed = List.filled(bars.size, false)
   for index, bar in bars {
     invariant game.accepted == bars, game.node_count() == links.size, is_placed.size == bars.size
@@ -45,6 +47,8 @@ pub fn find_clusters(take game: Game) -> List<List<Int>> {
   }
 
   proof placed_bars_cover_clusters(bars, links.size, clusters)
+
+  // A node without bars is a cluster of its own.
   for node, own_links in links {
     invariant every nodes in clusters {
       every each in nodes { 0 <= each < links.size }
@@ -64,8 +68,16 @@ pub fn find_clusters(take game: Game) -> List<List<Int>> {
     if own_links.is_empty() { clusters.push([node]) }
   }
 
-  clusters.sort()
+  sort_distinct(edit clusters)
   clusters
+}
+
+// The sort has a function to itself because its proof is much quicker there.
+fn sort_distinct(edit clusters: [List<Int>]) {
+  proved require clusters.all_distinct(nodes => nodes)
+  claim clusters.strictly_sorted((x, y) => x < y), is_permutation(clusters, old clusters)
+
+  clusters.sort()
 }
 
 // Grows the rigid set that the game has reached into a whole cluster, and marks its bars as placed.
@@ -88,7 +100,6 @@ fn grow_cluster(edit game: Game, links: [List<Link>], edit is_placed: [Bool]) {
   var skipped = game.reached_node(0), at = 1
   while at < game.reached_count() {
     invariant game.has_rigid_set(), game.follows(old game), game.accepted == bars
-    invariant only_marks_inside(bars, game.reached(), old is_placed, is_placed)
     invariant game.reached().has(skipped), at <= game.reached_count()
     invariant every done in 0..at {
       game.member(done) == skipped

@@ -12,7 +12,7 @@ import ./counting {
   is_rigid_set, is_sparse, joins,
 }
 import ./proofs/rigid_sets { ends, has_two }
-import ./proofs/sums { total, total_at_most, total_differs_at, total_without }
+import ./proofs/sums { total, total_at_most, total_without }
 
 // A pebble is none while it's free. Otherwise it holds the node that its arrow points to.
 data Pebbles { first: Size? = none, second: Size? = none }
@@ -79,8 +79,7 @@ fn Search.find_free(edit self, pebbles: [Pebbles], from: Size) -> Size? {
 
   var at = from
   while at < @visits.size {
-    invariant (old @visits).is_prefix_of(@visits), @is_visited.size == old @is_visited.size
-    invariant @follows_arrows(pebbles, from, old @visits.size)
+    // The visits before this one are done with, and those after it are the queue.
     invariant every i in from..at { @has_exhausted(pebbles, @visits[i]) }
 
     here = pebbles[@visits[at].node]
@@ -106,10 +105,7 @@ fn Search.reverse_path(self, edit pebbles: [Pebbles], end: Size, from: ProofOnly
 
   var at = end
   while @visits[at].parent is some(parent) {
-    invariant from <= at <= end, pebbles[@visits[at].node].free_count() > 0
     invariant @has_paths(pebbles, from, at)
-    invariant point_at_nodes(pebbles), @spares(old pebbles, pebbles, from)
-    invariant every set: Nodes { unspent(pebbles, set) == unspent(old pebbles, set) }
 
     reverse_arrow(edit pebbles, @visits[parent].node, @visits[at].node)
     at = parent
@@ -134,8 +130,6 @@ pub type Game { pub readonly accepted: List<Bar>, pebbles: List<Pebbles>, search
   claim every bar in @accepted { fits(bar, @pebbles.size) }
 
 pub fn Game.new(node_count: Size) -> Game {
-  proof no_pebbles_no_bars()
-  proof new_nodes_spend_nothing([], List.filled(node_count, Pebbles {}))
   Game {
     accepted: [],
     pebbles: List.filled(node_count, Pebbles {}),
@@ -147,7 +141,6 @@ pub fn Game.node_count(self) -> Size { @pebbles.size }
 
 pub fn Game.add_node(edit self) {
   @pebbles.push(Pebbles {})
-  proof new_nodes_spend_nothing(old @pebbles, @pebbles)
   @search.is_visited.push(false)
 }
 
@@ -160,6 +153,8 @@ pub fn Game.offer(edit self, a: Size, b: Size) -> Bool {
   claim result or is_overbraced_set(@accepted, Bar { a, b }, @reached())
 
   if not @gather(a, b) { return false }
+
+  // This is why no set ever gets more than 2k - 3 bars.
   proof four_pebbles_leave_room(@pebbles, @accepted, Bar { a, b })
   @accept(a, b)
   true
@@ -245,9 +240,6 @@ pub fn Game.loosen(edit self, node: Size) {
   claim @reached_count() == old @reached_count(), @has_both_pebbles(node), not @reached().has(node)
 
   while @pebbles[node].free_count() < 2 {
-    invariant @has_rigid_set(), @search.visits == old @search.visits
-    invariant @accepted == old @accepted, @node_count() == old @node_count()
-
     if not @fetch(node) { panic("a separate piece has fewer than two free pebbles") }
   }
 }
@@ -333,7 +325,6 @@ pub fn Game.has_reached(self, node: Size) -> Bool {
   proved require node < @node_count()
   claim result == @reached().has(node)
 
-  proof reached_is_visited(@search)
   @search.is_visited[node]
 }
 
@@ -350,7 +341,6 @@ pub fn Game.reached_node(self, at: Size) -> Size {
   proved require at < @reached_count()
   claim result == @member(at), @reached().has(result), result < @node_count()
 
-  proof reached_is_visited(@search)
   @search.visits[at].node
 }
 

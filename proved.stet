@@ -15,6 +15,7 @@ pub proof fn order_changes_no_freedom(one: Framework, other: Framework) {
   require are_same_graph(one, other)
   claim one.freedom() == other.freedom()
 
+  // Each one's accepted bars fix all of the other's, so neither has more of them.
   either_will_do(one, other)
   either_will_do(other, one)
   replacement_is_no_smaller(one.accepted(), other.accepted(), one.node_count())
@@ -32,6 +33,7 @@ pub proof fn order_changes_no_cluster(one: Framework, other: Framework) {
       lists_agree(one.accepted(), other.accepted(), one.node_count(), nodes)
     }
 
+    // The same goes the other way round, and there's only one way to sort them.
     prove every nodes in theirs { ours.has(nodes) } by {
       lists_agree(other.accepted(), one.accepted(), one.node_count(), nodes)
     }
@@ -54,11 +56,7 @@ pub fn freedom_after_each(take framework: Framework, swaps: [(Size, Size)]) -> L
 
   suggested = framework.suggested_bars()
   var order = copy suggested
-  for (one, other) in swaps {
-    invariant is_permutation(order, suggested)
-
-    order.swap(one, other)
-  }
+  for (one, other) in swaps { order.swap(one, other) }
 
   var freedoms = List<Int>()
   for at, bar in order {
@@ -77,11 +75,4 @@ pub fn freedom_after_each(take framework: Framework, swaps: [(Size, Size)]) -> L
 proof fn has_room_for_each(bars: [Bar], suggested: [Bar], order: [Bar], at: Int) {
   require is_sparse(bars + suggested), is_permutation(order, suggested), 0 <= at < order.size
   claim not fixes(bars + order[..at], order[at])
-
-  prove every set: Nodes {
-    held(bars + order[..at], set) + Int(holds(set, order[at])) <= held(bars + suggested, set)
-  } by {
-    prove held(order, set) == held(suggested, set)
-    prove held(order[..at + 1], set) <= held(order, set)
-  }
 }

@@ -59,7 +59,6 @@ pub fn Framework.of(node_count: Size, given: [Bar]) -> Framework fails BarError 
   for at, bar in given {
     invariant framework.node_count() == node_count,
       is_permutation(framework.all_bars(), given[..at])
-    invariant every done in given[..at] { fits(done, node_count) }
 
     _ = framework.place(bar)
   }
@@ -134,7 +133,6 @@ pub fn Framework.freedom(self) -> Int {
 pub fn Framework.is_rigid(self) -> Bool {
   claim result == (@node_count() < 2 or is_rigid_set(@accepted(), first_nodes(@node_count())))
 
-  prove held(@accepted(), first_nodes(@node_count())) == @accepted().size
   @freedom() == 0
 }
 

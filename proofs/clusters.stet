@@ -52,6 +52,8 @@ proof fn one_node_is_no_brace(bars: [Bar], set: Nodes, larger: Nodes, pivot: Int
   spec rest = larger.difference(set.without(pivot))
   prove larger.intersection(set.without(pivot)).has_all(set.without(pivot))
   prove set.without(pivot).has_all(larger.intersection(set.without(pivot)))
+
+  // The two parts share only the pivot, so together they're a bar short of rigid.
   prove rest.size() == larger.size() - set.size() + 1
   prove held(bars, larger) <= held(bars, set) + held(bars, rest)
   if not set.has_all(larger) { strict_subset_is_smaller(set, larger) }
@@ -78,20 +80,9 @@ proof fn settled_set_is_cluster(
     if holds(set, bar) { is_placed.get(index) == true }
   }
 
-  prove every index, bar in bars {
-    if set.without(skipped).has(bar.a) or set.without(skipped).has(bar.b) {
-      (holds(set, bar) and is_placed.get(index) == true)
-        or is_loose(bars, seed, bar.a)
-        or is_loose(bars, seed, bar.b)
-    }
-  } by {
-    prove has_link(links, bar.a, index) and has_link(links, bar.b, index)
-  }
-
   prove every larger: Nodes {
     if is_rigid_set(bars, larger) and larger.has_all(set) { set.has_all(larger) }
   } by {
-    prove larger.has_all(seed)
     one_node_is_no_brace(bars, set, larger, skipped)
   }
 }
@@ -110,7 +101,6 @@ proof fn placed_bars_cover_clusters(bars: [Bar], node_count: Int, clusters: [Lis
     if bars.first_where(each => holds(SpecSet.of(nodes), each)) is some(bar)
         and clusters.first_where(each => holds(SpecSet.of(each), bar)) is some(listed) {
       cluster_swallows(bars, SpecSet.of(nodes), SpecSet.of(listed), bar)
-      cluster_swallows(bars, SpecSet.of(listed), SpecSet.of(nodes), bar)
       same_set_same_list(nodes, listed)
     }
   }
@@ -120,9 +110,6 @@ proof fn same_set_same_list(one: [Int], other: [Int]) {
   require is_ascending(one), is_ascending(other)
   require SpecSet.of(one).has_all(SpecSet.of(other)), SpecSet.of(other).has_all(SpecSet.of(one))
   claim one == other
-
-  prove every node in one { SpecSet.of(one).has(node) and other.has(node) }
-  prove every node in other { SpecSet.of(other).has(node) and one.has(node) }
 
   same_members_sorted(one, other, (x, y) => x < y)
 }

@@ -34,10 +34,6 @@ proof fn held_splits(bars: [Bar], cluster: Nodes, set: Nodes) {
 proof fn outside_is_sparse(bars: [Bar], cluster: Nodes) {
   require is_sparse(bars)
   claim is_sparse(outside(bars, cluster))
-
-  prove every set: Nodes { held(outside(bars, cluster), set) <= held(bars, set) } by {
-    held_splits(bars, cluster, set)
-  }
 }
 
 // No distance outside a cluster depends on the bars inside it.
@@ -52,9 +48,6 @@ proof fn fixed_without_cluster(bars: [Bar], cluster: Nodes, bar: Bar) {
     if bars.first_where(each => holds(cluster.intersection(set), each)) is some(shared) {
       cluster_swallows(bars, cluster, set, shared)
     }
-
-    prove held(bars, cluster.intersection(set)) == 0
-    held_splits(bars, cluster, set)
   }
 }
 
@@ -63,7 +56,6 @@ proof fn still_replaces(ours: [Bar], theirs: [Bar], cluster: Nodes) {
   claim replaces(outside(ours, cluster), outside(theirs, cluster))
 
   outside_is_sparse(ours, cluster)
-  outside_is_sparse(theirs, cluster)
   prove every bar in outside(theirs, cluster) { fixes(outside(ours, cluster), bar) } by {
     fixed_without_cluster(ours, cluster, bar)
   }
@@ -82,7 +74,6 @@ proof fn cluster_joins_cover(ours: [Bar], theirs: [Bar], set: Nodes, cluster: No
   held_grows(outside(ours, cluster), cover, joined)
   held_grows(ours, cluster, cluster.intersection(joined))
   prove cover.intersection(cluster).has_all(cluster.intersection(set))
-  prove joined.has_all(set) and slack(ours, joined) <= slack(theirs, set)
 }
 
 // However stiff their bars make a set, ours make it or some larger set as stiff. The proof takes
@@ -116,8 +107,6 @@ proof fn stiffer_cover(ours: [Bar], theirs: [Bar], set: Nodes) {
         cluster_joins_cover(ours, theirs, set, cluster, cover)
       }
     }
-  } else {
-    prove set.has_all(set) and slack(ours, set) <= slack(theirs, set)
   }
 }
 
@@ -149,12 +138,6 @@ proof fn clusters_agree(ours: [Bar], theirs: [Bar], cluster: Nodes) {
     }
   } by {
     rigid_set_has_rigid_cover(ours, theirs, larger)
-    prove every cover: Nodes {
-      if cover.has_all(larger) { cover.has_all(cluster) }
-    }
-
-    prove cluster.has_all(larger)
-    held_grows(theirs, larger, cluster)
   }
 
   rigid_set_has_rigid_cover(theirs, ours, cluster)

@@ -34,24 +34,6 @@ proof fn unspent_after_change(before: [Pebbles], after: [Pebbles], node: Int) {
         } else {
           0
         }
-  } by {
-    total_differs_at(set, node, n => unspent_at(after, set, n), n => unspent_at(before, set, n))
-  }
-}
-
-// New nodes have both their pebbles, just as if they weren't there.
-proof fn new_nodes_spend_nothing(before: [Pebbles], after: [Pebbles]) {
-  require before.is_prefix_of(after),
-    every node in before.size..after.size { after[node] == Pebbles {} }
-  claim every set: Nodes { unspent(after, set) == unspent(before, set) } by {
-    sum_same(set.keys(), n => unspent_at(after, set, n), n => unspent_at(before, set, n))
-  }
-}
-
-proof fn no_pebbles_no_bars() {
-  claim accounts_for([], [])
-  prove every set: Nodes { unspent([], set) == 2 * set.size() } by {
-    sum_bounds(set.keys(), n => unspent_at([], set, n), 2, 2)
   }
 }
 
@@ -64,7 +46,6 @@ proof fn unspent_of_two(pebbles: [Pebbles], set: Nodes, a: Int, b: Int) {
   claim unspent(pebbles, set) >= unspent_at(pebbles, set, a) + unspent_at(pebbles, set, b)
 
   total_without(set, a, n => unspent_at(pebbles, set, n))
-  total_without(set.without(a), b, n => unspent_at(pebbles, set, n))
 }
 
 // A set that has four free pebbles has room for another bar.
@@ -76,6 +57,7 @@ proof fn four_pebbles_leave_room(pebbles: [Pebbles], bars: [Bar], bar: Bar) {
   prove every set: Nodes {
     if holds(set, bar) { unspent(pebbles, set) >= 4 }
   } by {
+    // The four pebbles at the bar's ends are unspent in any set that has them.
     unspent_of_two(pebbles, set, bar.a, bar.b)
   }
 }

@@ -6,8 +6,6 @@ import ../counting { Nodes, fits, fixes, held, holds, is_cluster, is_rigid_set, 
 pub proof fn has_two(set: Nodes, a: Int, b: Int) {
   require set.has(a), set.has(b), a != b
   claim set.size() >= 2
-
-  prove set.without(a).without(b).size() >= 0
 }
 
 pub proof fn held_grows(bars: [Bar], inner: Nodes, outer: Nodes) {
@@ -47,9 +45,6 @@ pub proof fn rigid_set_is_in_cluster(bars: [Bar], set: Nodes) {
     strict_subset_is_smaller(set, larger)
     rigid_set_is_in_cluster(bars, larger)
   }
-
-  prove is_cluster(bars, set)
-    or any cluster: Nodes { is_cluster(bars, cluster) and cluster.has_all(set) }
 }
 
 pub proof fn strict_subset_is_smaller(inner: Nodes, outer: Nodes) {
@@ -69,9 +64,6 @@ pub spec fn ends(bar: Bar) -> Nodes { SpecSet<Int>().with_key(bar.a).with_key(ba
 pub proof fn ends_are_rigid(bars: [Bar], bar: Bar) {
   require is_sparse(bars), bars.has(bar), bar.a != bar.b
   claim is_rigid_set(bars, ends(bar)), fixes(bars, bar)
-
-  prove ends(bar).size() == 2 and holds(ends(bar), bar)
-  prove held(bars, ends(bar)) >= 1
 }
 
 // A further bar leaves each distance fixed, and fixes its own.
@@ -82,10 +74,6 @@ pub proof fn fixed_stays_fixed(bars: [Bar], added: Bar) {
   }
 
   claim fixes(bars + [added], added)
-
-  prove every set: Nodes {
-    if is_rigid_set(bars, set) { is_rigid_set(bars + [added], set) }
-  }
 
   ends_are_rigid(bars + [added], added)
 }

@@ -18,22 +18,7 @@ proof fn same_members_same_sum(xs: [Int], ys: [Int], f: fn(Int) -> Int) {
   decreases xs.size
 
   if xs.last() is some(last) and ys.find(last) is some(at) {
-    distinct_without(ys, at, y => y)
     same_members_same_sum(xs[..xs.size - 1], ys.without(at), f)
-    sum_without(ys, at, f)
-  }
-}
-
-pub proof fn total_differs_at(set: Nodes, node: Int, f: fn(Int) -> Int, g: fn(Int) -> Int) {
-  require every other in set.keys() { other == node or f(other) == g(other) }
-  claim total(set, f) == total(set, g) + if set.has(node) { f(node) - g(node) } else { 0 }
-
-  if set.has(node) {
-    total_without(set, node, f)
-    total_without(set, node, g)
-    sum_same(set.without(node).keys(), f, g)
-  } else {
-    sum_same(set.keys(), f, g)
   }
 }
 
@@ -50,7 +35,6 @@ pub proof fn total_at_most(low: Nodes, high: Nodes, f: fn(Int) -> Int, g: fn(Int
   if low.keys().first() is some(node) {
     total_without(low, node, f)
     if high.has(node) {
-      total_without(high, node, g)
       total_at_most(low.without(node), high.without(node), f, g)
     } else {
       total_at_most(low.without(node), high, f, g)
