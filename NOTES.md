@@ -11,6 +11,3 @@
 3. The freedom count never depends on the order of the bars.
 4. The clusters are the largest sets of nodes that hold their shape, and never depend on the order of the bars.
 5. Each suggested bar removes one freedom, and together they make the framework rigid.
-
-## Other rules
-- A bar that's refused, for a missing node or for joining a node to itself, leaves the framework as it was.

@@ -31,17 +31,33 @@ demo/main.stet is a whole program, which `stet build demo/main.stet -o tmp/demo`
 | `hinges()` | Returns each node that clusters share, as `Hinge { node, clusters }`, with their positions in `clusters()`. |
 | `suggested_bars()` | Returns one new bar for each freedom. In a connected framework, each joins two nodes that have a neighbor in common. |
 
-Sets of nodes, clusters and hinges come in ascending order. A call that names a missing node, or the same node twice, fails with a `BarError`. A bar that's given again is redundant. Which bars are redundant, and which are suggested, does depend on the order: of a square's two diagonals, it's the later one that's spare. Bars can't be removed, so build a new framework from those that are left.
+Sets of nodes, clusters and hinges come in ascending order. A call that names a missing node, or the same node twice, fails with a `BarError` and changes nothing. A bar that's given again is redundant. Which bars are redundant, and which are suggested, does depend on the order: of a square's two diagonals, it's the later one that's spare. Bars can't be removed, so build a new framework from those that are left.
 
 The answers are for points in general position. A special placement, such as three points in a line, can flex when the graph says that it's rigid. And rigid doesn't mean unique: two triangles that share a side can't flex, but one can be flipped over that side.
 
+## What's proved
+Here a set of k nodes is *rigid* if it holds 2k − 3 accepted bars. counting.stet has the definitions. For frameworks of any size:
+- No set of k nodes, for k of two or more, holds over 2k − 3 accepted bars.
+- A bar is called redundant exactly when a rigid set already has both its ends. The overbraced set that comes with it is such a set, and lies inside every other.
+- A bar is refused exactly when it names a missing node or the same node twice, and then nothing changes.
+- `clusters()` lists each largest rigid set and each node without bars, once each, and nothing else. `hinges()` lists just the nodes that are in two or more of them, each with its clusters.
+- Two frameworks with the same nodes and bars have the same freedom and the same list of clusters, whatever the bars' order, direction or repeats (proved.stet).
+- For n nodes, two or more, the freedom is 2n − 3 less the accepted bars. It's never negative, and `is_rigid()` is true exactly when all the nodes are one rigid set, or there are fewer than two.
+- Adding the suggested bars, in any order, lowers the freedom by one each time and ends at 0 (proved.stet).
+- No index is out of range, and no sum overflows.
+
+## What's only tested
+- That counting bars agrees with geometry. That's Laman's theorem, which isn't proved here. The tests compare verdicts, freedom, clusters, overbraced sets and suggestions with the rank of the rigidity matrix at random points, for 24 nodes. They also compare with a model that tries every set, on every graph of five nodes and on random ones of up to nine.
+- That `Framework.of` takes the bars in the order given, that later bars don't change an overbraced set, and that a suggestion's ends have a neighbor in common.
+- That every call ends, and that neither of the two checks on pebble counts in pebbles.stet ever panics. The proofs are about calls that return.
+
 ## Speed
-Memory is linear. A bar can take a search of the whole framework, so the time to build a heavily braced one grows with nodes times bars. These are the times that test/large.stet printed for square meshes:
+Memory is linear. A bar can take a search of the whole framework, so the time to build a heavily braced one grows with nodes times bars. These are the times that test/large.stet printed for square meshes. Its argument is the length of a side.
 
 | Mesh | Nodes | Bars | Built row by row | Built in random order |
 |-|-:|-:|-:|-:|
 | Triangles | 10,000 | 30,000 | 0.1 s | 0.7 s |
-| Twelve neighbors each | 10,000 | 59,000 | 0.5 s | 2.5 s |
-| Twelve neighbors each | 40,000 | 238,000 | 6 s | 28 s |
+| Twelve neighbors each | 10,000 | 59,000 | 0.4 s | 2.3 s |
+| Twelve neighbors each | 40,000 | 238,000 | 5 s | 27 s |
 
-Clusters and suggestions then took a few milliseconds. Their slowest case was a shuffled grid without diagonals, whose clusters took 1.8 s at 40,000 nodes. Both are worked out afresh on each call, and `hinges()` works out the clusters too.
+Clusters and suggestions then took a few milliseconds. Their slowest case was a shuffled grid without diagonals, whose clusters took 1.7 s at 40,000 nodes. Both are worked out afresh on each call, and `hinges()` works out the clusters too.

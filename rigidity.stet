@@ -125,6 +125,7 @@ pub fn Framework.overbraced_set(edit self, a: Int, b: Int) -> List<Int>? fails B
 // Counts the independent ways that the framework can flex. Sliding or turning the whole isn't one.
 pub fn Framework.freedom(self) -> Int {
   claim result >= 0
+  claim result + @accepted().size == max(2 * @node_count() - 3, 0)
 
   prove held(@accepted(), first_nodes(@node_count())) == @accepted().size
   if @node_count() < 2 { 0 } else { 2 * @node_count() - 3 - @accepted().size }
