@@ -3,10 +3,14 @@
 // It grows one rigid set outward until that has every node, and ties on each node that it finds
 // loose. Nothing here knows where the nodes are, so it keeps a new bar short by joining two nodes
 // that have a neighbor in common, wherever there are any.
+//
+// It keeps its own queue of the set's members. The game reaches them in an order that depends on
+// where the pebbles lie, and a mere question can move those.
 
 import ./bars { Bar, Link, are_links_of, links_by_node }
 import ./counting { fits, held, is_sparse, joins }
 import ./pebbles { Game }
+import ./queue { Queue }
 
 pub fn suggest_bars(take game: Game) -> List<Bar> {
   proved require is_sparse(game.accepted)
@@ -25,47 +29,59 @@ pub fn suggest_bars(take game: Game) -> List<Bar> {
   if given_count == 0 { _ = game.offer(0, 1) }
   base = game.accepted[0]
   game.reach_ends(base.a, base.b)
-  tie_piece(edit game, links, 0)
+  var queue = Queue.new(game.node_count())
+  queue.add(base.a)
+  queue.add(base.b)
+  tie_piece(edit game, links, edit queue, 0)
 
   // Any node that's left is in a piece that no bar joins to the rigid set.
   for node in 0..game.node_count() {
     invariant every done in 0..node { game.reached().has(done) }
+    invariant has_members_of(queue, game)
 
     if game.has_reached(node) { continue }
-    at = game.reached_count()
+    at = queue.nodes.size
     game.loosen(node)
-    game.tie(node, game.reached_node(at - 1))
-    game.tie(node, game.reached_node(at - 2))
-    tie_piece(edit game, links, at)
+    game.tie(node, queue.nodes[at - 1])
+    game.tie(node, queue.nodes[at - 2])
+    queue.add(node)
+    tie_piece(edit game, links, edit queue, at)
   }
 
   proof game.is_rigid_when_all_reached()
   game.accepted[given_count..]
 }
 
-// Adds to the rigid set every node that bars lead to, from its members at this position or later.
-fn tie_piece(edit game: Game, links: [List<Link>], from: Size) {
-  proved require game.has_rigid_set(),
-    links.size == game.node_count(),
-    are_links_of(links, game.accepted)
-  claim game.has_rigid_set(),
-    game.follows(old game),
-    (old game.accepted).is_prefix_of(game.accepted)
+// Whether the queue has two or more members of the game's rigid set, and no other nodes.
+spec fn has_members_of(queue: Queue, game: Game) -> Bool {
+  queue.node_count() == game.node_count()
+    and queue.nodes.size >= 2
+    and every node in queue.nodes { game.reached().has(node) }
+}
+
+// Adds to the rigid set every node that bars lead to, from those at this position of the queue or
+// later.
+fn tie_piece(edit game: Game, links: [List<Link>], edit queue: Queue, from: Size) {
+  proved require game.has_rigid_set(), has_members_of(queue, game)
+  proved require links.size == game.node_count(), are_links_of(links, game.accepted)
+  claim game.has_rigid_set(), has_members_of(queue, game)
+  claim game.follows(old game), (old game.accepted).is_prefix_of(game.accepted)
 
   var at = from
-  while at < game.reached_count() {
-    invariant game.has_rigid_set(), game.follows(old game)
+  while at < queue.nodes.size {
+    invariant game.has_rigid_set(), game.follows(old game), has_members_of(queue, game)
 
-    member = game.reached_node(at)
+    member = queue.nodes[at]
 
     // A loose neighbor can only swing around this member, so a bar to any other member fixes it.
-    var anchor = first_anchor(game, links, at)
+    var anchor = first_anchor(queue, links[member], at)
     for link in links[member] {
-      invariant (old game.accepted).is_prefix_of(game.accepted)
+      invariant (old game.accepted).is_prefix_of(game.accepted), has_members_of(queue, game)
       invariant game.reached().has(member), game.reached().has(anchor), anchor != member
 
       prove joins(game.accepted, member, link.neighbor)
       if not game.absorb(link.neighbor) { game.tie(link.neighbor, anchor) }
+      queue.add(link.neighbor)
       anchor = link.neighbor
     }
 
@@ -73,13 +89,16 @@ fn tie_piece(edit game: Game, links: [List<Link>], from: Size) {
   }
 }
 
-// Returns another member of the rigid set, which is a neighbor of this one unless it starts a
-// piece.
-fn first_anchor(game: Game, links: [List<Link>], at: Size) -> Size {
-  proved require game.has_rigid_set(), at < game.reached_count()
-  proved require links.size == game.node_count(), are_links_of(links, game.accepted)
-  claim game.reached().has(result), result != game.member(at)
+// Returns another node of the queue, which is a neighbor of this one unless it starts a piece.
+fn first_anchor(queue: Queue, own_links: [Link], at: Size) -> Int {
+  proved require queue.nodes.size >= 2, at < queue.nodes.size
+  proved require every link in own_links { link.neighbor != queue.nodes[at] }
+  claim queue.nodes.has(result), result != queue.nodes[at]
 
-  inward = links[game.reached_node(at)].first_where(link => game.has_reached(link.neighbor))
-  inward?.neighbor else game.reached_node(if at == 0 { 1 } else { at - 1 })
+  inward = own_links.first_where(link => queue.has(link.neighbor))
+  if inward is some(link) {
+    link.neighbor
+  } else {
+    queue.nodes[if at == 0 { 1 } else { at - 1 }]
+  }
 }

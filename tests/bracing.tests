@@ -47,3 +47,24 @@ test "in a connected framework, a suggestion's ends have a neighbor in common" (
     expect joined.any(((a, middle)) => a == bar.a and joined.has((middle, bar.b)))
   }
 }
+
+test "asking for an overbraced set changes no suggestion" {
+  pairs = [(1, 3), (6, 2), (6, 5), (4, 5), (6, 3), (5, 1), (2, 1), (4, 6), (4, 1)]
+  var framework = framework_of(7, pairs)
+  before = framework.suggested_bars()
+  expect framework.overbraced_set(0, 5) is none
+  expect framework.suggested_bars() == before
+}
+
+test "the suggestions depend only on the accepted bars" (seed: u32) {
+  var framework = Framework.new(20)
+  for i, bar in random_bars(20, 90, seed) {
+    if i % 2 == 0 {
+      _ = framework.add_bar(bar.a, bar.b)
+    } else {
+      _ = framework.overbraced_set(bar.a, bar.b)
+    }
+
+    expect framework.suggested_bars() == Framework.of(20, framework.accepted()).suggested_bars()
+  }
+}
