@@ -70,7 +70,9 @@ fn tie_piece(edit game: Game, links: [List<Link>], edit queue: Queue, from: Size
   var at = from
   while at < queue.nodes.size {
     invariant game.has_rigid_set(), game.follows(old game), has_members_of(queue, game)
+    decreases links.size - at
 
+    proof pigeonhole_in_range(queue.nodes, node => node, 0, links.size)
     member = queue.nodes[at]
 
     // A loose neighbor can only swing around this member, so a bar to any other member fixes it.

@@ -106,6 +106,8 @@ fn grow_cluster(edit game: Game, links: [List<Link>], edit is_placed: [Bool]) {
         or are_settled(bars, seed, is_placed, game.reached(), links[game.member(done)])
     }
 
+    decreases links.size - at
+
     var node = game.reached_node(at)
     if links[node].size > links[skipped].size { swap(edit node, edit skipped) }
     spec before = game

@@ -81,7 +81,9 @@ fn Search.find_free(edit self, pebbles: [Pebbles], from: Size) -> Size? {
   while at < @visits.size {
     // The visits before this one are done with, and those after it are the queue.
     invariant every i in from..at { @has_exhausted(pebbles, @visits[i]) }
+    decreases pebbles.size - at
 
+    proof pigeonhole_in_range(@visits, visit => visit.node, 0, pebbles.size)
     here = pebbles[@visits[at].node]
     if @visits[at].parent is not none and here.free_count() > 0 { return at }
     if here.first is some(target) { @visit(target, at) }
@@ -100,12 +102,15 @@ fn Search.reverse_path(self, edit pebbles: [Pebbles], end: Size, from: ProofOnly
   claim point_at_nodes(pebbles), @spares(old pebbles, pebbles, from)
   claim every set: Nodes { unspent(pebbles, set) == unspent(old pebbles, set) }
   claim any start in from..end {
-    @visits[start].parent is none and pebbles[@visits[start].node].free_count() > 0
+    @visits[start].parent is none
+      and moves_pebble(old pebbles, pebbles, @visits[end].node, @visits[start].node)
   }
 
   var at = end
   while @visits[at].parent is some(parent) {
     invariant @has_paths(pebbles, from, at)
+    invariant moves_pebble(old pebbles, pebbles, @visits[end].node, @visits[at].node)
+    decreases at
 
     reverse_arrow(edit pebbles, @visits[parent].node, @visits[at].node)
     at = parent
@@ -116,6 +121,7 @@ fn reverse_arrow(edit pebbles: [Pebbles], from: Size, to: Size) {
   proved require from < pebbles.size, pebbles[from].points_to(to)
   proved require to < pebbles.size, pebbles[to].free_count() > 0
   claim every set: Nodes { unspent(pebbles, set) == unspent(old pebbles, set) }
+  claim moves_pebble(old pebbles, pebbles, to, from)
 
   pebbles[from].uncover(to)
   proof unspent_after_change(old pebbles, pebbles, from)
@@ -183,6 +189,8 @@ pub fn Game.gather(edit self, a: Size, b: Size) -> Bool {
   }
 
   while @pebbles[a].free_count() + @pebbles[b].free_count() < 4 {
+    decreases 4 - @pebbles[a].free_count() - @pebbles[b].free_count()
+
     @search.rewind(0)
     @search.visit(a, none)
     @search.visit(b, none)
@@ -240,6 +248,8 @@ pub fn Game.loosen(edit self, node: Size) {
   claim @reached_count() == old @reached_count(), @has_both_pebbles(node), not @reached().has(node)
 
   while @pebbles[node].free_count() < 2 {
+    decreases 2 - @pebbles[node].free_count()
+
     if not @fetch(node) { panic("a separate piece has fewer than two free pebbles") }
   }
 }
@@ -273,7 +283,9 @@ fn Game.fetch(edit self, node: Size) -> Bool {
   proved require @has_rigid_set(), node < @node_count(), not @reached().has(node)
   claim @follows(old self), @accepted == old @accepted
   claim if result {
-    @search.visits == old @search.visits and @has_rigid_set() and @has_free_pebble(node)
+    @search.visits == old @search.visits
+      and @has_rigid_set()
+      and @pebbles[node].free_count() == (old @pebbles)[node].free_count() + 1
   } else {
     @reached().has(node) and ((old self).has_free_pebble(node) or @has_rigid_set())
   }
@@ -329,8 +341,9 @@ pub fn Game.has_reached(self, node: Size) -> Bool {
 }
 
 pub fn Game.reached_count(self) -> Size {
-  claim result == @reached().size()
+  claim result == @reached().size(), result <= @node_count()
 
+  proof pigeonhole_in_range(@search.visits, visit => visit.node, 0, @node_count())
   proof reached_is_visited(@search)
   @search.visits.size
 }

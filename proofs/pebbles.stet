@@ -187,6 +187,14 @@ spec fn Search.has_paths(self, pebbles: [Pebbles], from: Int, last: Int) -> Bool
   }
 }
 
+// Whether one free pebble has gone from a node to another, and every other node has as many as it
+// had.
+spec fn moves_pebble(before: [Pebbles], after: [Pebbles], giver: Int, taker: Int) -> Bool {
+  after.size == before.size and every node in 0..before.size {
+    after[node].free_count() == before[node].free_count() - Int(node == giver) + Int(node == taker)
+  }
+}
+
 // Whether the pebbles of the first few visits are as they were.
 spec fn Search.spares(self, before: [Pebbles], after: [Pebbles], count: Int) -> Bool {
   every at, visit in @visits {
