@@ -7,9 +7,12 @@
 // It keeps its own queue of the set's members. The game reaches them in an order that depends on
 // where the pebbles lie, and a mere question can move those.
 
-import ./bars { Bar, Link, are_links_of, links_by_node }
-import ./counting { fits, held, is_sparse, joins }
+part proofs/bracing
+
+import ./bars { Bar, Link, are_links_of, has_link, links_by_node }
+import ./counting { fits, held, is_separate, is_sparse, joins }
 import ./pebbles { Game }
+import ./proofs/rigid_sets { has_two, separate_nodes_add_freedom }
 import ./queue { Queue }
 
 pub fn suggest_bars(take game: Game) -> List<Bar> {
@@ -37,10 +40,12 @@ pub fn suggest_bars(take game: Game) -> List<Bar> {
   // Any node that's left is in a piece that no bar joins to the rigid set.
   for node in 0..game.node_count() {
     invariant every done in 0..node { game.reached().has(done) }
-    invariant has_members_of(queue, game)
+    invariant has_members_of(queue, game), has_unlinked_bars(queue, links, game.accepted)
+    invariant has_neighbors(queue, links, queue.nodes.size)
 
     if game.has_reached(node) { continue }
     at = queue.nodes.size
+    proof walked_set_is_separate(game, links, queue)
     game.loosen(node)
     game.tie(node, queue.nodes[at - 1])
     game.tie(node, queue.nodes[at - 2])
@@ -52,24 +57,21 @@ pub fn suggest_bars(take game: Game) -> List<Bar> {
   game.accepted[given_count..]
 }
 
-// Whether the queue has two or more members of the game's rigid set, and no other nodes.
-spec fn has_members_of(queue: Queue, game: Game) -> Bool {
-  queue.node_count() == game.node_count()
-    and queue.nodes.size >= 2
-    and every node in queue.nodes { game.reached().has(node) }
-}
-
 // Adds to the rigid set every node that bars lead to, from those at this position of the queue or
 // later.
 fn tie_piece(edit game: Game, links: [List<Link>], edit queue: Queue, from: Size) {
   proved require game.has_rigid_set(), has_members_of(queue, game)
   proved require links.size == game.node_count(), are_links_of(links, game.accepted)
+  proved require has_unlinked_bars(queue, links, game.accepted), has_neighbors(queue, links, from)
   claim game.has_rigid_set(), has_members_of(queue, game)
+  claim has_unlinked_bars(queue, links, game.accepted),
+    has_neighbors(queue, links, queue.nodes.size)
   claim game.follows(old game), (old game.accepted).is_prefix_of(game.accepted)
 
   var at = from
   while at < queue.nodes.size {
     invariant game.has_rigid_set(), game.follows(old game), has_members_of(queue, game)
+    invariant has_unlinked_bars(queue, links, game.accepted), has_neighbors(queue, links, at)
     decreases links.size - at
 
     proof pigeonhole_in_range(queue.nodes, node => node, 0, links.size)
@@ -77,9 +79,12 @@ fn tie_piece(edit game: Game, links: [List<Link>], edit queue: Queue, from: Size
 
     // A loose neighbor can only swing around this member, so a bar to any other member fixes it.
     var anchor = first_anchor(queue, links[member], at)
-    for link in links[member] {
+    for i, link in links[member] {
       invariant (old game.accepted).is_prefix_of(game.accepted), has_members_of(queue, game)
       invariant game.reached().has(member), game.reached().has(anchor), anchor != member
+      invariant has_unlinked_bars(queue, links, game.accepted), has_neighbors(queue, links, at)
+      invariant queue.nodes.get(at) == member, queue.nodes.has(anchor)
+      invariant every done in links[member][..i] { queue.nodes.has(done.neighbor) }
 
       prove joins(game.accepted, member, link.neighbor)
       if not game.absorb(link.neighbor) { game.tie(link.neighbor, anchor) }

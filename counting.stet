@@ -69,6 +69,11 @@ pub spec fn is_loose(bars: [Bar], set: Nodes, node: Int) -> Bool {
   }
 }
 
+// Whether no bar joins a set to the other nodes.
+pub spec fn is_separate(bars: [Bar], set: Nodes) -> Bool {
+  every bar in bars { set.has(bar.a) == set.has(bar.b) }
+}
+
 // Whether the bars already fix the distance between the ends of another.
 pub spec fn fixes(bars: [Bar], bar: Bar) -> Bool {
   any set: Nodes { is_rigid_set(bars, set) and holds(set, bar) }

@@ -9,9 +9,9 @@ part proofs/pebbles
 import ./bars { Bar }
 import ./counting {
   Nodes, first_nodes, fits, fixes, held, holds, is_ascending, is_loose, is_overbraced_set,
-  is_rigid_set, is_sparse, joins,
+  is_rigid_set, is_separate, is_sparse, joins,
 }
-import ./proofs/rigid_sets { ends, has_two }
+import ./proofs/rigid_sets { ends, ends_are_rigid, has_two, separate_nodes_add_freedom }
 import ./proofs/sums { total, total_at_most, total_without }
 
 // A pebble is none while it's free. Otherwise it holds the node that its arrow points to.
@@ -209,9 +209,11 @@ pub fn Game.gather(edit self, a: Size, b: Size) -> Bool {
 // Starts a rigid set that has just the two ends of an accepted bar.
 pub fn Game.reach_ends(edit self, a: Size, b: Size) {
   proved require fits(Bar { a, b }, @node_count()), is_sparse(@accepted)
+  proved require @accepted.has(Bar { a, b })
   claim @has_rigid_set(), holds(@reached(), Bar { a, b })
   claim @accepted == old @accepted, @node_count() == old @node_count()
 
+  proof ends_are_rigid(@accepted, Bar { a, b })
   if @gather(a, b) { panic("an accepted bar has four pebbles at its ends") }
 }
 
@@ -244,6 +246,7 @@ pub fn Game.absorb(edit self, node: Size) -> Bool {
 // Frees both pebbles of a node that no path of bars joins to the set.
 pub fn Game.loosen(edit self, node: Size) {
   proved require @has_rigid_set(), node < @node_count(), not @reached().has(node)
+  proved require is_separate(@accepted, @reached())
   claim @has_rigid_set(), @follows(old self), @accepted == old @accepted
   claim @reached_count() == old @reached_count(), @has_both_pebbles(node), not @reached().has(node)
 
@@ -290,6 +293,10 @@ fn Game.fetch(edit self, node: Size) -> Bool {
     @reached().has(node) and ((old self).has_free_pebble(node) or @has_rigid_set())
   }
 
+  claim if is_separate(@accepted, (old self).reached()) {
+    result or (old self).has_both_pebbles(node)
+  }
+
   proof reached_is_visited(@search)
   rigid_count = @reached_count()
   @search.visit(node, none)
@@ -297,6 +304,10 @@ fn Game.fetch(edit self, node: Size) -> Bool {
     proof reached_is_visited(@search)
     proof if @pebbles[node].free_count() == 0 {
       pinned_nodes_are_rigid(@pebbles, @accepted, (old self).reached(), @reached())
+    }
+
+    proof if is_separate(@accepted, (old self).reached()) {
+      separate_node_has_both_pebbles(@pebbles, @accepted, (old self).reached(), @reached(), node)
     }
 
     return false

@@ -235,6 +235,37 @@ proof fn pinned_nodes_are_rigid(pebbles: [Pebbles], bars: [Bar], set: Nodes, lar
   total_at_most(larger, set, n => unspent_at(pebbles, larger, n), n => unspent_at(pebbles, set, n))
 }
 
+// Nodes that no bar joins to a rigid set have two free pebbles. If the rest have none, one has
+// both.
+proof fn separate_node_has_both_pebbles(
+  pebbles: [Pebbles],
+  bars: [Bar],
+  set: Nodes,
+  larger: Nodes,
+  node: Int,
+) {
+  require accounts_for(pebbles, bars), is_sparse(bars), every bar in bars { bar.a != bar.b }
+  require is_rigid_set(bars, set), is_closed(pebbles, set), is_separate(bars, set)
+  require larger.has_all(set), larger.has(node), not set.has(node)
+  require every other in larger.keys() {
+    set.has(other)
+      or pebbles.get(other) is some(here)
+        and here.stays_in(larger)
+        and (other == node or here.free_count() == 0)
+  }
+
+  claim pebbles.get(node) == Pebbles {}
+
+  separate_nodes_add_freedom(bars, set, larger)
+  total_without(larger, node, n => unspent_at(pebbles, larger, n))
+  total_at_most(
+    larger.without(node),
+    set,
+    n => unspent_at(pebbles, larger, n),
+    n => unspent_at(pebbles, set, n),
+  )
+}
+
 proof fn bar_has_arrow(pebbles: [Pebbles], bars: [Bar], a: Int, b: Int) {
   require accounts_for(pebbles, bars),
     every bar in bars { fits(bar, pebbles.size) },

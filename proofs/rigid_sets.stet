@@ -1,7 +1,9 @@
 // Facts about rigid sets and clusters, which depend only on counting bars.
 
 import ../bars { Bar }
-import ../counting { Nodes, fits, fixes, held, holds, is_cluster, is_rigid_set, is_sparse }
+import ../counting {
+  Nodes, fits, fixes, held, holds, is_cluster, is_rigid_set, is_separate, is_sparse,
+}
 
 pub proof fn has_two(set: Nodes, a: Int, b: Int) {
   require set.has(a), set.has(b), a != b
@@ -55,6 +57,22 @@ pub proof fn strict_subset_is_smaller(inner: Nodes, outer: Nodes) {
     if outer.has(node) and not inner.has(node) { inner.size() < outer.size() }
   } by {
     prove outer.without(node).has_all(inner)
+  }
+}
+
+// Nodes that no bar joins to a set can at least slide, so together they're two bars short of rigid.
+pub proof fn separate_nodes_add_freedom(bars: [Bar], set: Nodes, larger: Nodes) {
+  require is_sparse(bars), every bar in bars { bar.a != bar.b }
+  require is_separate(bars, set), set.size() >= 2, larger.has_all(set)
+  claim set.has_all(larger) or held(bars, larger) <= 2 * larger.size() - 5
+
+  if not set.has_all(larger) {
+    spec rest = larger.difference(set)
+    strict_subset_is_smaller(set, larger)
+    prove larger.intersection(set).has_all(set) and set.has_all(larger.intersection(set))
+    prove rest.size() == larger.size() - set.size()
+    prove held(bars, larger) <= held(bars, set) + held(bars, rest)
+    if bars.first_where(each => holds(rest, each)) is some(bar) { has_two(rest, bar.a, bar.b) }
   }
 }
 
