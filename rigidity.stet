@@ -32,6 +32,14 @@ BarError is Shown {
   }
 }
 
+// Whether this is the error for a bar. It names the first end that's missing, if either is.
+pub spec fn is_error_for(error: BarError, bar: Bar, node_count: Int) -> Bool {
+  match error {
+    :no_such_node(node) => [bar.a, bar.b].first_where(end => end < 0 or end >= node_count) == node
+    :same_node(node) => bar.a == node and bar.b == node and 0 <= node < node_count
+  }
+}
+
 // A redundant bar comes with the nodes of the overbraced set responsible, in ascending order.
 pub type Verdict = accepted | redundant(List<Int>)
 
@@ -49,9 +57,14 @@ pub fn Framework.new(node_count: Size = 0) -> Framework {
   Framework { game: Game.new(node_count), spare: [] }
 }
 
-// Returns a framework with these bars, added in order.
+// Returns a framework with these bars, added in order. It fails with the first bad bar's error.
 pub fn Framework.of(node_count: Size, given: [Bar]) -> Framework fails BarError {
   claim fails == any bar in given { not fits(bar, node_count) }
+  claim if fails error {
+    given.first_where(each => not fits(each, node_count)) is some(bar)
+      and is_error_for(error, bar, node_count)
+  }
+
   claim if succeeds {
     result.node_count() == node_count and is_permutation(result.all_bars(), given)
   }
@@ -88,7 +101,10 @@ pub fn Framework.add_bar(edit self, a: Int, b: Int) -> Verdict fails BarError {
   spec bar = Bar { a, b }
 
   claim fails == not fits(bar, @node_count()), @node_count() == old @node_count()
-  claim if fails { identical(self, old self) }
+  claim if fails error {
+    is_error_for(error, bar, @node_count()) and identical(self, old self)
+  }
+
   claim if succeeds {
     match result {
       :accepted => not fixes(old @accepted(), bar)
@@ -112,6 +128,10 @@ pub fn Framework.overbraced_set(edit self, a: Int, b: Int) -> List<Int>? fails B
 
   claim fails == not fits(bar, @node_count()), @node_count() == old @node_count()
   claim @accepted() == old @accepted(), @redundant() == old @redundant()
+  claim if fails error {
+    is_error_for(error, bar, @node_count()) and identical(self, old self)
+  }
+
   claim if succeeds {
     match result {
       some(nodes) => is_overbraced_set(@accepted(), bar, SpecSet.of(nodes)) and is_ascending(nodes)

@@ -46,5 +46,29 @@ test "a bar needs two different nodes of the framework" {
   expect framework_of(2, [(0, 1), (1, 2)]) fails :no_such_node(2)
 }
 
+test "every call names the first missing end, even of a bar from a node to itself" {
+  (a, b, missing) = each(
+    (4, 5, 4),
+    (5, 4, 5),
+    (-1, 4, -1),
+    (4, -1, 4),
+    (4, 4, 4),
+    (-1, -1, -1),
+    (3, Int.max_value(), Int.max_value()),
+    (Int.min_value(), 3, Int.min_value()),
+  )
+  var framework = square()
+  expect framework.add_bar(a, b) fails :no_such_node(missing)
+  expect framework.overbraced_set(a, b) fails :no_such_node(missing)
+  expect framework_of(4, [(a, b)]) fails :no_such_node(missing)
+}
+
+test "a list with two bad bars fails with the first one's error" {
+  expect framework_of(3, [(0, 1), (2, 2), (0, 3)]) fails :same_node(2)
+  expect framework_of(3, [(0, 1), (0, 3), (2, 2)]) fails :no_such_node(3)
+  expect framework_of(3, [(0, 4), (0, 1), (3, 0)]) fails :no_such_node(4)
+  expect framework_of(0, [(0, 0), (1, 1)]) fails :no_such_node(0)
+}
+
 expect "{BarError.no_such_node(4)}" == "the framework has no node 4"
 expect "{BarError.same_node(2)}" == "a bar can't join node 2 to itself"
