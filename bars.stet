@@ -31,7 +31,7 @@ pub spec fn has_link(links: [List<Link>], node: Int, index: Int) -> Bool {
 }
 
 // Returns the links of each node.
-pub fn links_by_node(node_count: Size, bars: [Bar]) -> List<List<Link>> {
+internal fn links_by_node(node_count: Size, bars: [Bar]) -> List<List<Link>> {
   proved require every bar in bars { 0 <= bar.a < node_count and 0 <= bar.b < node_count }
   claim result.size == node_count, are_links_of(result, bars), has_links_for(result, bars)
 

@@ -15,7 +15,7 @@ import ./pebbles { Game }
 import ./proofs/rigid_sets { has_two, separate_nodes_add_freedom }
 import ./queue { Queue }
 
-pub fn suggest_bars(take game: Game) -> List<Bar> {
+internal fn suggest_bars(take game: Game) -> List<Bar> {
   proved require is_sparse(game.accepted)
   spec node_count = (old game).node_count()
   claim is_sparse(old game.accepted + result), every bar in result { fits(bar, node_count) }

@@ -14,7 +14,7 @@ import ./proofs/rigid_sets { cluster_swallows, has_two, rigid_sets_merge, strict
 pub data Hinge { node: Int, clusters: List<Int> }
 
 // Returns the clusters. They're sorted, so that the list doesn't show what order the bars came in.
-pub fn find_clusters(take game: Game) -> List<List<Int>> {
+internal fn find_clusters(take game: Game) -> List<List<Int>> {
   proved require is_sparse(game.accepted)
   claim lists_every_cluster(old game.accepted, (old game).node_count(), result)
   claim every nodes in result {
@@ -144,7 +144,7 @@ pub spec fn lists_every_hinge(clusters: [List<Int>], node_count: Int, hinges: [H
 }
 
 // Returns the nodes that are in more than one of the clusters, in ascending order.
-pub fn find_hinges(node_count: Size, clusters: [List<Int>]) -> List<Hinge> {
+internal fn find_hinges(node_count: Size, clusters: [List<Int>]) -> List<Hinge> {
   proved require every cluster in clusters {
     is_ascending(cluster) and every node in cluster { 0 <= node < node_count }
   }

@@ -5,11 +5,11 @@ import ./bars { Bar, connects }
 
 pub type Nodes = SpecSet<Int>
 
-pub spec fn first_nodes(count: Int) -> Nodes {
-  claim result.size() == max(count, 0), every node: Int { result.has(node) == (0 <= node < count) }
+pub spec fn first_nodes(count: Size) -> Nodes {
+  claim result.size() == count, every node: Int { result.has(node) == (0 <= node < count) }
   decreases count
 
-  if count <= 0 { SpecSet<Int>() } else { first_nodes(count - 1).with_key(count - 1) }
+  if count == 0 { SpecSet<Int>() } else { first_nodes(count - 1).with_key(count - 1) }
 }
 
 pub spec fn holds(set: Nodes, bar: Bar) -> Bool { set.has(bar.a) and set.has(bar.b) }
@@ -46,11 +46,9 @@ pub spec fn lists_cluster(bars: [Bar], node_count: Int, nodes: [Int]) -> Bool {
 
 // Whether these are all the clusters, once each and in ascending order.
 pub spec fn lists_every_cluster(bars: [Bar], node_count: Int, clusters: [List<Int>]) -> Bool {
-  clusters.strictly_sorted((x, y) => x < y)
-    and (every nodes in clusters { lists_cluster(bars, node_count, nodes) })
-    and every nodes: List<Int> {
-      if lists_cluster(bars, node_count, nodes) { clusters.has(nodes) }
-    }
+  clusters.strictly_sorted((x, y) => x < y) and every nodes: List<Int> {
+    clusters.has(nodes) == lists_cluster(bars, node_count, nodes)
+  }
 }
 
 // The positions of the clusters that have a node.

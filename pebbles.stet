@@ -135,7 +135,7 @@ pub type Game { pub readonly accepted: List<Bar>, pebbles: List<Pebbles>, search
   claim accounts_for(@pebbles, @accepted)
   claim every bar in @accepted { fits(bar, @pebbles.size) }
 
-pub fn Game.new(node_count: Size) -> Game {
+internal fn Game.new(node_count: Size) -> Game {
   Game {
     accepted: [],
     pebbles: List.filled(node_count, Pebbles {}),
@@ -143,15 +143,15 @@ pub fn Game.new(node_count: Size) -> Game {
   }
 }
 
-pub fn Game.node_count(self) -> Size { @pebbles.size }
+internal fn Game.node_count(self) -> Size { @pebbles.size }
 
-pub fn Game.add_node(edit self) {
+internal fn Game.add_node(edit self) {
   @pebbles.push(Pebbles {})
   @search.is_visited.push(false)
 }
 
 // Accepts a bar between two different nodes if four pebbles can be gathered at its ends.
-pub fn Game.offer(edit self, a: Size, b: Size) -> Bool {
+internal fn Game.offer(edit self, a: Size, b: Size) -> Bool {
   proved require fits(Bar { a, b }, @node_count()), is_sparse(@accepted)
   claim @accepted == if result { old @accepted + [Bar { a, b }] } else { old @accepted }
   claim is_sparse(@accepted), @node_count() == old @node_count()
@@ -178,7 +178,7 @@ fn Game.accept(edit self, a: Size, b: Size) {
 
 // Fetches as many pebbles as it can to two different nodes, and returns whether they got all four.
 // If they didn't, the search has reached just the smallest rigid set that has them both.
-pub fn Game.gather(edit self, a: Size, b: Size) -> Bool {
+internal fn Game.gather(edit self, a: Size, b: Size) -> Bool {
   proved require fits(Bar { a, b }, @node_count()), is_sparse(@accepted)
   claim @accepted == old @accepted, @node_count() == old @node_count()
   claim result == not fixes(@accepted, Bar { a, b })
@@ -207,7 +207,7 @@ pub fn Game.gather(edit self, a: Size, b: Size) -> Bool {
 }
 
 // Starts a rigid set that has just the two ends of an accepted bar.
-pub fn Game.reach_ends(edit self, a: Size, b: Size) {
+internal fn Game.reach_ends(edit self, a: Size, b: Size) {
   proved require fits(Bar { a, b }, @node_count()), is_sparse(@accepted)
   proved require @accepted.has(Bar { a, b })
   claim @has_rigid_set(), holds(@reached(), Bar { a, b })
@@ -222,7 +222,7 @@ pub fn Game.reach_ends(edit self, a: Size, b: Size) {
 
 // Returns whether a node is rigidly attached to the set, and if so adds it, along with the nodes
 // that hold it in place. If it isn't, it's left with a free pebble.
-pub fn Game.absorb(edit self, node: Size) -> Bool {
+internal fn Game.absorb(edit self, node: Size) -> Bool {
   proved require @has_rigid_set(), node < @node_count()
   claim @has_rigid_set(), @follows(old self), @accepted == old @accepted
   claim result == @reached().has(node)
@@ -244,7 +244,7 @@ pub fn Game.absorb(edit self, node: Size) -> Bool {
 }
 
 // Frees both pebbles of a node that no path of bars joins to the set.
-pub fn Game.loosen(edit self, node: Size) {
+internal fn Game.loosen(edit self, node: Size) {
   proved require @has_rigid_set(), node < @node_count(), not @reached().has(node)
   proved require is_separate(@accepted, @reached())
   claim @has_rigid_set(), @follows(old self), @accepted == old @accepted
@@ -259,7 +259,7 @@ pub fn Game.loosen(edit self, node: Size) {
 
 // Accepts a bar from a loose node to a member of the set. The node's other pebble has to be free,
 // or to cover a bar to another member, and in that case the node joins the set.
-pub fn Game.tie(edit self, node: Size, anchor: Size) {
+internal fn Game.tie(edit self, node: Size, anchor: Size) {
   proved require @has_rigid_set(), not @reached().has(node), @reached().has(anchor)
   proved require @has_both_pebbles(node)
     or any member in @reached().keys() { member != anchor and @hangs_from(node, member) }
@@ -344,14 +344,14 @@ pub spec fn Game.follows(self, earlier: Game) -> Bool {
     and @reached().has_all(earlier.reached())
 }
 
-pub fn Game.has_reached(self, node: Size) -> Bool {
+internal fn Game.has_reached(self, node: Size) -> Bool {
   proved require node < @node_count()
   claim result == @reached().has(node)
 
   @search.is_visited[node]
 }
 
-pub fn Game.reached_count(self) -> Size {
+internal fn Game.reached_count(self) -> Size {
   claim result == @reached().size(), result <= @node_count()
 
   proof pigeonhole_in_range(@search.visits, visit => visit.node, 0, @node_count())
@@ -361,7 +361,7 @@ pub fn Game.reached_count(self) -> Size {
 
 // Returns one of the nodes that the last search reached, counting in the order that it came to
 // them.
-pub fn Game.reached_node(self, at: Size) -> Size {
+internal fn Game.reached_node(self, at: Size) -> Size {
   proved require at < @reached_count()
   claim result == @member(at), @reached().has(result), result < @node_count()
 
@@ -369,7 +369,7 @@ pub fn Game.reached_node(self, at: Size) -> Size {
 }
 
 // Returns the nodes that the last search reached, in ascending order.
-pub fn Game.reached_nodes(self) -> List<Int> {
+internal fn Game.reached_nodes(self) -> List<Int> {
   claim SpecSet.of(result) == @reached(), result.size == @reached().size(), is_ascending(result)
   claim every node in result { 0 <= node < @node_count() }
 

@@ -7,19 +7,19 @@ pub type Queue { pub readonly nodes: List<Int>, is_queued: List<Bool> }
   }
   claim @nodes.all_distinct(node => node)
 
-pub fn Queue.new(node_count: Size) -> Queue {
+internal fn Queue.new(node_count: Size) -> Queue {
   Queue { nodes: [], is_queued: List.filled(node_count, false) }
 }
 
 pub spec fn Queue.node_count(self) -> Int { @is_queued.size }
 
-pub fn Queue.has(self, node: Int) -> Bool {
+internal fn Queue.has(self, node: Int) -> Bool {
   claim result == @nodes.has(node)
 
   @is_queued.get(node) == true
 }
 
-pub fn Queue.add(edit self, node: Int) {
+internal fn Queue.add(edit self, node: Int) {
   proved require 0 <= node < @node_count()
   claim @nodes == if (old @nodes).has(node) { old @nodes } else { old @nodes + [node] }
   claim @node_count() == old @node_count()

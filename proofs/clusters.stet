@@ -88,8 +88,12 @@ proof fn settled_set_is_cluster(
 }
 
 // Each cluster holds a bar, and no bar is in two clusters, so clusters that hold every bar are all.
-proof fn placed_bars_cover_clusters(bars: [Bar], node_count: Int, clusters: [List<Int>]) {
+proof fn placed_bars_cover_clusters(bars: [Bar], node_count: Size, clusters: [List<Int>]) {
   require is_sparse(bars), every bar in bars { bar.a != bar.b }
+  require every nodes in clusters {
+    every node in nodes { 0 <= node < node_count }
+  }
+
   require every nodes in clusters { nodes.size >= 2 and lists_cluster(bars, node_count, nodes) }
   require every bar in bars {
     any nodes in clusters { holds(SpecSet.of(nodes), bar) }

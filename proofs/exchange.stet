@@ -110,7 +110,7 @@ proof fn stiffer_cover(ours: [Bar], theirs: [Bar], set: Nodes) {
   }
 }
 
-pub proof fn replacement_is_no_smaller(ours: [Bar], theirs: [Bar], node_count: Int) {
+pub proof fn replacement_is_no_smaller(ours: [Bar], theirs: [Bar], node_count: Size) {
   require replaces(ours, theirs), every bar in theirs { fits(bar, node_count) }
   claim ours.size >= theirs.size
 

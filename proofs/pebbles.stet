@@ -266,7 +266,7 @@ proof fn separate_node_has_both_pebbles(
   )
 }
 
-proof fn bar_has_arrow(pebbles: [Pebbles], bars: [Bar], a: Int, b: Int) {
+proof fn bar_has_arrow(pebbles: [Pebbles], bars: [Bar], a: Size, b: Size) {
   require accounts_for(pebbles, bars),
     every bar in bars { fits(bar, pebbles.size) },
     joins(bars, a, b)
@@ -279,9 +279,9 @@ proof fn bar_has_arrow(pebbles: [Pebbles], bars: [Bar], a: Int, b: Int) {
   no_arrow_loops(pebbles, bars, b)
 }
 
-proof fn no_arrow_loops(pebbles: [Pebbles], bars: [Bar], node: Int) {
+proof fn no_arrow_loops(pebbles: [Pebbles], bars: [Bar], node: Size) {
   require accounts_for(pebbles, bars), every bar in bars { fits(bar, pebbles.size) }
-  require 0 <= node < pebbles.size
+  require node < pebbles.size
   claim not pebbles[node].points_to(node)
 
   spec alone = SpecSet<Int>().with_key(node)
