@@ -77,6 +77,20 @@ pub spec fn fixes(bars: [Bar], bar: Bar) -> Bool {
   any set: Nodes { is_rigid_set(bars, set) and holds(set, bar) }
 }
 
+// Taking bars in order, each is accepted unless those accepted before it already fix its length.
+pub spec fn accepted_of(given: [Bar]) -> [Bar] {
+  last = given.last() else return []
+  earlier = accepted_of(given[..given.size - 1])
+  if fixes(earlier, last) { earlier } else { earlier + [last] }
+}
+
+// The other bars, in order.
+pub spec fn redundant_of(given: [Bar]) -> [Bar] {
+  last = given.last() else return []
+  earlier = given[..given.size - 1]
+  redundant_of(earlier) + if fixes(accepted_of(earlier), last) { [last] } else { [] }
+}
+
 // Whether a set is rigid and has both ends of a bar, and lies inside every other such set.
 pub spec fn is_overbraced_set(bars: [Bar], bar: Bar, set: Nodes) -> Bool {
   is_rigid_set(bars, set) and holds(set, bar) and every other: Nodes {

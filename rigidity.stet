@@ -11,8 +11,8 @@ import ./bars
 import ./bracing { suggest_bars }
 import ./clusters { find_clusters, find_hinges, lists_every_hinge }
 import ./counting {
-  first_nodes, fits, fixes, held, is_ascending, is_rigid_set, is_overbraced_set, is_sparse,
-  lists_every_cluster,
+  accepted_of, first_nodes, fits, fixes, held, is_ascending, is_rigid_set, is_overbraced_set,
+  is_sparse, lists_every_cluster, redundant_of,
 }
 import ./pebbles { Game }
 import ./proofs/rigid_sets { fixed_stays_fixed }
@@ -69,10 +69,16 @@ pub fn Framework.of(node_count: Size, given: [Bar]) -> Framework fails BarError 
     result.node_count() == node_count and is_permutation(result.all_bars(), given)
   }
 
+  claim if succeeds {
+    result.accepted() == accepted_of(given) and result.redundant() == redundant_of(given)
+  }
+
   var framework = Framework.new(node_count)
   for at, bar in given {
     invariant framework.node_count() == node_count,
       is_permutation(framework.all_bars(), given[..at])
+    invariant framework.accepted() == accepted_of(given[..at]),
+      framework.redundant() == redundant_of(given[..at])
 
     _ = framework.place(bar)
   }

@@ -1,5 +1,5 @@
 import rigidity { Bar, BarError, Framework }
-import ./shapes { bars_of, bow_tie, framework_of, square, utility_graph }
+import ./shapes { bars_of, bow_tie, framework_of, random_bars, square, utility_graph }
 
 test "a square flexes until it has a diagonal, and a second diagonal is redundant" {
   var framework = square()
@@ -35,6 +35,21 @@ test "no nodes or one node is rigid, and each further node adds freedom" {
 test "a bar that's given again is redundant, whichever way round" {
   framework = framework_of(3, [(0, 1), (0, 1), (1, 0)])
   expect framework.redundant() == bars_of([(0, 1), (1, 0)])
+}
+
+test "of a square's two diagonals in a list, the later one is redundant" {
+  (first, second) = each(((0, 2), (1, 3)), ((1, 3), (0, 2)))
+  framework = framework_of(4, [(3, 0), first, (1, 2), (0, 1), (2, 3), second])
+  expect framework.accepted() == bars_of([(3, 0), first, (1, 2), (0, 1), (2, 3)])
+  expect framework.redundant() == bars_of([second])
+}
+
+test "a list of bars is taken as if they were added one by one" (count: u8, seed: u32) {
+  bars = random_bars(30, count, seed)
+  var stepwise = Framework.new(30)
+  for bar in bars { _ = stepwise.add_bar(bar.a, bar.b) }
+  whole = Framework.of(30, bars)
+  expect whole.accepted() == stepwise.accepted() and whole.redundant() == stepwise.redundant()
 }
 
 test "a bar needs two different nodes of the framework" {
