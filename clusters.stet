@@ -8,7 +8,9 @@ import ./counting {
   lists_cluster, lists_every_cluster, positions_with,
 }
 import ./pebbles { Game }
-import ./proofs/rigid_sets { cluster_swallows, has_two, rigid_sets_merge, strict_subset_is_smaller }
+import ./proofs/rigid_sets {
+  cluster_swallows, has_two, rigid_sets_merge, same_set_same_list, strict_subset_is_smaller,
+}
 
 // A node that several clusters share, and their positions in the list of clusters.
 pub data Hinge { node: Int, clusters: List<Int> }

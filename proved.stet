@@ -1,7 +1,10 @@
 // Rules that compare several frameworks or calls. This file is only here for its proofs.
 
-import ./counting { Nodes, fixes, held, holds, is_sparse, joins }
+import ./counting {
+  Nodes, accepted_of, fits, fixes, held, holds, is_ascending, is_overbraced_set, is_sparse, joins,
+}
 import ./proofs/exchange { lists_agree, replacement_is_no_smaller, replaces }
+import ./proofs/rigid_sets { overbraced_set_stays, same_set_same_list }
 import ./rigidity { Bar, BarError, Framework }
 
 // Whether two frameworks have the same nodes and bars, whatever their order, direction or repeats.
@@ -45,6 +48,63 @@ pub proof fn order_changes_no_cluster(one: Framework, other: Framework) {
 proof fn either_will_do(one: Framework, other: Framework) {
   require are_same_graph(one, other)
   claim replaces(one.accepted(), other.accepted())
+}
+
+// Each call that can edit a framework.
+pub type Call = add_node | add_bar(Bar) | overbraced_set(Bar)
+
+// Whatever calls follow a redundant bar, and even if some fail, its set is the one that it came
+// with.
+pub fn later_calls_keep_the_set(take framework: Framework, bar: Bar, calls: [Call]) -> Bool
+    fails BarError {
+  claim if fits(bar, (old framework).node_count()) { succeeds and result }
+
+  :redundant(nodes) = framework.add_bar(bar.a, bar.b) else return true
+  for call in calls {
+    invariant (old framework).accepted().is_prefix_of(framework.accepted())
+    invariant fits(bar, framework.node_count())
+
+    match call {
+      :add_node => _ = framework.add_node()
+      :add_bar(other) => _ = framework.add_bar(other.a, other.b) catch _ {}
+      :overbraced_set(other) => _ = framework.overbraced_set(other.a, other.b) catch _ {}
+    }
+  }
+
+  has_set(edit framework, bar, nodes, proof_only((old framework).accepted()))
+}
+
+// A caller of Framework.of can ask for the set that add_bar would have returned at a bar's turn.
+pub fn a_list_keeps_each_set(node_count: Size, given: [Bar], at: Size) -> Bool fails BarError {
+  require at < given.size
+  claim if every bar in given { fits(bar, node_count) } { succeeds and result }
+
+  var partial = Framework.of(node_count, given[..at]), whole = Framework.of(node_count, given)
+  :redundant(nodes) = partial.add_bar(given[at].a, given[at].b) else return true
+  proof accepted_only_grows(given, at)
+  has_set(edit whole, given[at], nodes, proof_only(partial.accepted()))
+}
+
+// Asks for the overbraced set of a bar, which had these nodes when there were only the earlier
+// bars.
+fn has_set(edit framework: Framework, bar: Bar, nodes: [Int], earlier: ProofOnly<List<Bar>>) -> Bool
+    fails BarError {
+  proved require earlier.is_prefix_of(framework.accepted()), fits(bar, framework.node_count())
+  proved require is_overbraced_set(earlier, bar, SpecSet.of(nodes)), is_ascending(nodes)
+  claim succeeds and result
+
+  proof overbraced_set_stays(earlier, framework.accepted()[earlier.size..], bar, SpecSet.of(nodes))
+  asked = framework.overbraced_set(bar.a, bar.b) else return false
+  proof same_set_same_list(asked, nodes)
+  asked == nodes
+}
+
+proof fn accepted_only_grows(given: [Bar], count: Int) {
+  require 0 <= count <= given.size
+  claim accepted_of(given[..count]).is_prefix_of(accepted_of(given))
+  decreases given.size
+
+  if count < given.size { accepted_only_grows(given[..given.size - 1], count) }
 }
 
 // Adds the suggested bars in the order that any swaps leave them, and returns the freedom after

@@ -109,11 +109,3 @@ proof fn placed_bars_cover_clusters(bars: [Bar], node_count: Size, clusters: [Li
     }
   }
 }
-
-proof fn same_set_same_list(one: [Int], other: [Int]) {
-  require is_ascending(one), is_ascending(other)
-  require SpecSet.of(one).has_all(SpecSet.of(other)), SpecSet.of(other).has_all(SpecSet.of(one))
-  claim one == other
-
-  same_members_sorted(one, other, (x, y) => x < y)
-}

@@ -2,7 +2,8 @@
 
 import ../bars { Bar }
 import ../counting {
-  Nodes, fits, fixes, held, holds, is_cluster, is_rigid_set, is_separate, is_sparse,
+  Nodes, fits, fixes, held, holds, is_ascending, is_cluster, is_overbraced_set, is_rigid_set,
+  is_separate, is_sparse,
 }
 
 pub proof fn has_two(set: Nodes, a: Int, b: Int) {
@@ -15,11 +16,11 @@ pub proof fn held_grows(bars: [Bar], inner: Nodes, outer: Nodes) {
   claim held(bars, inner) <= held(bars, outer)
 }
 
-// Two rigid sets that share two nodes are rigid together.
+// Two rigid sets that share two nodes are rigid together, and so is what they share.
 pub proof fn rigid_sets_merge(bars: [Bar], one: Nodes, other: Nodes) {
   require is_sparse(bars), is_rigid_set(bars, one), is_rigid_set(bars, other)
   require one.intersection(other).size() >= 2
-  claim is_rigid_set(bars, one.union(other))
+  claim is_rigid_set(bars, one.union(other)), is_rigid_set(bars, one.intersection(other))
 
   prove held(bars, one) + held(bars, other)
     <= held(bars, one.union(other)) + held(bars, one.intersection(other))
@@ -94,4 +95,30 @@ pub proof fn fixed_stays_fixed(bars: [Bar], added: Bar) {
   claim fixes(bars + [added], added)
 
   ends_are_rigid(bars + [added], added)
+}
+
+// A rigid set has no room for later bars, so they can't make a smaller one inside it.
+pub proof fn overbraced_set_stays(bars: [Bar], later: [Bar], bar: Bar, set: Nodes) {
+  require is_sparse(bars + later), is_overbraced_set(bars, bar, set), bar.a != bar.b
+  claim is_overbraced_set(bars + later, bar, set)
+
+  prove held(later, set) == 0
+  prove every other: Nodes {
+    if is_rigid_set(bars + later, other) and holds(other, bar) { other.has_all(set) }
+  } by {
+    // What the two sets share is rigid, and was so before the later bars came.
+    spec shared = set.intersection(other)
+    has_two(shared, bar.a, bar.b)
+    rigid_sets_merge(bars + later, set, other)
+    held_grows(later, shared, set)
+    prove is_rigid_set(bars, shared)
+  }
+}
+
+pub proof fn same_set_same_list(one: [Int], other: [Int]) {
+  require is_ascending(one), is_ascending(other)
+  require SpecSet.of(one).has_all(SpecSet.of(other)), SpecSet.of(other).has_all(SpecSet.of(one))
+  claim one == other
+
+  same_members_sorted(one, other, (x, y) => x < y)
 }

@@ -69,6 +69,17 @@ test "dense frameworks agree with the model, and later bars change no overbraced
   }
 }
 
+test "each redundant bar of a long list has the set that it would have come with" (seed: u32) {
+  bars = random_bars(100, 300, seed)
+  var stepwise = Framework.new(100), whole = Framework.of(100, bars)
+  for bar in bars {
+    if stepwise.add_bar(bar.a, bar.b) is :redundant(nodes) {
+      expect whole.overbraced_set(bar.a, bar.b) == nodes
+      expect whole.overbraced_set(bar.b, bar.a) == nodes
+    }
+  }
+}
+
 fn fits(model: Model, a: Int, b: Int) -> Bool {
   a != b and 0 <= min(a, b) and max(a, b) < model.node_count
 }
