@@ -42,8 +42,29 @@ test "in a connected framework, a suggestion's ends have a neighbor in common" (
   var bars = List.filled_by(39, i => Bar { a: i + 1, b: rng.below(i + 1) })
   bars.append(random_bars(40, rng.below(50), seed))
   rng.shuffle(edit bars)
+  expect_common_neighbors(40, bars)
+}
+
+test "a suggestion's ends have a neighbor in common in every connected graph of five nodes" {
+  connected = graphs_of(5).filter(bars => is_connected(5, bars))
+  expect connected.size == 728
+  for bars in connected { expect_common_neighbors(5, bars) }
+}
+
+fn is_connected(node_count: Size, bars: [Bar]) -> Bool {
+  var reached = Set.of([0])
+  for _ in 0..node_count {
+    for bar in bars {
+      if reached.has(bar.a) or reached.has(bar.b) { reached.extend([bar.a, bar.b]) }
+    }
+  }
+
+  reached.size == node_count
+}
+
+fn expect_common_neighbors(node_count: Size, bars: [Bar]) {
   joined = Set.of(bars.flat_map(bar => [(bar.a, bar.b), (bar.b, bar.a)]))
-  for bar in Framework.of(40, bars).suggested_bars() {
+  for bar in Framework.of(node_count, bars).suggested_bars() {
     expect joined.any(((a, middle)) => a == bar.a and joined.has((middle, bar.b)))
   }
 }
