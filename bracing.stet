@@ -12,7 +12,7 @@ part proofs/bracing
 import ./bars { Bar, Link, are_links_of, has_link, links_by_node }
 import ./counting { fits, held, is_separate, is_sparse, joins }
 import ./pebbles { Game }
-import ./proofs/rigid_sets { has_two, separate_nodes_add_freedom }
+import ./proofs/rigid_sets { separate_nodes_add_freedom }
 import ./queue { Queue }
 
 internal fn suggest_bars(take game: Game) -> List<Bar> {
@@ -40,7 +40,8 @@ internal fn suggest_bars(take game: Game) -> List<Bar> {
   // Any node that's left is in a piece that no bar joins to the rigid set.
   for node in 0..game.node_count() {
     invariant every done in 0..node { game.reached().has(done) }
-    invariant has_members_of(queue, game), has_unlinked_bars(queue, links, game.accepted)
+
+    // Each piece that was begun has been walked to its end.
     invariant has_neighbors(queue, links, queue.nodes.size)
 
     if game.has_reached(node) { continue }

@@ -29,7 +29,6 @@ internal fn find_clusters(take game: Game) -> List<List<Int>> {
   // Each bar is in exactly one cluster, so each that isn't placed yet starts a new one.
   var clusters = List<List<Int>>(), is_placed = List.filled(bars.size, false)
   for index, bar in bars {
-    invariant game.accepted == bars, game.node_count() == links.size, is_placed.size == bars.size
     invariant every nodes in clusters { nodes.size >= 2 and lists_cluster(bars, links.size, nodes) }
     invariant clusters.all_distinct(nodes => nodes)
     invariant every nodes in clusters {
@@ -53,14 +52,10 @@ internal fn find_clusters(take game: Game) -> List<List<Int>> {
   // A node without bars is a cluster of its own.
   for node, own_links in links {
     invariant every nodes in clusters {
-      every each in nodes { 0 <= each < links.size }
-    }
-
-    invariant clusters.all_distinct(nodes => nodes)
-    invariant every nodes in clusters {
       lists_cluster(bars, links.size, nodes) and (nodes.size >= 2 or nodes[0] < node)
     }
 
+    // Only the lone nodes from here on are still to be listed.
     invariant every nodes: List<Int> {
       if lists_cluster(bars, links.size, nodes) and (nodes.size != 1 or nodes[0] < node) {
         clusters.has(nodes)

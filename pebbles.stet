@@ -109,6 +109,8 @@ fn Search.reverse_path(self, edit pebbles: [Pebbles], end: Size, from: ProofOnly
   var at = end
   while @visits[at].parent is some(parent) {
     invariant @has_paths(pebbles, from, at)
+
+    // The free pebble has come as far as this visit.
     invariant moves_pebble(old pebbles, pebbles, @visits[end].node, @visits[at].node)
     decreases at
 

@@ -18,10 +18,12 @@ pub proof fn order_changes_no_freedom(one: Framework, other: Framework) {
   require are_same_graph(one, other)
   claim one.freedom() == other.freedom()
 
-  // Each one's accepted bars fix all of the other's, so neither has more of them.
+  // One's accepted bars fix all of the other's, so it has no fewer of them.
   either_will_do(one, other)
-  either_will_do(other, one)
   replacement_is_no_smaller(one.accepted(), other.accepted(), one.node_count())
+
+  // The same goes the other way round.
+  either_will_do(other, one)
   replacement_is_no_smaller(other.accepted(), one.accepted(), one.node_count())
 }
 
@@ -37,9 +39,7 @@ pub proof fn order_changes_no_cluster(one: Framework, other: Framework) {
     }
 
     // The same goes the other way round, and there's only one way to sort them.
-    prove every nodes in theirs { ours.has(nodes) } by {
-      lists_agree(other.accepted(), one.accepted(), one.node_count(), nodes)
-    }
+    prove every nodes in theirs { ours.has(nodes) }
 
     same_members_sorted(ours, theirs, (x, y) => x < y)
   }
@@ -61,9 +61,6 @@ pub fn later_calls_keep_the_set(take framework: Framework, bar: Bar, calls: [Cal
 
   :redundant(nodes) = framework.add_bar(bar.a, bar.b) else return true
   for call in calls {
-    invariant (old framework).accepted().is_prefix_of(framework.accepted())
-    invariant fits(bar, framework.node_count())
-
     match call {
       :add_node => _ = framework.add_node()
       :add_bar(other) => _ = framework.add_bar(other.a, other.b) catch _ {}
@@ -120,7 +117,6 @@ pub fn freedom_after_each(take framework: Framework, swaps: [(Size, Size)]) -> L
 
   var freedoms = List<Int>()
   for at, bar in order {
-    invariant framework.node_count() == (old framework).node_count(), freedoms.size == at
     invariant framework.accepted() == (old framework).accepted() + order[..at]
     invariant every done, freedom in freedoms { freedom == order.size - done - 1 }
 

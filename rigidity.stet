@@ -77,8 +77,6 @@ pub fn Framework.of(node_count: Size, given: [Bar]) -> Framework fails BarError 
   for at, bar in given {
     invariant framework.node_count() == node_count,
       is_permutation(framework.all_bars(), given[..at])
-    invariant framework.accepted() == accepted_of(given[..at]),
-      framework.redundant() == redundant_of(given[..at])
 
     _ = framework.place(bar)
   }

@@ -35,7 +35,5 @@ proof fn walked_set_is_separate(game: Game, links: [List<Link>], queue: Queue) {
   claim is_separate(game.accepted, game.reached())
 
   spec walked = SpecSet.of(queue.nodes)
-  prove is_separate(game.accepted, walked)
-  has_two(walked, queue.nodes[0], queue.nodes[1])
   separate_nodes_add_freedom(game.accepted, walked, game.reached())
 }

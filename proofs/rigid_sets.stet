@@ -71,7 +71,6 @@ pub proof fn separate_nodes_add_freedom(bars: [Bar], set: Nodes, larger: Nodes) 
     spec rest = larger.difference(set)
     strict_subset_is_smaller(set, larger)
     prove larger.intersection(set).has_all(set) and set.has_all(larger.intersection(set))
-    prove rest.size() == larger.size() - set.size()
     prove held(bars, larger) <= held(bars, set) + held(bars, rest)
     if bars.first_where(each => holds(rest, each)) is some(bar) { has_two(rest, bar.a, bar.b) }
   }
@@ -102,7 +101,6 @@ pub proof fn overbraced_set_stays(bars: [Bar], later: [Bar], bar: Bar, set: Node
   require is_sparse(bars + later), is_overbraced_set(bars, bar, set), bar.a != bar.b
   claim is_overbraced_set(bars + later, bar, set)
 
-  prove held(later, set) == 0
   prove every other: Nodes {
     if is_rigid_set(bars + later, other) and holds(other, bar) { other.has_all(set) }
   } by {
@@ -111,7 +109,6 @@ pub proof fn overbraced_set_stays(bars: [Bar], later: [Bar], bar: Bar, set: Node
     has_two(shared, bar.a, bar.b)
     rigid_sets_merge(bars + later, set, other)
     held_grows(later, shared, set)
-    prove is_rigid_set(bars, shared)
   }
 }
 
