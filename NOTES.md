@@ -11,3 +11,9 @@
 3. The freedom count never depends on the order of the bars.
 4. The clusters are the largest sets of nodes that hold their shape, and never depend on the order of the bars.
 5. Each suggested bar removes one freedom, and together they make the framework rigid.
+6. A redundant bar's overbraced set never changes, and asking for a set changes no later answer.
+7. A list of bars gives the same framework as adding them one by one, or fails with the first bad bar's error.
+8. Every call ends, and none panics.
+
+## Other rules
+- The suggested bars depend only on the number of nodes and the list of accepted bars.

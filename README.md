@@ -25,13 +25,13 @@ demo/main.stet is a whole program, which `stet build demo/main.stet -o tmp/demo`
 | `add_node()`, `node_count()` | Adds a node and returns its number, or counts the nodes. |
 | `add_bar(a, b)` | Returns `:accepted`, or `:redundant(nodes)` with the overbraced set responsible. |
 | `accepted()`, `redundant()` | List the bars of each kind, in the order that they were added. |
-| `overbraced_set(a, b)` | Returns the smallest set that a bar overbraces or would overbrace, or none if that distance is still free. It adds no bar. |
+| `overbraced_set(a, b)` | Returns the smallest set that a bar overbraces or would overbrace, or none if that distance is still free. It adds no bar, and changes no later answer. For a redundant bar it always gives the same set, so you can ask after `Framework.of`. |
 | `freedom()`, `is_rigid()` | Counts the independent ways to flex, not counting sliding or turning the whole. A rigid framework has 0. |
 | `clusters()` | Returns the largest sets of nodes that hold their shape. A node without bars is a cluster of one. |
 | `hinges()` | Returns each node that clusters share, as `Hinge { node, clusters }`, with their positions in `clusters()`. |
 | `suggested_bars()` | Returns one new bar for each freedom. In a connected framework, each joins two nodes that have a neighbor in common. |
 
-Sets of nodes, clusters and hinges come in ascending order. A call that names a missing node, or the same node twice, fails with a `BarError` and changes nothing. A bar that's given again is redundant. Which bars are redundant, and which are suggested, does depend on the order: of a square's two diagonals, it's the later one that's spare. Bars can't be removed, so build a new framework from those that are left.
+Sets of nodes, clusters and hinges come in ascending order. A call that names a missing node, or the same node twice, fails with a `BarError` and changes nothing. That's `:no_such_node` with the first end that's missing, or else `:same_node`, and `Framework.of` fails with the error of its first bad bar. A bar that's given again is redundant. Which bars are redundant, and which are suggested, does depend on the order: of a square's two diagonals, it's the later one that's spare. Bars can't be removed, so build a new framework from those that are left.
 
 The answers are for points in general position. A special placement, such as three points in a line, can flex when the graph says that it's rigid. And rigid doesn't mean unique: two triangles that share a side can't flex, but one can be flipped over that side.
 
@@ -39,17 +39,21 @@ The answers are for points in general position. A special placement, such as thr
 Here a set of k nodes is *rigid* if it holds 2k − 3 accepted bars. counting.stet has the definitions. For frameworks of any size:
 - No set of k nodes, for k of two or more, holds over 2k − 3 accepted bars.
 - A bar is called redundant exactly when a rigid set already has both its ends. The overbraced set that comes with it is such a set, and lies inside every other.
-- A bar is refused exactly when it names a missing node or the same node twice, and then nothing changes.
+- That set never changes. `overbraced_set` gives it after any later calls, and after `Framework.of` it gives the set that `add_bar` would have returned at that bar's turn (proved.stet).
+- `Framework.of` takes the bars in the order given. Each is accepted unless those accepted before it already fix its length, and `accepted()` and `redundant()` keep that order.
+- A bar is refused exactly when it names a missing node or the same node twice, and then nothing changes. The error and its node are as described above, for `add_bar`, `overbraced_set` and `Framework.of`.
 - `clusters()` lists each largest rigid set and each node without bars, once each, and nothing else. `hinges()` lists just the nodes that are in two or more of them, each with its clusters.
 - Two frameworks with the same nodes and bars have the same freedom and the same list of clusters, whatever the bars' order, direction or repeats (proved.stet).
 - For n nodes, two or more, the freedom is 2n − 3 less the accepted bars. It's never negative, and `is_rigid()` is true exactly when all the nodes are one rigid set, or there are fewer than two.
 - Adding the suggested bars, in any order, lowers the freedom by one each time and ends at 0 (proved.stet).
-- No index is out of range, and no sum overflows.
+- Every call ends, and none panics: no index is out of range, no sum overflows, and neither `panic` in pebbles.stet can be reached. That doesn't cover running out of memory, or say how long a call takes.
+
+`stet add` still reports 2 calls of `panic` and 6 loops that may not terminate, since it counts them without the claims that rule them out. To have your own build prove it, write `claim never panics` and `claim terminates` in the function that calls the package, as test/prove-as-user.sh does. The lines `must not panic` and `must terminate` in your program are refused for these calls.
 
 ## What's only tested
 - That counting bars agrees with geometry. That's Laman's theorem, which isn't proved here. The tests compare verdicts, freedom, clusters, overbraced sets and suggestions with the rank of the rigidity matrix at random points, for 24 nodes. They also compare with a model that tries every set, on every graph of five nodes and on random ones of up to nine.
-- That `Framework.of` takes the bars in the order given, that later bars don't change an overbraced set, and that a suggestion's ends have a neighbor in common.
-- That every call ends, and that neither of the two checks on pebble counts in pebbles.stet ever panics. The proofs are about calls that return.
+- Which bars are suggested. That a suggestion's ends have a neighbor in common is tested on every connected graph of five nodes, and on random ones of 40. That `overbraced_set` and redundant bars change no suggestion is tested on random frameworks of 20 nodes.
+- The wording of the errors.
 
 ## Speed
 Memory is linear. A bar can take a search of the whole framework, so the time to build a heavily braced one grows with nodes times bars. These are the times that test/large.stet printed for square meshes. Its argument is the length of a side.
