@@ -16,3 +16,36 @@ test "every distance among 1,000 sensors, in random order, is taken in well unde
   framework = build_within(500ms, 1000, bars)
   expect framework.is_rigid() and framework.redundant().size == 499_500 - 1997
 }
+
+type GroupCount = Int where 1 <= it <= 4
+
+// Splits the nodes into groups, in each of which most pairs have a bar and a few have two. If the
+// groups are hinged, each shares a node with the next.
+fn dense_bars(node_count: Size, group_count: GroupCount, is_hinged: Bool, seed: Int) -> List<Bar> {
+  var rng = random.new(seed), bars = List<Bar>()
+  for group in 0..group_count {
+    first = group * node_count / group_count
+    end = min((group + 1) * node_count / group_count + Int(is_hinged), node_count)
+    for pair in all_bars(end - first) {
+      (a, b) = (first + pair.a, first + pair.b)
+      if rng.chance(0.8) { bars.push(Bar { a, b }) }
+      if rng.chance(0.1) { bars.push(Bar { a: b, b: a }) }
+    }
+  }
+
+  rng.shuffle(edit bars)
+  bars
+}
+
+test "a dense framework takes under a microsecond a bar, in any order" (
+  group_count: GroupCount,
+  is_hinged: Bool,
+  is_nearest_first: Bool,
+  seed: u32,
+) {
+  var bars = dense_bars(400, group_count, is_hinged, seed)
+  if is_nearest_first { bars.sort_by_int(bar => (bar.a - bar.b).abs()) }
+  framework = build_within(1us * bars.size, 400, bars)
+  expect framework.clusters().size == group_count
+  expect framework.freedom() == (group_count - 1) * if is_hinged { 1 } else { 3 }
+}
