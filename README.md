@@ -53,15 +53,18 @@ Here a set of k nodes is *rigid* if it holds 2k − 3 accepted bars. counting.st
 ## What's only tested
 - That counting bars agrees with geometry. That's Laman's theorem, which isn't proved here. The tests compare verdicts, freedom, clusters, overbraced sets and suggestions with the rank of the rigidity matrix at random points, for 24 nodes. They also compare with a model that tries every set, on every graph of five nodes and on random ones of up to nine.
 - Which bars are suggested. That a suggestion's ends have a neighbor in common is tested on every connected graph of five nodes, and on random ones of 40. That `overbraced_set` and redundant bars change no suggestion is tested on random frameworks of 20 nodes.
+- How long a call takes. The tests limit the work of `Framework.of` on dense frameworks of 400 and 1,000 nodes.
 - The wording of the errors.
 
 ## Speed
-Memory is linear. A bar can take a search of the whole framework, so the time to build a heavily braced one grows with nodes times bars. These are the times that test/large.stet printed for square meshes. Its argument is the length of a side.
+Memory is linear. A bar can take a search of the whole framework, so at worst the time to build one grows with nodes times bars. `Framework.of` skips the search for a bar inside a rigid set that it has already found, and takes every distance among 2,000 nodes, in random order, in 0.05 s. `add_bar` has to search out each redundant bar's set, so give a long list to `Framework.of`, and ask for just the sets that you need.
+
+These are the times that test/large.stet printed for square meshes. Its argument is the length of a side.
 
 | Mesh | Nodes | Bars | Built row by row | Built in random order |
 |-|-:|-:|-:|-:|
-| Triangles | 10,000 | 30,000 | 0.1 s | 0.7 s |
-| Twelve neighbors each | 10,000 | 59,000 | 0.4 s | 2.3 s |
-| Twelve neighbors each | 40,000 | 238,000 | 5 s | 27 s |
+| Triangles | 10,000 | 30,000 | 0.1 s | 0.1 s |
+| Twelve neighbors each | 10,000 | 59,000 | 0.3 s | 0.2 s |
+| Twelve neighbors each | 40,000 | 238,000 | 4.3 s | 2.3 s |
 
 Clusters and suggestions then took a few milliseconds. Their slowest case was a shuffled grid without diagonals, whose clusters took 1.7 s at 40,000 nodes. Both are worked out afresh on each call, and `hinges()` works out the clusters too.

@@ -8,6 +8,7 @@ must not panic
 must terminate
 
 import ./bars
+import ./bodies { Bodies }
 import ./bracing { suggest_bars }
 import ./clusters { find_clusters, find_hinges, lists_every_hinge }
 import ./counting {
@@ -73,12 +74,21 @@ pub fn Framework.of(node_count: Size, given: [Bar]) -> Framework fails BarError 
     result.accepted() == accepted_of(given) and result.redundant() == redundant_of(given)
   }
 
-  var framework = Framework.new(node_count)
+  var framework = Framework.new(node_count), bodies = Bodies.new(node_count)
   for at, bar in given {
     invariant framework.node_count() == node_count,
       is_permutation(framework.all_bars(), given[..at])
+    invariant bodies.node_count() == node_count,
+      bodies.are_below(at),
+      bodies.are_rigid(framework.accepted())
 
-    _ = framework.place(bar)
+    // No overbraced set is returned here, so a bar that's known to be redundant needs no search.
+    framework.check_ends(bar.a, bar.b)
+    if bodies.holds(bar) {
+      framework.spare.push(bar)
+    } else if not framework.place(bar) {
+      bodies.add(framework.game, at)
+    }
   }
 
   framework
@@ -121,6 +131,7 @@ pub fn Framework.add_bar(edit self, a: Int, b: Int) -> Verdict fails BarError {
     }
   }
 
+  @check_ends(a, b)
   if @place(Bar { a, b }) { :accepted } else { :redundant(@game.reached_nodes()) }
 }
 
@@ -187,8 +198,9 @@ pub fn Framework.suggested_bars(self) -> List<Bar> {
 }
 
 // Adds a bar, and returns whether it was accepted.
-fn Framework.place(edit self, bar: Bar) -> Bool fails BarError {
-  @check_ends(bar.a, bar.b)
+fn Framework.place(edit self, bar: Bar) -> Bool {
+  proved require fits(bar, @node_count())
+
   is_accepted = @game.offer(bar.a, bar.b)
   proof if is_accepted { fixed_stays_fixed(old @game.accepted, bar) }
   if not is_accepted { @spare.push(bar) }

@@ -50,6 +50,7 @@ test "a list of bars is taken as if they were added one by one" (count: u8, seed
   for bar in bars { _ = stepwise.add_bar(bar.a, bar.b) }
   whole = Framework.of(30, bars)
   expect whole.accepted() == stepwise.accepted() and whole.redundant() == stepwise.redundant()
+  expect whole.suggested_bars() == stepwise.suggested_bars()
 }
 
 test "a bar needs two different nodes of the framework" {
