@@ -34,3 +34,27 @@ END
 prove_with "  // This program claims nothing."
 prove_with "  claim never panics
   claim terminates"
+
+# A caller looks up its own data by the nodes in each answer, and proves that they're all there.
+cat >src/main.stet <<END
+import local/rigidity { Bar, Framework }
+
+fn are_shown(edit framework: Framework, is_shown: [Bool]) -> Bool {
+  require is_shown.size == framework.node_count()
+  claim never panics
+
+  bars = framework.accepted() + framework.redundant() + framework.suggested_bars()
+  added = if framework.add_bar(0, 1) is :redundant(nodes) { nodes } else { List<Int>() }
+  asked = framework.overbraced_set(0, 2) else List<Int>()
+  bars.all(bar => is_shown[bar.a] and is_shown[bar.b])
+    and (added + asked).all(node => is_shown[node])
+    and framework.clusters().all(nodes => nodes.all(node => is_shown[node]))
+    and framework.hinges().all(hinge => is_shown[hinge.node])
+}
+
+fn main() -> u8 {
+  var framework = Framework.of(3, [Bar { a: 0, b: 1 }])
+  if are_shown(edit framework, [true, true, true]) { 0 } else { 1 }
+}
+END
+stet prove --thorough
