@@ -42,6 +42,7 @@ Here a set of k nodes is *rigid* if it holds 2k − 3 accepted bars. counting.st
 - That set never changes. `overbraced_set` gives it after any later calls, and after `Framework.of` it gives the set that `add_bar` would have returned at that bar's turn (proved.stet).
 - `Framework.of` takes the bars in the order given. Each is accepted unless those accepted before it already fix its length, and `accepted()` and `redundant()` keep that order.
 - A bar is refused exactly when it names a missing node or the same node twice, and then nothing changes. The error and its node are as described above, for `add_bar`, `overbraced_set` and `Framework.of`.
+- Every bar, set, cluster and hinge that's returned names only nodes of the framework.
 - `clusters()` lists each largest rigid set and each node without bars, once each, and nothing else. `hinges()` lists just the nodes that are in two or more of them, each with its clusters.
 - Two frameworks with the same nodes and bars have the same freedom and the same list of clusters, whatever the bars' order, direction or repeats (proved.stet).
 - For n nodes, two or more, the freedom is 2n − 3 less the accepted bars. It's never negative, and `is_rigid()` is true exactly when all the nodes are one rigid set, or there are fewer than two.

@@ -106,3 +106,8 @@ pub spec fn joins(bars: [Bar], a: Int, b: Int) -> Bool {
 pub spec fn fits(bar: Bar, node_count: Int) -> Bool {
   0 <= bar.a < node_count and 0 <= bar.b < node_count and bar.a != bar.b
 }
+
+// Whether these are all nodes of a framework.
+pub spec fn are_nodes(nodes: [Int], node_count: Int) -> Bool {
+  every node in nodes { 0 <= node < node_count }
+}

@@ -12,8 +12,8 @@ import ./bodies { Bodies }
 import ./bracing { suggest_bars }
 import ./clusters { find_clusters, find_hinges, lists_every_hinge }
 import ./counting {
-  accepted_of, first_nodes, fits, fixes, held, is_ascending, is_rigid_set, is_overbraced_set,
-  is_sparse, lists_every_cluster, redundant_of,
+  accepted_of, are_nodes, first_nodes, fits, fixes, held, is_ascending, is_rigid_set,
+  is_overbraced_set, is_sparse, lists_every_cluster, redundant_of,
 }
 import ./pebbles { Game }
 import ./proofs/rigid_sets { fixed_stays_fixed }
@@ -48,6 +48,7 @@ pub type Verdict = accepted | redundant(List<Int>)
 pub type Framework { game: Game, spare: List<Bar> }
   claim is_sparse(@game.accepted)
   claim every bar in @game.accepted + @spare { fixes(@game.accepted, bar) }
+  claim every bar in @spare { fits(bar, @game.node_count()) }
 
 pub spec fn Framework.all_bars(self) -> [Bar] { @game.accepted + @spare }
 
@@ -126,6 +127,7 @@ pub fn Framework.add_bar(edit self, a: Int, b: Int) -> Verdict fails BarError {
         and @redundant() == old @redundant()
       :redundant(nodes) => is_overbraced_set(@accepted(), bar, SpecSet.of(nodes))
         and is_ascending(nodes)
+        and are_nodes(nodes, @node_count())
         and @accepted() == old @accepted()
         and @redundant() == old @redundant() + [bar]
     }
@@ -149,7 +151,9 @@ pub fn Framework.overbraced_set(edit self, a: Int, b: Int) -> List<Int>? fails B
 
   claim if succeeds {
     match result {
-      some(nodes) => is_overbraced_set(@accepted(), bar, SpecSet.of(nodes)) and is_ascending(nodes)
+      some(nodes) => is_overbraced_set(@accepted(), bar, SpecSet.of(nodes))
+        and is_ascending(nodes)
+        and are_nodes(nodes, @node_count())
       none => not fixes(@accepted(), bar)
     }
   }
@@ -177,6 +181,7 @@ pub fn Framework.is_rigid(self) -> Bool {
 // a node without bars is a cluster of its own. Each is in ascending order, and so is the list.
 pub fn Framework.clusters(self) -> List<List<Int>> {
   claim lists_every_cluster(@accepted(), @node_count(), result)
+  claim every nodes in result { are_nodes(nodes, @node_count()) }
 
   find_clusters(@game)
 }
@@ -184,6 +189,7 @@ pub fn Framework.clusters(self) -> List<List<Int>> {
 // Returns the nodes that are in more than one cluster, in ascending order.
 pub fn Framework.hinges(self) -> List<Hinge> {
   claim if @clusters() returns found { lists_every_hinge(found, @node_count(), result) }
+  claim every hinge in result { 0 <= hinge.node < @node_count() }
 
   find_hinges(@node_count(), @clusters())
 }
