@@ -47,13 +47,14 @@ Here a set of k nodes is *rigid* if it holds 2k − 3 accepted bars. counting.st
 - Two frameworks with the same nodes and bars have the same freedom and the same list of clusters, whatever the bars' order, direction or repeats (proved.stet).
 - For n nodes, two or more, the freedom is 2n − 3 less the accepted bars. It's never negative, and `is_rigid()` is true exactly when all the nodes are one rigid set, or there are fewer than two.
 - Adding the suggested bars, in any order, lowers the freedom by one each time and ends at 0 (proved.stet).
+- In a connected framework, the ends of each suggested bar have a neighbor in common.
 - Every call ends, and none panics: no index is out of range, no sum overflows, and neither `panic` in pebbles.stet can be reached. That doesn't cover running out of memory, or say how long a call takes.
 
 `stet add` still reports 2 calls of `panic` and 6 loops that may not terminate, since it counts them without the claims that rule them out. To have your own build prove it, write `claim never panics` and `claim terminates` in the function that calls the package, as test/prove-as-user.sh does. The lines `must not panic` and `must terminate` in your program are refused for these calls.
 
 ## What's only tested
 - That counting bars agrees with geometry. That's Laman's theorem, which isn't proved here. The tests compare verdicts, freedom, clusters, overbraced sets and suggestions with the rank of the rigidity matrix at random points, for 24 nodes. They also compare with a model that tries every set, on every graph of five nodes and on random ones of up to nine.
-- Which bars are suggested. That a suggestion's ends have a neighbor in common is tested on every connected graph of five nodes, and on random ones of 40. That `overbraced_set` and redundant bars change no suggestion is tested on random frameworks of 20 nodes.
+- Which of the possible bars are suggested. That `overbraced_set` and redundant bars change no suggestion is tested on random frameworks of 20 nodes.
 - How long a call takes. The tests limit the work of `Framework.of` on dense frameworks of 400 and 1,000 nodes.
 - The wording of the errors.
 

@@ -9,8 +9,8 @@
 
 part proofs/bracing
 
-import ./bars { Bar, Link, are_links_of, has_link, links_by_node }
-import ./counting { fits, held, is_separate, is_sparse, joins }
+import ./bars { Bar, Link, are_links_of, has_link, has_links_for, links_by_node }
+import ./counting { fits, has_common_neighbor, held, is_connected, is_separate, is_sparse, joins }
 import ./pebbles { Game }
 import ./proofs/rigid_sets { separate_nodes_add_freedom }
 import ./queue { Queue }
@@ -25,6 +25,10 @@ internal fn suggest_bars(take game: Game) -> List<Bar> {
     old game.accepted.size + result.size == 2 * node_count - 3
   }
 
+  claim if is_connected(old game.accepted, node_count) {
+    every bar in result { has_common_neighbor(old game.accepted, bar) }
+  }
+
   if game.node_count() < 2 { return [] }
   given_count = game.accepted.size
   links = links_by_node(game.node_count(), game.accepted)
@@ -35,11 +39,22 @@ internal fn suggest_bars(take game: Game) -> List<Bar> {
   var queue = Queue.new(game.node_count())
   queue.add(base.a)
   queue.add(base.b)
+  spec is_one_piece = is_connected(old game.accepted, node_count)
+  prove if given_count == 0 { is_separate(old game.accepted, SpecSet<Int>().with_key(0)) }
+  proof links_are_mutual(links, old game.accepted)
+  prove if is_one_piece { has_inward_links(queue, links) }
   tie_piece(edit game, links, edit queue, 0)
+  proof walked_set_is_separate(game, links, queue)
+  prove is_separate(old game.accepted, game.reached())
+  spec first_piece = game
 
   // Any node that's left is in a piece that no bar joins to the rigid set.
   for node in 0..game.node_count() {
     invariant every done in 0..node { game.reached().has(done) }
+
+    invariant if is_one_piece {
+      game.accepted == first_piece.accepted and game.follows(first_piece)
+    }
 
     // Each piece that was begun has been walked to its end.
     invariant has_neighbors(queue, links, queue.nodes.size)
@@ -55,6 +70,10 @@ internal fn suggest_bars(take game: Game) -> List<Bar> {
   }
 
   proof game.is_rigid_when_all_reached()
+  proof if is_one_piece {
+    corners_have_common_neighbors(links, old game.accepted, game.accepted)
+  }
+
   game.accepted[given_count..]
 }
 
@@ -69,10 +88,18 @@ fn tie_piece(edit game: Game, links: [List<Link>], edit queue: Queue, from: Size
     has_neighbors(queue, links, queue.nodes.size)
   claim game.follows(old game), (old game.accepted).is_prefix_of(game.accepted)
 
+  // Only the first piece is linked up. A later one starts from a node with no link into the queue.
+  spec is_linked_up = are_mutual(links) and has_inward_links(old queue, links)
+  claim if is_linked_up { cut_corners(links, game.accepted, old game.accepted.size) }
+
   var at = from
   while at < queue.nodes.size {
     invariant game.has_rigid_set(), game.follows(old game), has_members_of(queue, game)
     invariant has_unlinked_bars(queue, links, game.accepted), has_neighbors(queue, links, at)
+    invariant if is_linked_up {
+      has_inward_links(queue, links) and cut_corners(links, game.accepted, old game.accepted.size)
+    }
+
     decreases links.size - at
 
     proof pigeonhole_in_range(queue.nodes, node => node, 0, links.size)
@@ -85,6 +112,11 @@ fn tie_piece(edit game: Game, links: [List<Link>], edit queue: Queue, from: Size
       invariant game.reached().has(member), game.reached().has(anchor), anchor != member
       invariant has_unlinked_bars(queue, links, game.accepted), has_neighbors(queue, links, at)
       invariant queue.nodes.get(at) == member, queue.nodes.has(anchor)
+      invariant if is_linked_up {
+        has_inward_links(queue, links) and cut_corners(links, game.accepted, old game.accepted.size)
+      }
+
+      invariant if is_linked_up { leads_to(links, member, anchor) }
       invariant every done in links[member][..i] { queue.nodes.has(done.neighbor) }
 
       prove joins(game.accepted, member, link.neighbor)

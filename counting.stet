@@ -72,6 +72,15 @@ pub spec fn is_separate(bars: [Bar], set: Nodes) -> Bool {
   every bar in bars { set.has(bar.a) == set.has(bar.b) }
 }
 
+// Whether the nodes can't be split in two with no bar between the parts.
+pub spec fn is_connected(bars: [Bar], node_count: Int) -> Bool {
+  every set: Nodes {
+    if is_separate(bars, set) {
+      every node in 0..node_count { set.has(node) == set.has(0) }
+    }
+  }
+}
+
 // Whether the bars already fix the distance between the ends of another.
 pub spec fn fixes(bars: [Bar], bar: Bar) -> Bool {
   any set: Nodes { is_rigid_set(bars, set) and holds(set, bar) }
@@ -100,6 +109,11 @@ pub spec fn is_overbraced_set(bars: [Bar], bar: Bar, set: Nodes) -> Bool {
 
 pub spec fn joins(bars: [Bar], a: Int, b: Int) -> Bool {
   any bar in bars { connects(bar, a, b) }
+}
+
+// Whether some node has one of these bars to each end of another bar.
+pub spec fn has_common_neighbor(bars: [Bar], bar: Bar) -> Bool {
+  any middle: Int { joins(bars, middle, bar.a) and joins(bars, middle, bar.b) }
 }
 
 // Whether a bar joins two different nodes of a framework.

@@ -12,11 +12,11 @@ import ./bodies { Bodies }
 import ./bracing { suggest_bars }
 import ./clusters { find_clusters, find_hinges, lists_every_hinge }
 import ./counting {
-  accepted_of, are_nodes, first_nodes, fits, fixes, held, is_ascending, is_rigid_set,
-  is_overbraced_set, is_sparse, lists_every_cluster, redundant_of,
+  accepted_of, are_nodes, first_nodes, fits, fixes, has_common_neighbor, held, is_connected,
+  is_ascending, is_rigid_set, is_overbraced_set, is_sparse, lists_every_cluster, redundant_of,
 }
 import ./pebbles { Game }
-import ./proofs/rigid_sets { fixed_stays_fixed }
+import ./proofs/rigid_sets { fixed_bars_connect_nothing, fixed_stays_fixed }
 
 pub type Bar = bars.Bar
 pub type Hinge = clusters.Hinge
@@ -195,11 +195,15 @@ pub fn Framework.hinges(self) -> List<Hinge> {
 }
 
 // Returns new bars that make the framework rigid. Each removes one freedom, whichever of the others
-// are added first.
+// are added first. In a connected framework, each joins two nodes that have a neighbor in common.
 pub fn Framework.suggested_bars(self) -> List<Bar> {
   claim result.size == @freedom()
   claim is_sparse(@accepted() + result), every bar in result { fits(bar, @node_count()) }
+  claim if is_connected(@all_bars(), @node_count()) {
+    every bar in result { has_common_neighbor(@accepted(), bar) }
+  }
 
+  proof fixed_bars_connect_nothing(@accepted(), @redundant(), @node_count())
   suggest_bars(@game)
 }
 

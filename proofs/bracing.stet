@@ -37,3 +37,45 @@ proof fn walked_set_is_separate(game: Game, links: [List<Link>], queue: Queue) {
   spec walked = SpecSet.of(queue.nodes)
   separate_nodes_add_freedom(game.accepted, walked, game.reached())
 }
+
+spec fn leads_to(links: [List<Link>], node: Int, neighbor: Int) -> Bool {
+  links.get(node) is some(own) and any link in own { link.neighbor == neighbor }
+}
+
+// Whether each link has one that leads back.
+spec fn are_mutual(links: [List<Link>]) -> Bool {
+  every node, own in links {
+    every link in own { leads_to(links, link.neighbor, node) }
+  }
+}
+
+// Whether each node of the queue has a neighbor there.
+spec fn has_inward_links(queue: Queue, links: [List<Link>]) -> Bool {
+  every node in queue.nodes {
+    any other in queue.nodes { leads_to(links, node, other) }
+  }
+}
+
+// Whether each bar from this position on joins two neighbors of one node.
+spec fn cut_corners(links: [List<Link>], bars: [Bar], from: Int) -> Bool {
+  every at, bar in bars {
+    if at >= from {
+      any middle: Int {
+        leads_to(links, middle, bar.a) and leads_to(links, middle, bar.b)
+      }
+    }
+  }
+}
+
+proof fn links_are_mutual(links: [List<Link>], bars: [Bar]) {
+  require are_links_of(links, bars), has_links_for(links, bars)
+  claim are_mutual(links),
+    every bar in bars {
+      leads_to(links, bar.a, bar.b) and leads_to(links, bar.b, bar.a)
+    }
+}
+
+proof fn corners_have_common_neighbors(links: [List<Link>], given: [Bar], bars: [Bar]) {
+  require are_links_of(links, given), given.size <= bars.size, cut_corners(links, bars, given.size)
+  claim every bar in bars[given.size..] { has_common_neighbor(given, bar) }
+}

@@ -2,8 +2,8 @@
 
 import ../bars { Bar }
 import ../counting {
-  Nodes, fits, fixes, held, holds, is_ascending, is_cluster, is_overbraced_set, is_rigid_set,
-  is_separate, is_sparse,
+  Nodes, fits, fixes, held, holds, is_ascending, is_cluster, is_connected, is_overbraced_set,
+  is_rigid_set, is_separate, is_sparse,
 }
 
 pub proof fn has_two(set: Nodes, a: Int, b: Int) {
@@ -73,6 +73,40 @@ pub proof fn separate_nodes_add_freedom(bars: [Bar], set: Nodes, larger: Nodes) 
     prove larger.intersection(set).has_all(set) and set.has_all(larger.intersection(set))
     prove held(bars, larger) <= held(bars, set) + held(bars, rest)
     if bars.first_where(each => holds(rest, each)) is some(bar) { has_two(rest, bar.a, bar.b) }
+  }
+}
+
+// A rigid set is all in one piece, so a bar inside one joins no pieces.
+pub proof fn fixed_bars_connect_nothing(bars: [Bar], fixed: [Bar], node_count: Int) {
+  require is_sparse(bars), every bar in bars { bar.a != bar.b }
+  require every bar in fixed { fixes(bars, bar) }
+  claim if is_connected(bars + fixed, node_count) { is_connected(bars, node_count) }
+
+  prove every set: Nodes {
+    if is_separate(bars, set) { is_separate(bars + fixed, set) }
+  } by {
+    prove every rigid: Nodes {
+      if is_rigid_set(bars, rigid) { set.has_all(rigid) or not rigid.has_any(set) }
+    } by {
+      rigid_set_is_one_piece(bars, rigid, set)
+    }
+  }
+}
+
+proof fn rigid_set_is_one_piece(bars: [Bar], rigid: Nodes, set: Nodes) {
+  require is_sparse(bars), every bar in bars { bar.a != bar.b }
+  require is_rigid_set(bars, rigid), is_separate(bars, set)
+  claim set.has_all(rigid) or not rigid.has_any(set)
+
+  spec inside = rigid.intersection(set)
+  spec outside = rigid.difference(set)
+  prove held(bars, rigid) <= held(bars, inside) + held(bars, outside)
+  prove rigid.size() == inside.size() + outside.size()
+  if bars.first_where(each => holds(inside, each)) is some(bar) { has_two(inside, bar.a, bar.b) }
+  if bars.first_where(each => holds(outside, each)) is some(bar) { has_two(outside, bar.a, bar.b) }
+  prove inside.size() == 0 or outside.size() == 0
+  prove every node: Int {
+    if rigid.has(node) { inside.has(node) or outside.has(node) }
   }
 }
 
