@@ -30,6 +30,8 @@ internal fn find_clusters(take game: Game) -> List<List<Int>> {
   var clusters = List<List<Int>>(), is_placed = List.filled(bars.size, false)
   for index, bar in bars {
     invariant every nodes in clusters { nodes.size >= 2 and lists_cluster(bars, links.size, nodes) }
+
+    // No cluster is listed twice, and none has a node that's missing.
     invariant clusters.all_distinct(nodes => nodes)
     invariant every nodes in clusters {
       every node in nodes { 0 <= node < links.size }
@@ -39,6 +41,7 @@ internal fn find_clusters(take game: Game) -> List<List<Int>> {
       is_placed[i] == any nodes in clusters { holds(SpecSet.of(nodes), each) }
     }
 
+    // So by the end, every bar is in a listed cluster.
     invariant every i in 0..index { is_placed[i] }
 
     if is_placed[index] { continue }

@@ -100,14 +100,11 @@ proof fn rigid_set_is_one_piece(bars: [Bar], rigid: Nodes, set: Nodes) {
 
   spec inside = rigid.intersection(set)
   spec outside = rigid.difference(set)
+
+  // No bar crosses between the parts, and two parts by themselves hold too few bars to be rigid.
   prove held(bars, rigid) <= held(bars, inside) + held(bars, outside)
-  prove rigid.size() == inside.size() + outside.size()
   if bars.first_where(each => holds(inside, each)) is some(bar) { has_two(inside, bar.a, bar.b) }
-  if bars.first_where(each => holds(outside, each)) is some(bar) { has_two(outside, bar.a, bar.b) }
   prove inside.size() == 0 or outside.size() == 0
-  prove every node: Int {
-    if rigid.has(node) { inside.has(node) or outside.has(node) }
-  }
 }
 
 pub spec fn ends(bar: Bar) -> Nodes { SpecSet<Int>().with_key(bar.a).with_key(bar.b) }
