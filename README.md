@@ -69,4 +69,4 @@ These are the times that test/large.stet printed for square meshes. Its argument
 | Twelve neighbors each | 10,000 | 59,000 | 0.3 s | 0.2 s |
 | Twelve neighbors each | 40,000 | 238,000 | 4.3 s | 2.3 s |
 
-Clusters and suggestions then took a few milliseconds. Their slowest case was a shuffled grid without diagonals, whose clusters took 1.7 s at 40,000 nodes. Both are worked out afresh on each call, and `hinges()` works out the clusters too.
+Clusters and suggestions then took a few milliseconds. But the time for the clusters of a floppy framework can grow with the square of its nodes, and so can the time to build it, even with no redundant bar. A long strip of triangles with loose bars hung on it in random order took 2.3 s to build at 40,000 nodes, and 2.6 s for its clusters. Clusters and suggestions are worked out afresh on each call, and `hinges()` works out the clusters too.

@@ -21,6 +21,7 @@ fn shapes(side: Size) -> List<Shape> {
     bare("two hubs", n, two_hubs),
     bare("grid", n, grid),
     bare("grid, shuffled", n, shuffled(grid)),
+    whiskers(n),
     rigid("triangles", triangles),
     rigid("triangles, shuffled", shuffled(triangles)),
     rigid("sensors", sensors),
@@ -34,6 +35,21 @@ fn bare(name: Str, node_count: Size, bars: [Bar]) -> Shape {
 }
 
 fn rigid(name: Str, bars: [Bar]) -> Shape { Shape { name, bars, freedom: 0, cluster_count: 1 } }
+
+// A long strip of triangles, with the other nodes each hanging from one of its own, in random
+// order. The strip's three free pebbles have to go back and forth along it.
+fn whiskers(node_count: Size) -> Shape {
+  loose = node_count / 2
+  length = node_count - loose
+  strip = List.filled_by(2 * length - 3, i => Bar { a: i / 2, b: i / 2 + 1 + i % 2 })
+  hanging = List.filled_by(loose, i => Bar { a: i, b: length + i })
+  Shape {
+    name: "whiskers",
+    bars: strip + shuffled(hanging),
+    freedom: loose,
+    cluster_count: loose + 1,
+  }
+}
 
 // Joins each node of a square mesh to those at these offsets, row by row.
 fn mesh(side: Size, offsets: [(Int, Int)]) -> List<Bar> {
