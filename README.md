@@ -31,7 +31,7 @@ demo/main.stet is a whole program, which `stet build demo/main.stet -o tmp/demo`
 | `hinges()` | Returns each node that clusters share, as `Hinge { node, clusters }`, with their positions in `clusters()`. |
 | `suggested_bars()` | Returns one new bar for each freedom. In a connected framework, each joins two nodes that have a neighbor in common. |
 
-Sets of nodes, clusters and hinges come in ascending order. A call that names a missing node, or the same node twice, fails with a `BarError` and changes nothing. That's `:no_such_node` with the first end that's missing, or else `:same_node`, and `Framework.of` fails with the error of its first bad bar. A bar that's given again is redundant. Which bars are redundant, and which are suggested, does depend on the order: of a square's two diagonals, it's the later one that's spare. Bars can't be removed, so build a new framework from those that are left.
+Sets of nodes, clusters and hinges come in ascending order. A call that names a missing node, or the same node twice, fails with a `BarError` and changes nothing. That's `:no_such_node` with the first end that's missing, or else `:same_node`, and `Framework.of` fails with the error of its first bad bar. A node count is a `Size`, so a negative one panics in your own code, and one from outside needs `Size.of` first. A bar that's given again is redundant. Which bars are redundant, and which are suggested, does depend on the order: of a square's two diagonals, it's the later one that's spare. Bars can't be removed, so build a new framework from those that are left.
 
 The answers are for points in general position. A special placement, such as three points in a line, can flex when the graph says that it's rigid. And rigid doesn't mean unique: two triangles that share a side can't flex, but one can be flipped over that side.
 
@@ -50,7 +50,7 @@ Here a set of k nodes is *rigid* if it holds 2k − 3 accepted bars. counting.st
 - In a connected framework, the ends of each suggested bar have a neighbor in common.
 - Every call ends, and none panics: no index is out of range, no sum overflows, and neither `panic` in pebbles.stet can be reached. That doesn't cover running out of memory, or say how long a call takes.
 
-`stet add` still reports 2 calls of `panic` and 6 loops that may not terminate, since it counts them without the claims that rule them out. To have your own build prove it, write `claim never panics` and `claim terminates` in the function that calls the package, as test/prove-as-user.sh does. The lines `must not panic` and `must terminate` in your program are refused for these calls.
+`stet add` still reports 2 calls of `panic` and 6 loops that may not terminate, since it counts them without the claims that rule them out. To have your own build prove it, write `claim never panics` and `claim terminates` in the function that calls the package, as test/prove-as-user.sh does. The lines `must not panic` and `must terminate` in your program are refused for these calls. `must only panic explicitly` allows the calls, but can't use the package's claims, so under it a lookup such as `points[bar.a]` needs its own test, or `points.get(bar.a) else panic("…")`.
 
 ## What's only tested
 - That counting bars agrees with geometry. That's Laman's theorem, which isn't proved here. The tests compare verdicts, freedom, clusters, overbraced sets and suggestions with the rank of the rigidity matrix at random points, for 24 nodes. They also compare with a model that tries every set, on every graph of five nodes and on random ones of up to nine.
