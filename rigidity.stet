@@ -15,6 +15,7 @@ import ./counting {
   accepted_of, are_nodes, first_nodes, fits, fixes, has_common_neighbor, held, is_connected,
   is_ascending, is_rigid_set, is_overbraced_set, is_sparse, lists_every_cluster, redundant_of,
 }
+import ./essential { find_essential }
 import ./pebbles { Game }
 import ./proofs/rigid_sets { fixed_bars_connect_nothing, fixed_stays_fixed }
 
@@ -206,6 +207,9 @@ pub fn Framework.suggested_bars(self) -> List<Bar> {
   proof fixed_bars_connect_nothing(@accepted(), @redundant(), @node_count())
   suggest_bars(@game)
 }
+
+// Returns each bar whose loss alone would raise the freedom, in the order that they were added.
+pub fn Framework.essential_bars(self) -> List<Bar> { find_essential(@game, @spare) }
 
 // Adds a bar, and returns whether it was accepted.
 fn Framework.place(edit self, bar: Bar) -> Bool {

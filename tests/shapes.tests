@@ -21,6 +21,25 @@ pub fn utility_graph() -> Framework {
   Framework.of(6, List.filled_by(9, i => Bar { a: i / 3, b: 3 + i % 3 }))
 }
 
+// Two triangles that share the side 1-3.
+pub fn braced_square() -> Framework { framework_of(4, [(0, 1), (1, 2), (2, 3), (3, 0), (1, 3)]) }
+
+// The same, with each bar given again the other way round.
+pub fn doubled_square() -> Framework {
+  bars = copy braced_square().accepted()
+  Framework.of(4, bars + bars.map(bar => Bar { a: bar.b, b: bar.a }))
+}
+
+// Two triangles, with a bar from each corner of one to a corner of the other.
+pub fn prism() -> Framework {
+  framework_of(6, [(1, 0), (1, 2), (2, 0), (3, 4), (4, 5), (5, 3), (0, 3), (1, 4), (2, 5)])
+}
+
+// Joins every two of the nodes 0 to 3, and every two of 2 to 5, except for 2 and 3 themselves.
+pub fn open_book() -> Framework {
+  framework_of(6, [(0, 1), (0, 2), (0, 3), (1, 2), (1, 3), (2, 4), (2, 5), (3, 4), (3, 5), (4, 5)])
+}
+
 // Every bar that these nodes could have.
 pub fn all_bars(node_count: Size) -> List<Bar> {
   var bars = List<Bar>()

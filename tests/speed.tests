@@ -1,5 +1,5 @@
-// Limits the work of building a framework. A test counts CPU time in steps, so these limits don't
-// depend on the machine.
+// Limits the work of building a framework, and of asking about it. A test counts CPU time in steps,
+// so these limits don't depend on the machine.
 
 import random
 import rigidity { Bar, Framework }
@@ -15,6 +15,14 @@ test "every distance among 1,000 sensors, in random order, is taken in well unde
   rng.shuffle(edit bars)
   framework = build_within(500ms, 1000, bars)
   expect framework.is_rigid() and framework.redundant().size == 499_500 - 1997
+}
+
+test "the essential bars are as quick to find among every distance" {
+  var bars = all_bars(1000), rng = random.new(1)
+  rng.shuffle(edit bars)
+  framework = Framework.of(1001, bars + [Bar { a: 1000, b: 7 }])
+  limits = tasks.Limits { cpu: :total(500ms) }
+  expect tasks.isolated(limits: limits, () => framework.essential_bars()) == [Bar { a: 1000, b: 7 }]
 }
 
 type GroupCount = Int where 1 <= it <= 4
