@@ -3,6 +3,9 @@
 // A fixed distance between two nodes, which are numbered from 0. It has no direction.
 pub data Bar { a: Int, b: Int }
 
+// Returns a bar's ends in ascending order, which are the same for each copy of one distance.
+internal fn sorted_ends(bar: Bar) -> (Int, Int) { (min(bar.a, bar.b), max(bar.a, bar.b)) }
+
 // One of a node's bars, by its position in the list of bars, and the node at its other end.
 pub data Link { bar: Size, neighbor: Size }
 

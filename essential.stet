@@ -1,6 +1,6 @@
 // Finds the accepted bars that no redundant bar can stand in for.
 
-import ./bars { Bar, Link, links_by_node }
+import ./bars { Bar, Link, links_by_node, sorted_ends }
 import ./bodies { Bodies }
 import ./pebbles { Game }
 
@@ -23,6 +23,12 @@ internal fn find_essential(take game: Game, spare: [Bar]) -> List<Bar> {
   }
 
   essential
+}
+
+// Returns the accepted bars that would be essential if no bar were repeated.
+internal fn find_essential_distances(game: Game, spare: [Bar]) -> List<Bar> {
+  accepted = Set.of(game.accepted.map(sorted_ends))
+  find_essential(game, spare.filter(bar => not accepted.has(sorted_ends(bar))))
 }
 
 // Marks each bar whose ends the game has both reached.

@@ -32,11 +32,11 @@ fn Pebbles.uncover(edit self, target: Size) {
 }
 
 // A node that a search has reached, and the position of the visit whose arrow led there.
-data Visit { node: Size, parent: Size? }
+pub data Visit { node: Size, parent: Size? }
 
 // A breadth-first search. It starts from the visits that have no parent, and leaves their pebbles
 // alone.
-type Search { visits: List<Visit>, is_visited: List<Bool> }
+pub type Search { pub readonly visits: List<Visit>, pub readonly is_visited: List<Bool> }
   claim every visit in @visits { @is_visited.get(visit.node) == true }
   claim every node, is_marked in @is_visited {
     if is_marked {
@@ -48,7 +48,11 @@ type Search { visits: List<Visit>, is_visited: List<Bool> }
     if visit.parent is some(parent) { parent < at }
   }
 
-fn Search.visit(edit self, node: Size, parent: Size?) {
+internal fn Search.new(node_count: Size) -> Search {
+  Search { visits: [], is_visited: List.filled(node_count, false) }
+}
+
+internal fn Search.visit(edit self, node: Size, parent: Size?) {
   proved require node < @is_visited.size, if parent is some(at) { at < @visits.size }
 
   if @is_visited[node] { return }
@@ -57,7 +61,7 @@ fn Search.visit(edit self, node: Size, parent: Size?) {
 }
 
 // Forgets all but the first visits, in time that doesn't depend on the size of the framework.
-fn Search.rewind(edit self, count: Size) {
+internal fn Search.rewind(edit self, count: Size) {
   proved require count <= @visits.size
   claim @visits == (old @visits)[..count], @is_visited.size == old @is_visited.size
 
@@ -141,7 +145,7 @@ internal fn Game.new(node_count: Size) -> Game {
   Game {
     accepted: [],
     pebbles: List.filled(node_count, Pebbles {}),
-    search: Search { visits: [], is_visited: List.filled(node_count, false) },
+    search: Search.new(node_count),
   }
 }
 

@@ -15,7 +15,8 @@ import ./counting {
   accepted_of, are_nodes, first_nodes, fits, fixes, has_common_neighbor, held, is_connected,
   is_ascending, is_rigid_set, is_overbraced_set, is_sparse, lists_every_cluster, redundant_of,
 }
-import ./essential { find_essential }
+import ./essential { find_essential, find_essential_distances }
+import ./folds { find_folds }
 import ./pebbles { Game }
 import ./proofs/rigid_sets { fixed_bars_connect_nothing, fixed_stays_fixed }
 
@@ -44,6 +45,13 @@ pub spec fn is_error_for(error: BarError, bar: Bar, node_count: Int) -> Bool {
 
 // A redundant bar comes with the nodes of the overbraced set responsible, in ascending order.
 pub type Verdict = accepted | redundant(List<Int>)
+
+// Whether the distances allow one shape only, or else the first of these reasons why they don't.
+pub type Locking =
+  | locked
+  | flexes           // It isn't rigid.
+  | folds(Int, Int)  // The loss of these two nodes would disconnect it.
+  | snaps(Bar)       // It wouldn't be rigid without this distance.
 
 // Nodes that are numbered from 0, and the bars between them.
 pub type Framework { game: Game, spare: List<Bar> }
@@ -210,6 +218,18 @@ pub fn Framework.suggested_bars(self) -> List<Bar> {
 
 // Returns each bar whose loss alone would raise the freedom, in the order that they were added.
 pub fn Framework.essential_bars(self) -> List<Bar> { find_essential(@game, @spare) }
+
+// Tells whether the distances allow one shape only, apart from sliding, turning or mirroring the
+// whole. It names the lowest pair that it folds at, or the earliest bar that it snaps at.
+pub fn Framework.locking(self) -> Locking {
+  if not @is_rigid() { return :flexes }
+  if @node_count() <= 3 { return :locked }
+
+  found = find_folds(bars.links_by_node(@node_count(), @accepted() + @spare), 0)
+  if found.map(fold => (fold.a, fold.b)).min() is some((a, b)) { return :folds(a, b) }
+  if find_essential_distances(@game, @spare).first() is some(bar) { return :snaps(bar) }
+  :locked
+}
 
 // Adds a bar, and returns whether it was accepted.
 fn Framework.place(edit self, bar: Bar) -> Bool {

@@ -51,11 +51,11 @@ fn Model.node_sets(self) -> List<Int> {
 
 fn Model.held_by(self, set: Int) -> Int { @accepted.count(bar => holds(set, bar)) }
 
-fn holds(set: Int, bar: Bar) -> Bool { has(set, bar.a) and has(set, bar.b) }
+pub fn holds(set: Int, bar: Bar) -> Bool { has(set, bar.a) and has(set, bar.b) }
 
-fn has(set: Int, node: Int) -> Bool { ((set >> node) & 1) == 1 }
+pub fn has(set: Int, node: Int) -> Bool { ((set >> node) & 1) == 1 }
 
-fn members(set: Int) -> List<Int> {
+pub fn members(set: Int) -> List<Int> {
   var nodes = List<Int>(), node = 0
   while (set >> node) > 0 {
     if has(set, node) { nodes.push(node) }
