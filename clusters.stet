@@ -73,7 +73,7 @@ internal fn find_clusters(take game: Game) -> List<List<Int>> {
 }
 
 // The sort has a function to itself because its proof is much quicker there.
-fn sort_distinct(edit clusters: [List<Int>]) {
+internal fn sort_distinct(edit clusters: [List<Int>]) {
   proved require clusters.all_distinct(nodes => nodes)
   claim clusters.strictly_sorted((x, y) => x < y), is_permutation(clusters, old clusters)
 

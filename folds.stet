@@ -32,6 +32,13 @@ internal fn find_folds(links: [List<Link>], start: Size) -> List<Fold> {
   folds
 }
 
+// Returns, for each node, whether it's in the piece that a fold cuts off.
+internal fn nodes_beyond(links: [List<Link>], fold: Fold) -> List<Bool> {
+  var search = Search.new(links.size)
+  _ = way_back(edit search, links, Queue.new(links.size), fold)
+  search.is_visited
+}
+
 // Returns the folds that cut a node off from the walked nodes, where it has the pivot as a
 // neighbor.
 fn folds_before(

@@ -17,6 +17,7 @@ import ./counting {
 }
 import ./essential { find_essential, find_essential_distances }
 import ./folds { find_folds }
+import ./locked { find_locked_sets }
 import ./pebbles { Game }
 import ./proofs/rigid_sets { fixed_bars_connect_nothing, fixed_stays_fixed }
 
@@ -227,8 +228,19 @@ pub fn Framework.locking(self) -> Locking {
 
   found = find_folds(bars.links_by_node(@node_count(), @accepted() + @spare), 0)
   if found.map(fold => (fold.a, fold.b)).min() is some((a, b)) { return :folds(a, b) }
-  if find_essential_distances(@game, @spare).first() is some(bar) { return :snaps(bar) }
+  if @essential_distances().first() is some(bar) { return :snaps(bar) }
   :locked
+}
+
+// Returns each locked set of four or more nodes that lies in no larger one. Two of them share at
+// most two nodes. Each is in ascending order, and so is the list.
+pub fn Framework.locked_sets(self) -> List<List<Int>> {
+  find_locked_sets(@node_count(), @accepted() + @spare)
+}
+
+// Returns the first bar of each distance whose loss would raise the freedom.
+internal fn Framework.essential_distances(self) -> List<Bar> {
+  find_essential_distances(@game, @spare)
 }
 
 // Adds a bar, and returns whether it was accepted.

@@ -8,6 +8,17 @@ pub fn model_locking(node_count: Size, bars: [Bar]) -> Locking {
   locking_of((1 << node_count) - 1, bars)
 }
 
+pub fn model_locked_sets(node_count: Size, bars: [Bar]) -> List<List<Int>> {
+  // A set's number is higher than that of any set inside it.
+  var largest = List<Int>()
+  for set in reverse 0..1 << node_count {
+    if members(set).size < 4 or largest.any(other => (other & set) == set) { continue }
+    if locking_of(set, bars) is :locked { largest.push(set) }
+  }
+
+  largest.map(members).sorted()
+}
+
 fn locking_of(set: Int, given: [Bar]) -> Locking {
   nodes = members(set)
   bars = given.filter(bar => holds(set, bar))

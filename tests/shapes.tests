@@ -65,3 +65,29 @@ pub fn random_bars(node_count: Size, count: Size, seed: Int) -> List<Bar> {
     Bar { a, b: (a + 1 + rng.below(node_count - 1)) % node_count }
   })
 }
+
+// Small groups of nodes, in which most pairs have a bar. They overlap at random, which makes for
+// many more folds and locked sets than random bars do.
+pub fn patchwork(node_count: Size, seed: Int) -> List<Bar> {
+  var rng = random.new(seed), bars = List<Bar>()
+  var ring = List.filled_by(node_count, node => Int(node))
+  rng.shuffle(edit ring)
+  for _ in 0..1 + node_count / 5 + rng.below(node_count / 3) {
+    first = rng.below(node_count)
+    var group = List.filled_by(6, i => ring[(first + i) % node_count])
+    rng.shuffle(edit group)
+    for pair in all_bars(4) {
+      if rng.chance(0.93) { bars.push(Bar { a: group[pair.a], b: group[pair.b] }) }
+    }
+  }
+
+  bars + random_bars(node_count, rng.below(4), seed)
+}
+
+// The same distances in another order, with some turned round and some repeated.
+pub fn rearranged(bars: [Bar], seed: Int) -> List<Bar> {
+  var rng = random.stream(seed, 2)
+  var mixed = bars + bars.filter(_ => rng.chance(0.3))
+  rng.shuffle(edit mixed)
+  mixed.map(bar => if rng.chance(0.5) { bar } else { Bar { a: bar.b, b: bar.a } })
+}
