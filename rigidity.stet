@@ -17,6 +17,7 @@ import ./counting {
 }
 import ./essential { find_essential, find_essential_distances }
 import ./folds { find_folds }
+import ./located { find_located }
 import ./locked { find_locked_sets }
 import ./pebbles { Game }
 import ./proofs/rigid_sets { fixed_bars_connect_nothing, fixed_stays_fixed }
@@ -24,7 +25,7 @@ import ./proofs/rigid_sets { fixed_bars_connect_nothing, fixed_stays_fixed }
 pub type Bar = bars.Bar
 pub type Hinge = clusters.Hinge
 
-// Why a bar can't be part of a framework.
+// Why a bar can't be part of a framework, or a node can't be an anchor.
 pub type BarError = no_such_node(Int) | same_node(Int)
 
 BarError is Shown {
@@ -238,6 +239,15 @@ pub fn Framework.locked_sets(self) -> List<List<Int>> {
   find_locked_sets(@node_count(), @accepted() + @spare)
 }
 
+// Returns the nodes whose positions follow from the anchors', in ascending order. With three
+// anchors or more, that's the largest locked set that has them all, when every two count as joined.
+// With fewer, it's just the anchors. A node that's left out may still be pinned down in some other
+// way.
+pub fn Framework.located_nodes(self, anchors: [Int]) -> List<Int> fails BarError {
+  for anchor in anchors { @check_node(anchor) }
+  find_located(@node_count(), @accepted() + @spare, anchors)
+}
+
 // Returns the first bar of each distance whose loss would raise the freedom.
 internal fn Framework.essential_distances(self) -> List<Bar> {
   find_essential_distances(@game, @spare)
@@ -254,7 +264,11 @@ fn Framework.place(edit self, bar: Bar) -> Bool {
 }
 
 fn Framework.check_ends(self, a: Int, b: Int) fails BarError {
-  if not (0 <= a < @node_count()) { fail :no_such_node(a) }
-  if not (0 <= b < @node_count()) { fail :no_such_node(b) }
+  @check_node(a)
+  @check_node(b)
   if a == b { fail :same_node(a) }
+}
+
+fn Framework.check_node(self, node: Int) fails BarError {
+  if not (0 <= node < @node_count()) { fail :no_such_node(node) }
 }

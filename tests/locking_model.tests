@@ -19,6 +19,21 @@ pub fn model_locked_sets(node_count: Size, bars: [Bar]) -> List<List<Int>> {
   largest.map(members).sorted()
 }
 
+pub fn model_located(node_count: Size, bars: [Bar], anchors: [Int]) -> List<Int> {
+  var known = 0
+  for anchor in anchors { known |= 1 << anchor }
+  if members(known).size < 3 { return members(known) }
+
+  pairs = anchors.flat_map(a => anchors.filter(b => a < b).map(b => Bar { a, b }))
+  var largest = 0
+  for set in reverse 0..1 << node_count {
+    if (set & known) != known or members(set).size <= members(largest).size { continue }
+    if locking_of(set, bars + pairs) is :locked { largest = set }
+  }
+
+  members(largest)
+}
+
 fn locking_of(set: Int, given: [Bar]) -> Locking {
   nodes = members(set)
   bars = given.filter(bar => holds(set, bar))
