@@ -9,7 +9,9 @@ import ./pebbles { Game }
 internal fn find_essential(take game: Game, spare: [Bar]) -> List<Bar> {
   links = links_by_node(game.node_count(), game.accepted)
   var is_backed_up = List.filled(game.accepted.size, false), bodies = Bodies.new(game.node_count())
-  for at, bar in spare {
+
+  // Later bars tend to have larger sets, so starting from the last saves the most searches.
+  for at, bar in spare.reversed() {
     // A body is rigid by the marked bars alone, so a search inside one would mark nothing new.
     if bodies.holds(bar) { continue }
     _ = game.gather(bar.a, bar.b)

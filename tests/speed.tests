@@ -25,6 +25,12 @@ test "the essential bars are as quick to find among every distance" {
   expect tasks.isolated(limits: limits, () => framework.essential_bars()) == [Bar { a: 1000, b: 7 }]
 }
 
+test "a long strip isn't searched again from its start for each redundant bar" {
+  framework = Framework.of(1000, all_bars(1000).filter(bar => bar.b - bar.a <= 6))
+  limits = tasks.Limits { cpu: :total(2ms) }
+  expect tasks.isolated(limits: limits, () => framework.essential_bars()).is_empty()
+}
+
 type GroupCount = Int where 1 <= it <= 4
 
 // Splits the nodes into groups, in each of which most pairs have a bar and a few have two. If the
