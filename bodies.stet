@@ -30,6 +30,7 @@ internal fn Bodies.add(edit self, game: Game, number: Size) {
   proved require @node_count() == game.node_count(), @are_below(number), @are_rigid(game.accepted)
   proved require is_sparse(game.accepted), is_rigid_set(game.accepted, game.reached())
   claim @node_count() == game.node_count(), @are_below(number + 1), @are_rigid(game.accepted)
+  claim @has_added(old self, game.reached())
 
   var body = number, met = Set<Size>()
   for at in 0..game.reached_count() {

@@ -125,3 +125,24 @@ pub spec fn fits(bar: Bar, node_count: Int) -> Bool {
 pub spec fn are_nodes(nodes: [Int], node_count: Int) -> Bool {
   every node in nodes { 0 <= node < node_count }
 }
+
+// The bars that are left when every copy of one distance is lost.
+pub spec fn without_distance(bars: [Bar], lost: Bar) -> [Bar] {
+  bars.filter(bar => not connects(bar, lost.a, lost.b))
+}
+
+// Whether the other accepted bars fix all the spare ones, so that none of those can stand in for
+// this one.
+pub spec fn is_essential(accepted: [Bar], spare: [Bar], bar: Bar) -> Bool {
+  every other in spare { fixes(without_distance(accepted, bar), other) }
+}
+
+// Whether a list is sparse, and has only distances that these bars have.
+pub spec fn is_choice(chosen: [Bar], bars: [Bar]) -> Bool {
+  is_sparse(chosen) and every bar in chosen { bar.a != bar.b and joins(bars, bar.a, bar.b) }
+}
+
+// Whether a choice of the bars fixes them all, as the accepted ones do.
+pub spec fn is_basis(chosen: [Bar], bars: [Bar]) -> Bool {
+  is_choice(chosen, bars) and every bar in bars { bar.a != bar.b and fixes(chosen, bar) }
+}

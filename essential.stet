@@ -1,26 +1,62 @@
 // Finds the accepted bars that no redundant bar can stand in for.
 
-import ./bars { Bar, Link, links_by_node, sorted_ends }
+part proofs/essential
+
+import ./bars { Bar, Link, are_links_of, has_links_for, links_by_node, sorted_ends }
 import ./bodies { Bodies }
+import ./counting {
+  Nodes, fits, fixes, holds, is_essential, is_overbraced_set, is_sparse, without_distance,
+}
 import ./pebbles { Game }
+import ./proofs/choices { one_bar_is_lost }
 
 // A spare bar can stand in for just the accepted bars of its overbraced set, so this returns those
 // that are in no such set.
 internal fn find_essential(take game: Game, spare: [Bar]) -> List<Bar> {
+  spec accepted = old game.accepted
+
+  proved require is_sparse(accepted)
+  proved require every bar in spare { fits(bar, game.node_count()) and fixes(accepted, bar) }
+  claim result == accepted.filter(bar => is_essential(accepted, spare, bar))
+
   links = links_by_node(game.node_count(), game.accepted)
   var is_backed_up = List.filled(game.accepted.size, false), bodies = Bodies.new(game.node_count())
 
   // Later bars tend to have larger sets, so starting from the last saves the most searches.
-  for at, bar in spare.reversed() {
+  order = spare.reversed()
+  for at, bar in order {
+    invariant game.accepted == accepted, game.node_count() == links.size
+    invariant bodies.node_count() == links.size, bodies.are_below(at), bodies.are_rigid(accepted)
+    invariant are_marks_right(accepted, spare, order[..at], bodies, is_backed_up)
+
+    prove spare.has(bar) and order[..at + 1] == order[..at] + [bar]
+    proof if bodies.holds(bar) {
+      skipped_bar_keeps_marks(accepted, spare, order[..at], bodies, is_backed_up, bar)
+    }
+
     // A body is rigid by the marked bars alone, so a search inside one would mark nothing new.
     if bodies.holds(bar) { continue }
     _ = game.gather(bar.a, bar.b)
     mark_reached_bars(game, links, edit is_backed_up)
+    spec before = bodies
     bodies.add(game, at)
+    prove every other in accepted {
+      fixes(without_distance(accepted, other), bar) == not holds(game.reached(), other)
+        and if before.are_rigid(without_distance(accepted, other))
+            and not holds(game.reached(), other) {
+              bodies.are_rigid(without_distance(accepted, other))
+            }
+    } by {
+      overbraced_set_settles(accepted, bar, game.reached(), before, bodies, other)
+    }
   }
+
+  prove every index, bar in accepted { is_backed_up[index] != is_essential(accepted, spare, bar) }
 
   var essential = List<Bar>()
   for index, bar in game.accepted {
+    invariant essential == accepted[..index].filter(each => is_essential(accepted, spare, each))
+
     if not is_backed_up[index] { essential.push(bar) }
   }
 
@@ -29,15 +65,36 @@ internal fn find_essential(take game: Game, spare: [Bar]) -> List<Bar> {
 
 // Returns the accepted bars that would be essential if no bar were repeated.
 internal fn find_essential_distances(game: Game, spare: [Bar]) -> List<Bar> {
+  proved require is_sparse(game.accepted)
+  proved require every bar in spare { fits(bar, game.node_count()) and fixes(game.accepted, bar) }
+
   accepted = Set.of(game.accepted.map(sorted_ends))
   find_essential(game, spare.filter(bar => not accepted.has(sorted_ends(bar))))
 }
 
 // Marks each bar whose ends the game has both reached.
 fn mark_reached_bars(game: Game, links: [List<Link>], edit is_marked: [Bool]) {
+  proved require links.size == game.node_count(), is_marked.size == game.accepted.size
+  proved require are_links_of(links, game.accepted), has_links_for(links, game.accepted)
+  claim every index, bar in game.accepted {
+    is_marked[index] == ((old is_marked)[index] or holds(game.reached(), bar))
+  }
+
   for at in 0..game.reached_count() {
-    for link in links[game.reached_node(at)] {
+    invariant only_marks_reached(game, old is_marked, is_marked)
+    invariant every done in 0..at { marks_reached(game, links[game.member(done)], is_marked) }
+
+    own = links[game.reached_node(at)]
+    for i, link in own {
+      invariant only_marks_reached(game, old is_marked, is_marked)
+      invariant every done in 0..at { marks_reached(game, links[game.member(done)], is_marked) }
+      invariant marks_reached(game, own[..i], is_marked)
+
       if game.has_reached(link.neighbor) { is_marked[link.bar] = true }
     }
+  }
+
+  prove every node in game.reached().keys() {
+    any done in 0..game.reached_count() { game.member(done) == node }
   }
 }

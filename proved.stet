@@ -3,6 +3,7 @@
 import ./counting {
   Nodes, accepted_of, fits, fixes, held, holds, is_ascending, is_overbraced_set, is_sparse, joins,
 }
+import ./proofs/choices { essential_bar_is_missed }
 import ./proofs/exchange { lists_agree, replacement_is_no_smaller, replaces }
 import ./proofs/rigid_sets { overbraced_set_stays, same_set_same_list }
 import ./rigidity { Bar, BarError, Framework }
@@ -131,4 +132,22 @@ pub fn freedom_after_each(take framework: Framework, swaps: [(Size, Size)]) -> L
 proof fn has_room_for_each(bars: [Bar], suggested: [Bar], order: [Bar], at: Int) {
   require is_sparse(bars + suggested), is_permutation(order, suggested), 0 <= at < order.size
   claim not fixes(bars + order[..at], order[at])
+}
+
+// A bar is listed as essential just when a framework with all the other bars has more freedom.
+pub proof fn essential_loss_raises_freedom(whole: Framework, rest: Framework, lost: Bar) {
+  require whole.node_count() == rest.node_count()
+  require is_permutation(whole.all_bars(), rest.all_bars() + [lost])
+  claim if whole.essential_bars() returns essential {
+    essential.has(lost) == (rest.freedom() > whole.freedom())
+  }
+
+  essential_bar_is_missed(
+    whole.accepted(),
+    whole.redundant(),
+    lost,
+    rest.all_bars(),
+    rest.accepted(),
+    whole.node_count(),
+  )
 }

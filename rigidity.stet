@@ -12,8 +12,9 @@ import ./bodies { Bodies }
 import ./bracing { suggest_bars }
 import ./clusters { find_clusters, find_hinges, lists_every_hinge }
 import ./counting {
-  accepted_of, are_nodes, first_nodes, fits, fixes, has_common_neighbor, held, is_connected,
-  is_ascending, is_rigid_set, is_overbraced_set, is_sparse, lists_every_cluster, redundant_of,
+  accepted_of, are_nodes, first_nodes, fits, fixes, has_common_neighbor, held, is_ascending,
+  is_connected, is_essential, is_overbraced_set, is_rigid_set, is_sparse, lists_every_cluster,
+  redundant_of,
 }
 import ./essential { find_essential, find_essential_distances }
 import ./folds { find_folds }
@@ -219,7 +220,12 @@ pub fn Framework.suggested_bars(self) -> List<Bar> {
 }
 
 // Returns each bar whose loss alone would raise the freedom, in the order that they were added.
-pub fn Framework.essential_bars(self) -> List<Bar> { find_essential(@game, @spare) }
+pub fn Framework.essential_bars(self) -> List<Bar> {
+  claim result == @accepted().filter(bar => is_essential(@accepted(), @redundant(), bar))
+  claim every bar in result { fits(bar, @node_count()) }
+
+  find_essential(@game, @spare)
+}
 
 // Tells whether the distances allow one shape only, apart from sliding, turning or mirroring the
 // whole. It names the lowest pair that it folds at, or the earliest bar that it snaps at.

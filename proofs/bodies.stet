@@ -61,3 +61,23 @@ proof fn moved_nodes_are_rigid(before: Bodies, after: Bodies, bars: [Bar], set: 
     rigid_sets_merge(bars, other, set)
   }
 }
+
+// Whether nodes of the set have moved to a new body, or to one that had two of them.
+pub spec fn Bodies.has_added(self, before: Bodies, set: Nodes) -> Bool {
+  any body: Int {
+    @only_moves(before, set, body) and (before.are_below(body) or before.shares_two(body, set))
+  }
+}
+
+pub proof fn Bodies.stay_rigid(self, before: Bodies, bars: [Bar], set: Nodes) {
+  require is_sparse(bars), is_rigid_set(bars, set), before.are_rigid(bars), @has_added(before, set)
+  claim @are_rigid(bars)
+
+  prove every body: Int {
+    if @only_moves(before, set, body) and (before.are_below(body) or before.shares_two(body, set)) {
+      @are_rigid(bars)
+    }
+  } by {
+    moved_nodes_are_rigid(before, self, bars, set, body)
+  }
+}

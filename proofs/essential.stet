@@ -1,0 +1,73 @@
+// Why the bars that are left unmarked are just the essential ones.
+
+part of essential
+
+// Whether the marked bars aren't essential, and the bodies and the bars that are done need no
+// other.
+spec fn are_marks_right(
+  accepted: [Bar],
+  spare: [Bar],
+  done: [Bar],
+  bodies: Bodies,
+  is_marked: [Bool],
+) -> Bool {
+  is_marked.size == accepted.size and every index, bar in accepted {
+    if is_marked[index] {
+      not is_essential(accepted, spare, bar)
+    } else {
+      is_essential(accepted, done, bar) and bodies.are_rigid(without_distance(accepted, bar))
+    }
+  }
+}
+
+proof fn skipped_bar_keeps_marks(
+  accepted: [Bar],
+  spare: [Bar],
+  done: [Bar],
+  bodies: Bodies,
+  is_marked: [Bool],
+  next: Bar,
+) {
+  require are_marks_right(accepted, spare, done, bodies, is_marked)
+  require fits(next, bodies.node_count()), bodies.holds(next)
+  claim are_marks_right(accepted, spare, done + [next], bodies, is_marked)
+
+  prove every index, bar in accepted {
+    if not is_marked[index] { fixes(without_distance(accepted, bar), next) }
+  }
+}
+
+// A bar outside an overbraced set isn't needed to fix the spare one, or to keep the new body rigid.
+proof fn overbraced_set_settles(
+  accepted: [Bar],
+  next: Bar,
+  set: Nodes,
+  before: Bodies,
+  after: Bodies,
+  bar: Bar,
+) {
+  spec rest = without_distance(accepted, bar)
+
+  require is_sparse(accepted), accepted.has(bar), bar.a != bar.b
+  require is_overbraced_set(accepted, next, set), after.has_added(before, set)
+
+  claim fixes(rest, next) == not holds(set, bar)
+  claim if before.are_rigid(rest) and not holds(set, bar) { after.are_rigid(rest) }
+
+  one_bar_is_lost(accepted, bar)
+  if before.are_rigid(rest) and not holds(set, bar) { after.stay_rigid(before, rest, set) }
+}
+
+spec fn only_marks_reached(game: Game, before: [Bool], after: [Bool]) -> Bool {
+  every index, bar in game.accepted {
+    after.get(index) == before.get(index)
+      or (after.get(index) == true and holds(game.reached(), bar))
+  }
+}
+
+// Whether each of these links is marked if it leads to a node that the game has reached.
+spec fn marks_reached(game: Game, links: [Link], is_marked: [Bool]) -> Bool {
+  every link in links {
+    if game.reached().has(link.neighbor) { is_marked.get(link.bar) == true }
+  }
+}
