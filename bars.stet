@@ -3,9 +3,6 @@
 // A fixed distance between two nodes, which are numbered from 0. It has no direction.
 pub data Bar { a: Int, b: Int }
 
-// Returns a bar's ends in ascending order, which are the same for each copy of one distance.
-internal fn sorted_ends(bar: Bar) -> (Int, Int) { (min(bar.a, bar.b), max(bar.a, bar.b)) }
-
 // One of a node's bars, by its position in the list of bars, and the node at its other end.
 pub data Link { bar: Size, neighbor: Size }
 
@@ -45,4 +42,12 @@ internal fn links_by_node(node_count: Size, bars: [Bar]) -> List<List<Link>> {
   }
 
   links
+}
+
+// Returns the bars that aren't a copy of an excluded one, whichever way round.
+internal fn other_distances(bars: [Bar], excluded: [Bar]) -> List<Bar> {
+  claim result == bars.filter(bar => not any other in excluded { connects(other, bar.a, bar.b) })
+
+  pairs = Set.of(excluded)
+  bars.filter(bar => not pairs.has(bar) and not pairs.has(Bar { a: bar.b, b: bar.a }))
 }

@@ -146,3 +146,20 @@ pub spec fn is_choice(chosen: [Bar], bars: [Bar]) -> Bool {
 pub spec fn is_basis(chosen: [Bar], bars: [Bar]) -> Bool {
   is_choice(chosen, bars) and every bar in bars { bar.a != bar.b and fixes(chosen, bar) }
 }
+
+pub spec fn marked(is_marked: [Bool]) -> Nodes {
+  claim every node: Int { result.has(node) == (is_marked.get(node) == true) }
+
+  SpecSet.of(range_list(0, is_marked.size).filter(node => is_marked[node]))
+}
+
+pub spec fn holds_all(set: Nodes, bars: [Bar]) -> Bool {
+  every bar in bars { holds(set, bar) }
+}
+
+// Whether a set has only nodes of a framework.
+pub spec fn is_within(set: Nodes, node_count: Int) -> Bool {
+  every node: Int {
+    if set.has(node) { 0 <= node < node_count }
+  }
+}

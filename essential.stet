@@ -2,13 +2,15 @@
 
 part proofs/essential
 
-import ./bars { Bar, Link, are_links_of, has_links_for, links_by_node, sorted_ends }
+import ./bars { Bar, Link, are_links_of, has_links_for, links_by_node, other_distances }
 import ./bodies { Bodies }
 import ./counting {
-  Nodes, fits, fixes, holds, is_essential, is_overbraced_set, is_sparse, without_distance,
+  Nodes, fits, fixes, holds, is_essential, is_overbraced_set, is_sparse, joins, without_distance,
 }
 import ./pebbles { Game }
-import ./proofs/choices { one_bar_is_lost }
+import ./proofs/braced { other_distances_stay }
+import ./proofs/choices { joined_is_fixed, one_bar_is_lost }
+import ./uniqueness { is_essential_distance }
 
 // A spare bar can stand in for just the accepted bars of its overbraced set, so this returns those
 // that are in no such set.
@@ -67,9 +69,18 @@ internal fn find_essential(take game: Game, spare: [Bar]) -> List<Bar> {
 internal fn find_essential_distances(game: Game, spare: [Bar]) -> List<Bar> {
   proved require is_sparse(game.accepted)
   proved require every bar in spare { fits(bar, game.node_count()) and fixes(game.accepted, bar) }
+  claim result
+    == game.accepted.filter(bar => is_essential_distance(game.accepted, game.accepted + spare, bar))
 
-  accepted = Set.of(game.accepted.map(sorted_ends))
-  find_essential(game, spare.filter(bar => not accepted.has(sorted_ends(bar))))
+  others = other_distances(spare, game.accepted)
+  prove every bar in game.accepted {
+    is_essential(game.accepted, others, bar)
+      == is_essential_distance(game.accepted, game.accepted + spare, bar)
+  } by {
+    repeats_are_ignored(game.accepted, spare, others, bar)
+  }
+
+  find_essential(game, others)
 }
 
 // Marks each bar whose ends the game has both reached.

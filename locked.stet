@@ -3,7 +3,7 @@
 // It starts from all the nodes, and splits any set that isn't locked in a way that leaves each
 // locked set whole. A piece may have needed the bars of another, so each is tried again by itself.
 
-import ./bars { Bar, Link, links_by_node, sorted_ends }
+import ./bars { Bar, Link, links_by_node, other_distances }
 import ./clusters { sort_distinct }
 import ./folds { Fold, find_folds, nodes_beyond }
 import ./rigidity { Framework }
@@ -45,22 +45,27 @@ fn split(node_count: Size, bars: [Bar], nodes: [Int]) -> List<List<Int>>? {
   }
 
   links = links_by_node(node_count, bars)
-  folds = find_folds(links, nodes[0])
-  if folds.is_empty() { none } else { split_at_folds(links, folds, nodes) }
+  folds = find_folds(links, nodes[0], proof_only(bars), proof_only(SpecSet.of(nodes)))
+  if folds.is_empty() { none } else { split_at_folds(links, folds, nodes, proof_only(bars)) }
 }
 
 // A locked set has no essential distance, so it's in one of the clusters that the others make.
 fn clusters_without(whole: Framework, essential: [Bar]) -> List<List<Int>> {
-  lost = Set.of(essential.map(sorted_ends))
-  kept = whole.accepted().filter(bar => not lost.has(sorted_ends(bar)))
+  kept = other_distances(whole.accepted(), essential)
   framework_of(whole.node_count(), kept).clusters().filter(nodes => nodes.size >= 4)
 }
 
 // A locked set is on one side of each fold. The fold's own two nodes count as on both.
-fn split_at_folds(links: [List<Link>], folds: [Fold], nodes: [Int]) -> List<List<Int>> {
+fn split_at_folds(
+  links: [List<Link>],
+  folds: [Fold],
+  nodes: [Int],
+  bars: ProofOnly<List<Bar>>,
+) -> List<List<Int>> {
   var pieces: List<List<Int>> = [nodes]
   for fold in folds {
-    pieces = split_at_fold(fold, nodes_beyond(links, fold), pieces)
+    is_beyond = nodes_beyond(links, fold, bars, proof_only(SpecSet.of(nodes)))
+    pieces = split_at_fold(fold, is_beyond, pieces)
   }
 
   pieces

@@ -12,16 +12,21 @@ import ./bodies { Bodies }
 import ./bracing { suggest_bars }
 import ./clusters { find_clusters, find_hinges, lists_every_hinge }
 import ./counting {
-  accepted_of, are_nodes, first_nodes, fits, fixes, has_common_neighbor, held, is_ascending,
-  is_connected, is_essential, is_overbraced_set, is_rigid_set, is_sparse, lists_every_cluster,
-  redundant_of,
+  accepted_of, are_nodes, first_nodes, fits, fixes, has_common_neighbor, held, holds_all,
+  is_ascending, is_basis, is_connected, is_essential, is_overbraced_set, is_rigid_set, is_sparse,
+  lists_every_cluster, redundant_of,
 }
 import ./essential { find_essential, find_essential_distances }
 import ./folds { find_folds }
 import ./located { find_located }
 import ./locked { find_locked_sets }
 import ./pebbles { Game }
+import ./proofs/braced {
+  braced_set_has_cover, folds_take_two_nodes, locked_set_is_braced, locked_whole_is_rigid,
+  small_rigid_set_is_locked, snaps_at_essential,
+}
 import ./proofs/rigid_sets { fixed_bars_connect_nothing, fixed_stays_fixed }
+import ./uniqueness { is_essential_distance, is_locked, is_lowest_fold, never_folds, snaps_at }
 
 pub type Bar = bars.Bar
 pub type Hinge = clusters.Hinge
@@ -230,10 +235,29 @@ pub fn Framework.essential_bars(self) -> List<Bar> {
 // Tells whether the distances allow one shape only, apart from sliding, turning or mirroring the
 // whole. It names the lowest pair that it folds at, or the earliest bar that it snaps at.
 pub fn Framework.locking(self) -> Locking {
+  spec all = first_nodes(@node_count())
+
+  claim (result is :locked) == is_locked(@all_bars(), all), (result is :flexes) == not @is_rigid()
+  claim if result is :folds(a, b) {
+    is_lowest_fold(@all_bars(), all, a, b) and 0 <= a < b < @node_count()
+  }
+
+  claim if result is :snaps(bar) {
+    never_folds(@all_bars(), all)
+      and fits(bar, @node_count())
+      and @accepted().first_where(each => snaps_at(@all_bars(), all, each)) == bar
+  }
+
+  prove is_basis(@accepted(), @all_bars()) and holds_all(all, @all_bars())
+  proof locked_whole_is_rigid(@accepted(), @all_bars(), all)
   if not @is_rigid() { return :flexes }
+  proof if @node_count() <= 3 { small_rigid_set_is_locked(@accepted(), @all_bars(), all) }
   if @node_count() <= 3 { return :locked }
 
-  found = find_folds(bars.links_by_node(@node_count(), @accepted() + @spare), 0)
+  proof folds_take_two_nodes(@accepted(), @all_bars(), all)
+  proof snaps_at_essential(@accepted(), @all_bars(), all)
+  links = bars.links_by_node(@node_count(), @accepted() + @spare)
+  found = find_folds(links, 0, proof_only(@all_bars()), proof_only(all))
   if found.map(fold => (fold.a, fold.b)).min() is some((a, b)) { return :folds(a, b) }
   if @essential_distances().first() is some(bar) { return :snaps(bar) }
   :locked
@@ -256,6 +280,8 @@ pub fn Framework.located_nodes(self, anchors: [Int]) -> List<Int> fails BarError
 
 // Returns the first bar of each distance whose loss would raise the freedom.
 internal fn Framework.essential_distances(self) -> List<Bar> {
+  claim result == @accepted().filter(bar => is_essential_distance(@accepted(), @all_bars(), bar))
+
   find_essential_distances(@game, @spare)
 }
 

@@ -9,15 +9,6 @@ spec fn has_members_of(queue: Queue, game: Game) -> Bool {
     and every node in queue.nodes { game.reached().has(node) }
 }
 
-// Whether the queue has every neighbor of its first few nodes.
-spec fn has_neighbors(queue: Queue, links: [List<Link>], count: Int) -> Bool {
-  every at, node in queue.nodes {
-    if at < count and links.get(node) is some(own) {
-      every link in own { queue.nodes.has(link.neighbor) }
-    }
-  }
-}
-
 // Whether the queue has both ends of each bar that the links leave out, as they do the suggested
 // ones.
 spec fn has_unlinked_bars(queue: Queue, links: [List<Link>], bars: [Bar]) -> Bool {
@@ -38,17 +29,6 @@ proof fn walked_set_is_separate(game: Game, links: [List<Link>], queue: Queue) {
   separate_nodes_add_freedom(game.accepted, walked, game.reached())
 }
 
-spec fn leads_to(links: [List<Link>], node: Int, neighbor: Int) -> Bool {
-  links.get(node) is some(own) and any link in own { link.neighbor == neighbor }
-}
-
-// Whether each link has one that leads back.
-spec fn are_mutual(links: [List<Link>]) -> Bool {
-  every node, own in links {
-    every link in own { leads_to(links, link.neighbor, node) }
-  }
-}
-
 // Whether each node of the queue has a neighbor there.
 spec fn has_inward_links(queue: Queue, links: [List<Link>]) -> Bool {
   every node in queue.nodes {
@@ -65,14 +45,6 @@ spec fn cut_corners(links: [List<Link>], bars: [Bar], from: Int) -> Bool {
       }
     }
   }
-}
-
-proof fn links_are_mutual(links: [List<Link>], bars: [Bar]) {
-  require are_links_of(links, bars), has_links_for(links, bars)
-  claim are_mutual(links),
-    every bar in bars {
-      leads_to(links, bar.a, bar.b) and leads_to(links, bar.b, bar.a)
-    }
 }
 
 proof fn corners_have_common_neighbors(links: [List<Link>], given: [Bar], bars: [Bar]) {

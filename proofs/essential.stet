@@ -71,3 +71,24 @@ spec fn marks_reached(game: Game, links: [Link], is_marked: [Bool]) -> Bool {
     if game.reached().has(link.neighbor) { is_marked.get(link.bar) == true }
   }
 }
+
+// A copy of an accepted bar can stand in for no other.
+proof fn repeats_are_ignored(accepted: [Bar], spare: [Bar], others: [Bar], bar: Bar) {
+  require is_sparse(accepted),
+    accepted.has(bar),
+    every each in accepted + spare { each.a != each.b }
+  require every each: Bar {
+    others.has(each) == (spare.has(each) and not joins(accepted, each.a, each.b))
+  }
+
+  claim is_essential(accepted, others, bar)
+    == is_essential_distance(accepted, accepted + spare, bar)
+
+  one_bar_is_lost(accepted, bar)
+  joined_is_fixed(without_distance(accepted, bar))
+  other_distances_stay(accepted, bar)
+  prove every each in others { without_distance(accepted + spare, bar).has(each) }
+  prove every each in without_distance(accepted + spare, bar) {
+    others.has(each) or fixes(without_distance(accepted, bar), each)
+  }
+}

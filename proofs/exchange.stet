@@ -119,7 +119,7 @@ pub proof fn replacement_is_no_smaller(ours: [Bar], theirs: [Bar], node_count: S
   stiffer_cover(ours, theirs, all)
 }
 
-proof fn rigid_set_has_rigid_cover(ours: [Bar], theirs: [Bar], set: Nodes) {
+pub proof fn rigid_set_has_rigid_cover(ours: [Bar], theirs: [Bar], set: Nodes) {
   require replaces(ours, theirs), is_rigid_set(theirs, set)
   claim any cover: Nodes { is_rigid_set(ours, cover) and cover.has_all(set) }
 

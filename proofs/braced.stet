@@ -1,0 +1,289 @@
+// Facts about sets that are rigid by their own bars.
+
+import ../bars { Bar, connects }
+import ../counting {
+  Nodes, fixes, held, holds, holds_all, is_basis, is_choice, is_rigid_set, is_sparse, joins,
+  without_distance,
+}
+import ../uniqueness {
+  Choice, braces, divides, folds_at, is_braced, is_essential_distance, is_locked, is_side,
+  never_snaps, snaps_at,
+}
+import ./choices { one_bar_is_lost, unfixed_bar_has_room }
+import ./exchange { replaces, rigid_set_has_rigid_cover }
+import ./rigid_sets { ends, has_two, strict_subset_is_smaller }
+
+pub proof fn is_braced_by(chosen: [Bar], bars: [Bar], set: Nodes) {
+  require braces(chosen, bars, set)
+  claim is_braced(bars, set)
+
+  spec choice = Choice { bars: chosen }
+  prove braces(choice.bars, bars, set)
+}
+
+pub proof fn bar_is_braced(bars: [Bar], bar: Bar) {
+  require bar.a != bar.b, joins(bars, bar.a, bar.b)
+  claim is_braced(bars, ends(bar))
+
+  is_braced_by([bar], bars, ends(bar))
+}
+
+// Only a set of two or more nodes can hold a bar.
+proof fn held_is_limited(bars: [Bar], set: Nodes) {
+  require is_sparse(bars), every bar in bars { bar.a != bar.b }
+  claim held(bars, set) <= max(2 * set.size() - 3, 0)
+
+  if bars.first_where(each => holds(set, each)) is some(bar) { has_two(set, bar.a, bar.b) }
+}
+
+proof fn new_node_has_room(bars: [Bar], node: Int, one: Int, other: Int) {
+  spec added = [Bar { a: node, b: one }, Bar { a: node, b: other }]
+
+  require is_sparse(bars), one != other, node != one, node != other
+  require every bar in bars { bar.a != bar.b and bar.a != node and bar.b != node }
+
+  claim is_sparse(bars + added)
+
+  prove every set: Nodes {
+    if set.size() >= 2 { held(bars + added, set) <= 2 * set.size() - 3 }
+  } by {
+    prove held(bars, set) == held(bars, set.without(node))
+    held_is_limited(bars, set.without(node))
+    if set.has(one) and set.has(other) { has_two(set.without(node), one, other) }
+  }
+}
+
+pub proof fn two_bars_brace_a_node(bars: [Bar], set: Nodes, node: Int, one: Int, other: Int) {
+  require is_braced(bars, set), not set.has(node), set.has(one), set.has(other), one != other
+  require joins(bars, node, one), joins(bars, node, other)
+  claim is_braced(bars, set.with_key(node))
+
+  spec added = [Bar { a: node, b: one }, Bar { a: node, b: other }]
+  prove every choice: Choice {
+    if braces(choice.bars, bars, set) { is_braced(bars, set.with_key(node)) }
+  } by {
+    new_node_has_room(choice.bars, node, one, other)
+    prove held(choice.bars, set.with_key(node)) == held(choice.bars, set)
+    is_braced_by(choice.bars + added, bars, set.with_key(node))
+  }
+}
+
+// Whether the second list has each distance that the first has in a set.
+pub spec fn keeps_distances(bars: [Bar], others: [Bar], set: Nodes) -> Bool {
+  every bar in bars {
+    if holds(set, bar) and bar.a != bar.b { joins(others, bar.a, bar.b) }
+  }
+}
+
+pub proof fn stays_braced(bars: [Bar], set: Nodes, others: [Bar], same: Nodes) {
+  require is_braced(bars, set),
+    keeps_distances(bars, others, set),
+    set.has_all(same),
+    same.has_all(set)
+  claim is_braced(others, same)
+
+  prove every choice: Choice {
+    if braces(choice.bars, bars, set) { braces(choice.bars, others, same) }
+  } by {
+    prove held(choice.bars, set) == held(choice.bars, same)
+  }
+}
+
+pub proof fn locked_set_is_braced(bars: [Bar], set: Nodes) {
+  require is_locked(bars, set), set.size() >= 2
+  claim is_braced(bars, set)
+
+  spec bar = Bar { a: set.keys()[0], b: set.keys()[1] }
+  if set.size() > 3 {
+    prove not snaps_at(bars, set, bar)
+    stays_braced(without_distance(bars, bar), set, bars, set)
+  } else if set.size() == 2 {
+    bar_is_braced(bars, bar)
+    stays_braced(bars, ends(bar), bars, set)
+  } else {
+    bar_is_braced(bars, bar)
+    two_bars_brace_a_node(bars, ends(bar), set.keys()[2], bar.a, bar.b)
+    stays_braced(bars, ends(bar).with_key(set.keys()[2]), bars, set)
+  }
+}
+
+// If our bars are all inside a set, there's no larger one for them to make rigid in its place.
+pub proof fn replacement_is_rigid(ours: [Bar], theirs: [Bar], set: Nodes) {
+  require replaces(ours, theirs), is_rigid_set(theirs, set), holds_all(set, ours)
+  claim is_rigid_set(ours, set)
+
+  rigid_set_has_rigid_cover(ours, theirs, set)
+  prove held(ours, set) == ours.size
+}
+
+pub proof fn basis_replaces_choice(basis: [Bar], bars: [Bar], chosen: [Bar]) {
+  require is_basis(basis, bars), is_choice(chosen, bars)
+  claim replaces(basis, chosen)
+}
+
+// A set may be braced by redundant bars, so the accepted ones may only make a larger set rigid.
+pub proof fn braced_set_has_cover(basis: [Bar], bars: [Bar], set: Nodes) {
+  require is_basis(basis, bars), is_braced(bars, set)
+  claim any cover: Nodes { is_rigid_set(basis, cover) and cover.has_all(set) }
+
+  prove every choice: Choice {
+    if braces(choice.bars, bars, set) {
+      any cover: Nodes { is_rigid_set(basis, cover) and cover.has_all(set) }
+    }
+  } by {
+    basis_replaces_choice(basis, bars, choice.bars)
+    rigid_set_has_rigid_cover(basis, choice.bars, set)
+  }
+}
+
+// A set that doesn't snap at an essential distance is in a rigid set that doesn't hold it.
+pub proof fn cover_avoids_essential(basis: [Bar], bars: [Bar], set: Nodes, lost: Bar) {
+  require is_basis(basis, bars), basis.has(lost), is_essential_distance(basis, bars, lost)
+  require not snaps_at(bars, set, lost)
+  claim any cover: Nodes {
+    is_rigid_set(basis, cover) and cover.has_all(set) and not holds(cover, lost)
+  }
+
+  one_bar_is_lost(basis, lost)
+  other_distances_stay(bars, lost)
+  braced_set_has_cover(without_distance(basis, lost), without_distance(bars, lost), set)
+}
+
+pub proof fn other_distances_stay(bars: [Bar], lost: Bar) {
+  claim every a: Int {
+    every b: Int {
+      joins(without_distance(bars, lost), a, b) == (joins(bars, a, b) and not connects(lost, a, b))
+    }
+  }
+}
+
+// Another bar can stand in for any accepted one that isn't essential.
+pub proof fn only_essential_snaps(basis: [Bar], bars: [Bar], set: Nodes, lost: Bar) {
+  require is_basis(basis, bars),
+    holds_all(set, bars),
+    is_rigid_set(basis, set),
+    snaps_at(bars, set, lost)
+  claim joins(basis, lost.a, lost.b), is_essential_distance(basis, bars, lost)
+
+  spec rest = without_distance(bars, lost)
+  spec others = without_distance(basis, lost)
+  other_distances_stay(bars, lost)
+  prove holds_all(set, basis)
+  if not joins(basis, lost.a, lost.b) {
+    is_braced_by(basis, rest, set)
+  } else if rest.first_where(bar => not fixes(others, bar)) is some(stand_in) {
+    one_bar_is_lost(basis, lost)
+    unfixed_bar_has_room(others, stand_in)
+    prove holds(set, lost) and holds(set, stand_in)
+    is_braced_by(others + [stand_in], rest, set)
+  }
+}
+
+pub proof fn snaps_at_essential(basis: [Bar], bars: [Bar], set: Nodes) {
+  require is_basis(basis, bars), holds_all(set, bars), is_rigid_set(basis, set)
+  claim every bar in basis {
+    snaps_at(bars, set, bar) == is_essential_distance(basis, bars, bar)
+  }
+
+  claim never_snaps(bars, set) or any bar in basis { snaps_at(bars, set, bar) }
+
+  prove every bar in basis {
+    snaps_at(bars, set, bar) == is_essential_distance(basis, bars, bar)
+  } by {
+    if snaps_at(bars, set, bar) {
+      only_essential_snaps(basis, bars, set, bar)
+    } else if is_essential_distance(basis, bars, bar) {
+      cover_avoids_essential(basis, bars, set, bar)
+    }
+  }
+
+  prove every lost: Bar {
+    if snaps_at(bars, set, lost) {
+      any bar in basis { snaps_at(bars, set, bar) }
+    }
+  } by {
+    only_essential_snaps(basis, bars, set, lost)
+    if basis.first_where(each => connects(each, lost.a, lost.b)) is some(bar)
+        and not snaps_at(bars, set, bar) {
+      stays_braced(without_distance(bars, bar), set, without_distance(bars, lost), set)
+    }
+  }
+}
+
+// Two parts that share at most one node hold too few bars to be rigid together.
+proof fn one_node_divides_nothing(chosen: [Bar], bars: [Bar], set: Nodes, pivot: Int, side: Nodes) {
+  require is_choice(chosen, bars), is_rigid_set(chosen, set), is_side(bars, set, pivot, pivot, side)
+  claim not divides(set, pivot, pivot, side)
+
+  spec near = set.filter(node => side.has(node) or node == pivot)
+  spec far = set.filter(node => not side.has(node) or node == pivot)
+  if divides(set, pivot, pivot, side) {
+    prove every bar in chosen {
+      if holds(set, bar) { holds(near, bar) or holds(far, bar) }
+    }
+
+    prove held(chosen, set) <= held(chosen, near) + held(chosen, far)
+    held_is_limited(chosen, near)
+    held_is_limited(chosen, far)
+    strict_subset_is_smaller(near, set)
+    strict_subset_is_smaller(far, set)
+    spec shared = near.intersection(far)
+    prove every node in shared.keys() { node == pivot }
+    prove if shared.size() >= 2 { shared.keys()[0] != shared.keys()[1] }
+    prove set.has_all(near.union(far)) and shared.size() <= 1
+    prove near.size() + far.size() <= set.size() + 1
+  }
+}
+
+// It takes two of a rigid set's own nodes to disconnect it.
+pub proof fn folds_take_two_nodes(chosen: [Bar], bars: [Bar], set: Nodes) {
+  require is_choice(chosen, bars), is_rigid_set(chosen, set)
+  claim every a: Int {
+    every b: Int {
+      if folds_at(bars, set, a, b) { a != b and set.has(a) and set.has(b) }
+    }
+  }
+
+  prove every a: Int {
+    every b: Int {
+      every side: Nodes {
+        if is_side(bars, set, a, b, side) and divides(set, a, b, side) {
+          a != b and set.has(a) and set.has(b)
+        }
+      }
+    }
+  } by {
+    if a == b or not set.has(b) {
+      one_node_divides_nothing(chosen, bars, set, a, side)
+    } else if not set.has(a) {
+      one_node_divides_nothing(chosen, bars, set, b, side)
+    }
+  }
+}
+
+pub proof fn small_rigid_set_is_locked(chosen: [Bar], bars: [Bar], set: Nodes) {
+  require is_choice(chosen, bars), set.size() <= 3, set.size() < 2 or is_rigid_set(chosen, set)
+  claim is_locked(bars, set)
+
+  prove every a: Int {
+    every b: Int {
+      if set.has(a) and set.has(b) and a != b { joins(chosen, a, b) }
+    }
+  } by {
+    has_two(set, a, b)
+    if not joins(chosen, a, b) {
+      prove held(chosen, set) <= held(chosen, set.without(a)) + held(chosen, set.without(b))
+      held_is_limited(chosen, set.without(a))
+      held_is_limited(chosen, set.without(b))
+    }
+  }
+}
+
+pub proof fn locked_whole_is_rigid(basis: [Bar], bars: [Bar], set: Nodes) {
+  require is_basis(basis, bars), holds_all(set, basis)
+  claim if set.size() >= 2 and is_locked(bars, set) { is_rigid_set(basis, set) } by {
+    locked_set_is_braced(bars, set)
+    braced_set_has_cover(basis, bars, set)
+    prove held(basis, set) == basis.size
+  }
+}

@@ -1,0 +1,89 @@
+// What it means for a set of nodes to be locked, by the theorem of Jackson and Jordán. The claims
+// are written in these terms, and none of this is compiled.
+
+import ./bars { Bar }
+import ./counting {
+  Nodes, holds, holds_all, is_choice, is_essential, is_rigid_set, joins, without_distance,
+}
+
+// Whether a node is still in a set that has lost a and b.
+pub spec fn remains(set: Nodes, a: Int, b: Int, node: Int) -> Bool {
+  set.has(node) and node != a and node != b
+}
+
+// Whether no bar joins a side to the rest of a set that has lost a and b.
+pub spec fn is_side(bars: [Bar], set: Nodes, a: Int, b: Int, side: Nodes) -> Bool {
+  every bar in bars {
+    if remains(set, a, b, bar.a) and remains(set, a, b, bar.b) {
+      side.has(bar.a) == side.has(bar.b)
+    }
+  }
+}
+
+// Whether a side has some of the nodes that remain, but not all.
+pub spec fn divides(set: Nodes, a: Int, b: Int, side: Nodes) -> Bool {
+  (any node: Int { remains(set, a, b, node) and side.has(node) })
+    and any node: Int { remains(set, a, b, node) and not side.has(node) }
+}
+
+// Whether a set is disconnected without a and b.
+pub spec fn folds_at(bars: [Bar], set: Nodes, a: Int, b: Int) -> Bool {
+  any side: Nodes { is_side(bars, set, a, b, side) and divides(set, a, b, side) }
+}
+
+// A list of bars of any length.
+pub spec data Choice { bars: List<Bar> }
+
+pub spec fn braces(chosen: [Bar], bars: [Bar], set: Nodes) -> Bool {
+  is_choice(chosen, bars) and holds_all(set, chosen) and is_rigid_set(chosen, set)
+}
+
+// Whether a set is rigid by its own bars, be they accepted or redundant.
+pub spec fn is_braced(bars: [Bar], set: Nodes) -> Bool {
+  any choice: Choice { braces(choice.bars, bars, set) }
+}
+
+// Whether a set isn't rigid without a distance.
+pub spec fn snaps_at(bars: [Bar], set: Nodes, lost: Bar) -> Bool {
+  not is_braced(without_distance(bars, lost), set)
+}
+
+pub spec fn never_snaps(bars: [Bar], set: Nodes) -> Bool {
+  every lost: Bar { not snaps_at(bars, set, lost) }
+}
+
+pub spec fn never_folds(bars: [Bar], set: Nodes) -> Bool {
+  every a: Int {
+    every b: Int { not folds_at(bars, set, a, b) }
+  }
+}
+
+// Whether a set folds at these nodes, and at no pair with a lower first node, or else second.
+pub spec fn is_lowest_fold(bars: [Bar], set: Nodes, first: Int, second: Int) -> Bool {
+  folds_at(bars, set, first, second) and every a: Int {
+    every b: Int {
+      if folds_at(bars, set, a, b) { first < a or (first == a and second <= b) }
+    }
+  }
+}
+
+pub spec fn joins_every_two(bars: [Bar], set: Nodes) -> Bool {
+  every a: Int {
+    every b: Int {
+      if set.has(a) and set.has(b) and a != b { joins(bars, a, b) }
+    }
+  }
+}
+
+pub spec fn is_locked(bars: [Bar], set: Nodes) -> Bool {
+  if set.size() <= 3 {
+    joins_every_two(bars, set)
+  } else {
+    never_snaps(bars, set) and never_folds(bars, set)
+  }
+}
+
+// Whether the other accepted bars fix every other distance.
+pub spec fn is_essential_distance(accepted: [Bar], bars: [Bar], bar: Bar) -> Bool {
+  is_essential(accepted, without_distance(bars, bar), bar)
+}
