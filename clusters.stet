@@ -4,7 +4,7 @@ part proofs/clusters
 
 import ./bars { Bar, Link, are_links_of, connects, has_link, has_links_for, links_by_node }
 import ./counting {
-  Nodes, fits, held, holds, is_ascending, is_cluster, is_loose, is_rigid_set, is_sparse,
+  Nodes, fits, held, holds, holds_each, is_ascending, is_cluster, is_loose, is_rigid_set, is_sparse,
   lists_cluster, lists_every_cluster, positions_with,
 }
 import ./pebbles { Game }
@@ -19,6 +19,7 @@ pub data Hinge { node: Int, clusters: List<Int> }
 internal fn find_clusters(take game: Game) -> List<List<Int>> {
   proved require is_sparse(game.accepted)
   claim lists_every_cluster(old game.accepted, (old game).node_count(), result)
+  claim holds_each(result, old game.accepted)
   claim every nodes in result {
     every node in nodes { 0 <= node < (old game).node_count() }
   }

@@ -51,6 +51,13 @@ pub spec fn lists_every_cluster(bars: [Bar], node_count: Int, clusters: [List<In
   }
 }
 
+// Whether each bar is in one of the clusters.
+pub spec fn holds_each(clusters: [List<Int>], bars: [Bar]) -> Bool {
+  every bar in bars {
+    any nodes in clusters { holds(SpecSet.of(nodes), bar) }
+  }
+}
+
 // The positions of the clusters that have a node.
 pub spec fn positions_with(clusters: [List<Int>], node: Int) -> [Int] {
   last = clusters.last() else return []

@@ -3,56 +3,146 @@
 // It starts from all the nodes, and splits any set that isn't locked in a way that leaves each
 // locked set whole. A piece may have needed the bars of another, so each is tried again by itself.
 
+part proofs/locked
+
 import ./bars { Bar, Link, links_by_node, other_distances }
 import ./clusters { sort_distinct }
-import ./folds { Fold, find_folds, nodes_beyond }
+import ./counting {
+  Nodes, accepted_of, are_nodes, fits, held, holds, holds_all, holds_each, is_ascending, is_basis,
+  is_choice, is_rigid_set, is_sparse, joins, lists_every_cluster, marked,
+}
+import ./folds { Fold, are_links_within, find_folds, is_fold, nodes_beyond }
+import ./proofs/braced { folds_take_two_nodes, snaps_at_essential }
+import ./proofs/locked_sets {
+  ascending_nodes_differ, clusters_cover_once, cover_avoids_all_essential, covered_once,
+  is_cover_without, locked_set_is_inside, rigid_set_is_in_listed_cluster, rigid_set_is_inside,
+  stays_locked,
+}
+import ./proofs/rigid_sets { ends }
 import ./rigidity { Framework }
+import ./uniqueness {
+  covering, covers_locked_sets, divides, folds_at, is_essential_distance, is_locked, is_side,
+  lists_every_locked_set, lists_locked_set, never_snaps,
+}
 
 // Returns each locked set of four or more nodes that lies in no larger one, in ascending order.
 internal fn find_locked_sets(node_count: Size, bars: [Bar]) -> List<List<Int>> {
+  proved require every bar in bars { fits(bar, node_count) }
+  claim lists_every_locked_set(bars, result), every nodes in result { are_nodes(nodes, node_count) }
+
+  all = List.filled_by(node_count, node => Int(node))
+  prove every bar in bars {
+    all[bar.a] == bar.a and all[bar.b] == bar.b and holds(SpecSet.of(all), bar)
+  }
+
+  prove every set: Nodes {
+    if set.size() >= 4 and is_locked(bars, set) { SpecSet.of(all).has_all(set) and node_count >= 4 }
+  } by {
+    locked_set_is_inside(bars, SpecSet.of(all), set)
+  }
+
   if node_count < 4 { return [] }
-  var locked = List<List<Int>>()
-  var candidates: List<List<Int>> = [List.filled_by(node_count, node => Int(node))]
+  var locked = List<List<Int>>(), candidates: List<List<Int>> = [all]
+  spec var max_size = Int(node_count)
   while not candidates.is_empty() {
+    invariant are_candidates(candidates, node_count, max_size),
+      covers_locked_sets(bars, locked + candidates)
+    invariant every nodes in locked {
+      is_candidate(nodes, node_count) and is_locked(bars, SpecSet.of(nodes))
+    }
+
+    decreases max_size
+
+    prove max_size >= candidates[0].size
+    spec before = locked
     var smaller = List<List<Int>>()
-    for nodes in candidates {
-      match split(node_count, bars_among(node_count, bars, nodes), nodes) {
-        some(pieces) => smaller.append(pieces)
-        none => locked.push(nodes)
+    for at, nodes in candidates {
+      invariant are_candidates(smaller, node_count, max_size - 1),
+        refines(bars, before + candidates[..at], locked + smaller)
+      invariant every each in locked {
+        is_candidate(each, node_count) and is_locked(bars, SpecSet.of(each))
+      }
+
+      own = bars_among(node_count, bars, nodes)
+      if split(node_count, own, nodes) is some(pieces) {
+        proof own_bars_decide(bars, own, nodes, pieces)
+        proof next_refines(bars, before, candidates, at, locked, smaller, pieces)
+        smaller.append(pieces)
+      } else {
+        proof stays_locked(own, SpecSet.of(nodes), bars, SpecSet.of(nodes))
+        proof next_refines(bars, before, candidates, at, locked, smaller, [nodes])
+        locked.push(nodes)
       }
     }
 
     candidates = smaller
+    spec max_size -= 1
   }
 
+  proof found_sets_are_largest(bars, node_count, locked)
   sort_distinct(edit locked)
   locked
 }
 
 fn bars_among(node_count: Size, bars: [Bar], nodes: [Int]) -> List<Bar> {
+  proved require are_nodes(nodes, node_count), every bar in bars { fits(bar, node_count) }
+  claim result == bars.filter(bar => holds(SpecSet.of(nodes), bar))
+
   var is_member = List.filled(node_count, false)
-  for node in nodes { is_member[node] = true }
+  for at, node in nodes {
+    invariant is_member.size == node_count,
+      every each in 0..node_count { is_member[each] == nodes[..at].has(each) }
+
+    is_member[node] = true
+  }
+
   bars.filter(bar => is_member[bar.a] and is_member[bar.b])
 }
 
 // Takes a set's own bars, and returns none if it's locked. Otherwise it returns smaller sets of
 // four or more nodes, and each locked set of that size is in just one of them.
 fn split(node_count: Size, bars: [Bar], nodes: [Int]) -> List<List<Int>>? {
-  whole = framework_of(node_count, bars)
-  essential = whole.essential_distances()
-  if whole.accepted().size < 2 * nodes.size - 3 or not essential.is_empty() {
-    return clusters_without(whole, essential)
+  spec set = SpecSet.of(nodes)
+
+  proved require is_candidate(nodes, node_count),
+    holds_all(set, bars),
+    every bar in bars { fits(bar, node_count) }
+  claim match result {
+    some(pieces) =>
+      are_candidates(pieces, node_count, nodes.size - 1) and refines(bars, [nodes], pieces)
+    none => is_locked(bars, set)
   }
 
+  proof ascending_nodes_differ(nodes)
+  kept = backed_up_bars(node_count, bars, proof_only(set))
+  if kept.size < 2 * nodes.size - 3 {
+    proof sparse_bars_are_accepted(kept)
+    clusters = framework_of(node_count, kept).clusters()
+    proof clusters_refine(bars, kept, node_count, nodes, clusters)
+    return large_ones(clusters)
+  }
+
+  prove held(kept, set) == kept.size
+  proof folds_take_two_nodes(kept, bars, set)
   links = links_by_node(node_count, bars)
-  folds = find_folds(links, nodes[0], proof_only(bars), proof_only(SpecSet.of(nodes)))
+  folds = find_folds(links, nodes[0], proof_only(bars), proof_only(set))
   if folds.is_empty() { none } else { split_at_folds(links, folds, nodes, proof_only(bars)) }
 }
 
-// A locked set has no essential distance, so it's in one of the clusters that the others make.
-fn clusters_without(whole: Framework, essential: [Bar]) -> List<List<Int>> {
+// Returns the bars that would be accepted, apart from the essential distances. A locked set has
+// none of those, so it lies in one of the clusters that these make.
+fn backed_up_bars(node_count: Size, bars: [Bar], set: ProofOnly<Nodes>) -> List<Bar> {
+  proved require holds_all(set, bars), every bar in bars { fits(bar, node_count) }
+  claim is_choice(result, bars), holds_all(set, result), has_rigid_covers(result, bars)
+  claim every bar in result { fits(bar, node_count) }
+  claim if is_rigid_set(result, set) { never_snaps(bars, set) }
+
+  whole = framework_of(node_count, bars)
+  essential = whole.essential_distances()
   kept = other_distances(whole.accepted(), essential)
-  framework_of(whole.node_count(), kept).clusters().filter(nodes => nodes.size >= 4)
+  proof order_changes_no_essential(whole.accepted(), whole.all_bars(), bars)
+  proof kept_bars_suffice(whole.accepted(), bars, essential, kept, set)
+  kept
 }
 
 // A locked set is on one side of each fold. The fold's own two nodes count as on both.
@@ -62,27 +152,73 @@ fn split_at_folds(
   nodes: [Int],
   bars: ProofOnly<List<Bar>>,
 ) -> List<List<Int>> {
+  spec set = SpecSet.of(nodes)
+
+  proved require is_candidate(nodes, links.size), are_links_within(links, bars, set)
+  proved require folds.size > 0, every fold in folds { is_fold(bars, set, fold) }
+  claim are_candidates(result, links.size, nodes.size - 1), refines(bars, [nodes], result)
+
   var pieces: List<List<Int>> = [nodes]
-  for fold in folds {
-    is_beyond = nodes_beyond(links, fold, bars, proof_only(SpecSet.of(nodes)))
-    pieces = split_at_fold(fold, is_beyond, pieces)
+  for done, fold in folds {
+    invariant refines(bars, [nodes], pieces),
+      are_candidates(pieces, links.size, nodes.size - Int(done > 0))
+    invariant done > 0 or pieces == [nodes]
+
+    is_beyond = nodes_beyond(links, fold, bars, proof_only(set))
+    var smaller = List<List<Int>>()
+    for at, piece in pieces {
+      invariant refines(bars, pieces[..at], smaller),
+        are_candidates(smaller, links.size, nodes.size - 1)
+
+      smaller.append(halves(piece, fold, is_beyond, bars, proof_only(set)))
+    }
+
+    pieces = smaller
   }
 
   pieces
 }
 
-fn split_at_fold(fold: Fold, is_beyond: [Bool], pieces: [List<Int>]) -> List<List<Int>> {
-  var halves = List<List<Int>>()
-  for nodes in pieces {
-    near = nodes.filter(node => not is_beyond[node])
-    far = nodes.filter(node => is_beyond[node] or node == fold.a or node == fold.b)
-    if near.size >= 4 { halves.push(near) }
-    if far.size >= 4 { halves.push(far) }
+// Returns the nodes on each side of a fold, where there are four or more.
+fn halves(
+  nodes: [Int],
+  fold: Fold,
+  is_beyond: [Bool],
+  bars: ProofOnly<List<Bar>>,
+  whole: ProofOnly<Nodes>,
+) -> List<List<Int>> {
+  spec side = marked(is_beyond)
+
+  proved require is_candidate(nodes, is_beyond.size), holds_all(whole, bars)
+  proved require is_side(bars, whole, fold.a, fold.b, side),
+    not side.has(fold.a),
+    not side.has(fold.b)
+  claim refines(bars, [nodes], result), are_candidates(result, is_beyond.size, nodes.size)
+  claim if divides(SpecSet.of(nodes), fold.a, fold.b, side) {
+    every half in result { half.size < nodes.size }
   }
 
-  halves
+  near = nodes.filter(node => not is_beyond[node])
+  far = nodes.filter(node => is_beyond[node] or node == fold.a or node == fold.b)
+  proof halves_refine(bars, whole, fold, side, nodes, near, far)
+  large_ones([near, far])
+}
+
+fn large_ones(take lists: List<List<Int>>) -> List<List<Int>> {
+  claim result == (old lists).filter(nodes => nodes.size >= 4)
+  claim every set: Nodes {
+    covering(result, set) <= covering(old lists, set)
+      and if set.size() >= 4 { covering(result, set) == covering(old lists, set) }
+  }
+
+  lists.retain(nodes => nodes.size >= 4)
+  lists
 }
 
 fn framework_of(node_count: Size, bars: [Bar]) -> Framework {
+  proved require every bar in bars { fits(bar, node_count) }
+  claim result.node_count() == node_count, result.accepted() == accepted_of(bars)
+  claim is_permutation(result.all_bars(), bars)
+
   Framework.of(node_count, bars) catch _ { panic("a framework's own bar was refused") }
 }

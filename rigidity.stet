@@ -13,8 +13,8 @@ import ./bracing { suggest_bars }
 import ./clusters { find_clusters, find_hinges, lists_every_hinge }
 import ./counting {
   accepted_of, are_nodes, first_nodes, fits, fixes, has_common_neighbor, held, holds_all,
-  is_ascending, is_basis, is_connected, is_essential, is_overbraced_set, is_rigid_set, is_sparse,
-  lists_every_cluster, redundant_of,
+  holds_each, is_ascending, is_basis, is_connected, is_essential, is_overbraced_set, is_rigid_set,
+  is_sparse, lists_every_cluster, redundant_of,
 }
 import ./essential { find_essential, find_essential_distances }
 import ./folds { find_folds }
@@ -26,7 +26,9 @@ import ./proofs/braced {
   small_rigid_set_is_locked, snaps_at_essential,
 }
 import ./proofs/rigid_sets { fixed_bars_connect_nothing, fixed_stays_fixed }
-import ./uniqueness { is_essential_distance, is_locked, is_lowest_fold, never_folds, snaps_at }
+import ./uniqueness {
+  is_essential_distance, is_locked, is_lowest_fold, lists_every_locked_set, never_folds, snaps_at,
+}
 
 pub type Bar = bars.Bar
 pub type Hinge = clusters.Hinge
@@ -197,7 +199,7 @@ pub fn Framework.is_rigid(self) -> Bool {
 // Returns the largest sets of nodes that hold their shape. Two of them share at most one node, and
 // a node without bars is a cluster of its own. Each is in ascending order, and so is the list.
 pub fn Framework.clusters(self) -> List<List<Int>> {
-  claim lists_every_cluster(@accepted(), @node_count(), result)
+  claim lists_every_cluster(@accepted(), @node_count(), result), holds_each(result, @accepted())
   claim every nodes in result { are_nodes(nodes, @node_count()) }
 
   find_clusters(@game)
@@ -266,6 +268,9 @@ pub fn Framework.locking(self) -> Locking {
 // Returns each locked set of four or more nodes that lies in no larger one. Two of them share at
 // most two nodes. Each is in ascending order, and so is the list.
 pub fn Framework.locked_sets(self) -> List<List<Int>> {
+  claim lists_every_locked_set(@all_bars(), result)
+  claim every nodes in result { are_nodes(nodes, @node_count()) }
+
   find_locked_sets(@node_count(), @accepted() + @spare)
 }
 

@@ -3,7 +3,8 @@
 
 import ./bars { Bar }
 import ./counting {
-  Nodes, holds, holds_all, is_choice, is_essential, is_rigid_set, joins, without_distance,
+  Nodes, holds, holds_all, is_ascending, is_choice, is_essential, is_rigid_set, joins,
+  without_distance,
 }
 
 // Whether a node is still in a set that has lost a and b.
@@ -86,4 +87,37 @@ pub spec fn is_locked(bars: [Bar], set: Nodes) -> Bool {
 // Whether the other accepted bars fix every other distance.
 pub spec fn is_essential_distance(accepted: [Bar], bars: [Bar], bar: Bar) -> Bool {
   is_essential(accepted, without_distance(bars, bar), bar)
+}
+
+// Counts the lists that have all of a set's nodes.
+pub spec fn covering(lists: [List<Int>], set: Nodes) -> Int {
+  lists.count(nodes => SpecSet.of(nodes).has_all(set))
+}
+
+// Whether a list has the nodes, in ascending order, of a locked set of four or more that lies in no
+// larger one.
+pub spec fn lists_locked_set(bars: [Bar], nodes: [Int]) -> Bool {
+  is_ascending(nodes)
+    and nodes.size >= 4
+    and is_locked(bars, SpecSet.of(nodes))
+    and every larger: Nodes {
+      if is_locked(bars, larger) and larger.has_all(SpecSet.of(nodes)) {
+        SpecSet.of(nodes).has_all(larger)
+      }
+    }
+}
+
+// Whether these are such lists in ascending order, and each locked set of four or more is in one.
+// No two of them share three nodes.
+pub spec fn lists_every_locked_set(bars: [Bar], lists: [List<Int>]) -> Bool {
+  lists.strictly_sorted((x, y) => x < y)
+    and (every nodes in lists { lists_locked_set(bars, nodes) })
+    and covers_locked_sets(bars, lists)
+}
+
+pub spec fn covers_locked_sets(bars: [Bar], lists: [List<Int>]) -> Bool {
+  every set: Nodes {
+    (if set.size() >= 3 { covering(lists, set) <= 1 })
+      and if set.size() >= 4 and is_locked(bars, set) { covering(lists, set) == 1 }
+  }
 }

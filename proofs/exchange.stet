@@ -144,7 +144,7 @@ proof fn clusters_agree(ours: [Bar], theirs: [Bar], cluster: Nodes) {
 }
 
 // A rigid set has a bar at each of its nodes.
-proof fn lone_node_is_in_no_rigid_set(bars: [Bar], set: Nodes, node: Int) {
+pub proof fn lone_node_is_in_no_rigid_set(bars: [Bar], set: Nodes, node: Int) {
   require is_sparse(bars), every bar in bars { bar.a != bar.b and bar.a != node and bar.b != node }
   require set.has(node)
   claim not is_rigid_set(bars, set)

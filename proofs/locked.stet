@@ -1,0 +1,236 @@
+// Why splitting keeps each locked set whole, and in just one piece.
+
+part of locked
+
+spec fn is_candidate(nodes: [Int], node_count: Int) -> Bool {
+  is_ascending(nodes) and nodes.size >= 4 and are_nodes(nodes, node_count)
+}
+
+spec fn are_candidates(lists: [List<Int>], node_count: Int, max_size: Int) -> Bool {
+  every nodes in lists { is_candidate(nodes, node_count) and nodes.size <= max_size }
+}
+
+// Whether no three nodes are together more often than they were, and no locked set less often.
+spec fn refines(bars: [Bar], before: [List<Int>], after: [List<Int>]) -> Bool {
+  every set: Nodes {
+    (if set.size() >= 3 { covering(after, set) <= covering(before, set) })
+      and if set.size() >= 4 and is_locked(bars, set) {
+        covering(after, set) == covering(before, set)
+      }
+  }
+}
+
+proof fn next_refines(
+  bars: [Bar],
+  before: [List<Int>],
+  candidates: [List<Int>],
+  at: Int,
+  locked: [List<Int>],
+  smaller: [List<Int>],
+  pieces: [List<Int>],
+) {
+  require 0 <= at < candidates.size, refines(bars, [candidates[at]], pieces)
+  require refines(bars, before + candidates[..at], locked + smaller)
+  claim refines(bars, before + candidates[..at + 1], locked + pieces + smaller)
+  claim refines(bars, before + candidates[..at + 1], locked + (smaller + pieces))
+}
+
+proof fn own_bars_decide(bars: [Bar], own: [Bar], nodes: [Int], pieces: [List<Int>]) {
+  require own == bars.filter(bar => holds(SpecSet.of(nodes), bar)), refines(own, [nodes], pieces)
+  claim refines(bars, [nodes], pieces)
+
+  prove every set: Nodes {
+    if is_locked(bars, set) and SpecSet.of(nodes).has_all(set) { is_locked(own, set) }
+  } by {
+    stays_locked(bars, set, own, set)
+  }
+}
+
+// A larger locked set would be in another list, which would then share too many nodes with this.
+proof fn found_sets_are_largest(bars: [Bar], node_count: Size, found: [List<Int>]) {
+  require covers_locked_sets(bars, found)
+  require every nodes in found {
+    is_candidate(nodes, node_count) and is_locked(bars, SpecSet.of(nodes))
+  }
+
+  claim found.all_distinct(nodes => nodes), every nodes in found { lists_locked_set(bars, nodes) }
+
+  prove every i, nodes in found {
+    every j, other in found {
+      if SpecSet.of(other).has_all(SpecSet.of(nodes)) { i == j }
+    }
+  } by {
+    ascending_nodes_differ(nodes)
+    covered_once(found, SpecSet.of(nodes))
+  }
+
+  prove every nodes in found {
+    every larger: Nodes {
+      if is_locked(bars, larger) and larger.has_all(SpecSet.of(nodes)) {
+        SpecSet.of(nodes).has_all(larger)
+      }
+    }
+  } by {
+    ascending_nodes_differ(nodes)
+    prove covering(found, larger) == 1
+    if found.first_where(each => SpecSet.of(each).has_all(larger)) is some(other) {
+      prove SpecSet.of(other).has_all(SpecSet.of(nodes))
+    }
+  }
+}
+
+// Whether these are the bars of a basis that aren't among the lost.
+spec fn are_kept(kept: [Bar], basis: [Bar], lost: [Bar]) -> Bool {
+  kept == basis.filter(bar => not joins(lost, bar.a, bar.b))
+}
+
+proof fn locked_set_is_in_cluster(basis: [Bar], bars: [Bar], lost: [Bar], kept: [Bar], set: Nodes) {
+  require is_basis(basis, bars), is_locked(bars, set), set.size() >= 4, are_kept(kept, basis, lost)
+  require every bar in lost { basis.has(bar) and is_essential_distance(basis, bars, bar) }
+  claim any cover: Nodes { is_rigid_set(kept, cover) and cover.has_all(set) }
+
+  cover_avoids_all_essential(basis, bars, set, lost)
+  prove every cover: Nodes {
+    if is_cover_without(basis, lost, set, cover) { is_rigid_set(kept, cover) }
+  } by {
+    prove every bar in basis {
+      if holds(cover, bar) { not joins(lost, bar.a, bar.b) }
+    }
+
+    prove held(kept, cover) == held(basis, cover)
+  }
+}
+
+proof fn sparse_bars_are_accepted(bars: [Bar]) {
+  require is_sparse(bars)
+  claim accepted_of(bars) == bars
+  decreases bars.size
+
+  if bars.size > 0 { sparse_bars_are_accepted(bars[..bars.size - 1]) }
+}
+
+spec fn has_rigid_covers(kept: [Bar], bars: [Bar]) -> Bool {
+  every set: Nodes {
+    if set.size() >= 4 and is_locked(bars, set) {
+      any cover: Nodes { is_rigid_set(kept, cover) and cover.has_all(set) }
+    }
+  }
+}
+
+proof fn order_changes_no_essential(basis: [Bar], ours: [Bar], theirs: [Bar]) {
+  require is_basis(basis, ours), is_permutation(ours, theirs)
+  claim is_basis(basis, theirs)
+  claim every bar in basis {
+    is_essential_distance(basis, ours, bar) == is_essential_distance(basis, theirs, bar)
+  }
+
+  prove (every bar in ours { theirs.has(bar) }) and every bar in theirs { ours.has(bar) }
+}
+
+proof fn kept_bars_suffice(basis: [Bar], bars: [Bar], lost: [Bar], kept: [Bar], whole: Nodes) {
+  require is_basis(basis, bars), holds_all(whole, bars), are_kept(kept, basis, lost)
+  require lost == basis.filter(bar => is_essential_distance(basis, bars, bar))
+  claim is_choice(kept, bars), holds_all(whole, kept), has_rigid_covers(kept, bars)
+  claim if is_rigid_set(kept, whole) { never_snaps(bars, whole) }
+
+  prove every set: Nodes {
+    if set.size() >= 4 and is_locked(bars, set) {
+      any cover: Nodes { is_rigid_set(kept, cover) and cover.has_all(set) }
+    }
+  } by {
+    locked_set_is_in_cluster(basis, bars, lost, kept, set)
+  }
+
+  prove holds_all(whole, basis) and is_sparse(kept)
+
+  if is_rigid_set(kept, whole) {
+    prove held(basis, whole) == basis.size and held(kept, whole) == kept.size
+    prove kept.size == basis.size
+    prove every bar in basis { not joins(lost, bar.a, bar.b) }
+    prove every bar in basis { not is_essential_distance(basis, bars, bar) }
+    snaps_at_essential(basis, bars, whole)
+  }
+}
+
+proof fn clusters_refine(
+  bars: [Bar],
+  kept: [Bar],
+  node_count: Size,
+  nodes: [Int],
+  clusters: [List<Int>],
+) {
+  require is_sparse(kept), every bar in kept { bar.a != bar.b }, holds_all(SpecSet.of(nodes), kept)
+  require lists_every_cluster(kept, node_count, clusters), holds_each(clusters, kept)
+  require has_rigid_covers(kept, bars), kept.size < 2 * nodes.size - 3
+  claim refines(bars, [nodes], clusters)
+  claim every each in clusters {
+    if each.size >= 2 { is_ascending(each) and each.size < nodes.size }
+  }
+
+  prove every each in clusters {
+    if each.size >= 2 {
+      is_ascending(each) and each.size < nodes.size and SpecSet.of(nodes).has_all(SpecSet.of(each))
+    }
+  } by {
+    ascending_nodes_differ(each)
+    rigid_set_is_inside(kept, SpecSet.of(nodes), SpecSet.of(each))
+  }
+
+  prove every set: Nodes {
+    if set.size() >= 3 { covering(clusters, set) <= covering([nodes], set) }
+  } by {
+    clusters_cover_once(kept, node_count, clusters, set)
+    prove every each in clusters {
+      if SpecSet.of(each).has_all(set) { each.size >= 2 }
+    }
+
+    prove SpecSet.of(nodes).has_all(set)
+      or every each in clusters { not SpecSet.of(each).has_all(set) }
+  }
+
+  prove every set: Nodes {
+    every cover: Nodes {
+      if is_rigid_set(kept, cover) and cover.has_all(set) { covering(clusters, set) >= 1 }
+    }
+  } by {
+    rigid_set_is_in_listed_cluster(kept, node_count, clusters, cover, set)
+  }
+}
+
+proof fn halves_refine(
+  bars: [Bar],
+  whole: Nodes,
+  fold: Fold,
+  side: Nodes,
+  nodes: [Int],
+  near: [Int],
+  far: [Int],
+) {
+  require is_side(bars, whole, fold.a, fold.b, side),
+    holds_all(whole, bars),
+    not side.has(fold.a),
+    not side.has(fold.b)
+  require every node: Int { near.has(node) == (nodes.has(node) and not side.has(node)) }
+  require every node: Int {
+    far.has(node) == (nodes.has(node) and (side.has(node) or node == fold.a or node == fold.b))
+  }
+
+  claim refines(bars, [nodes], [near, far])
+
+  prove every set: Nodes {
+    if SpecSet.of(near).has_all(set) and SpecSet.of(far).has_all(set) { set.size() <= 2 }
+  } by {
+    prove ends(Bar { a: fold.a, b: fold.b }).has_all(set)
+  }
+
+  prove every set: Nodes {
+    if set.size() >= 4 and is_locked(bars, set) and SpecSet.of(nodes).has_all(set) {
+      SpecSet.of(near).has_all(set) or SpecSet.of(far).has_all(set)
+    }
+  } by {
+    prove is_side(bars, set, fold.a, fold.b, side) and not folds_at(bars, set, fold.a, fold.b)
+    prove not divides(set, fold.a, fold.b, side)
+  }
+
+  prove SpecSet.of(nodes).has_all(SpecSet.of(near)) and SpecSet.of(nodes).has_all(SpecSet.of(far))
+}

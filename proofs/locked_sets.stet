@@ -1,0 +1,165 @@
+// Facts about locked sets, which don't depend on how they're found.
+
+import ../bars { Bar }
+import ../counting {
+  Nodes, holds, holds_all, holds_each, is_ascending, is_basis, is_cluster, is_rigid_set, is_sparse,
+  lists_every_cluster, without_distance,
+}
+import ../uniqueness {
+  Choice, braces, covering, divides, folds_at, is_essential_distance, is_locked, is_side, snaps_at,
+}
+import ./braced {
+  braced_set_has_cover, cover_avoids_essential, keeps_distances, locked_set_is_braced,
+  other_distances_stay, stays_braced,
+}
+import ./exchange { lone_node_is_in_no_rigid_set }
+import ./rigid_sets { cluster_swallows, rigid_sets_merge, same_set_same_list }
+
+pub proof fn ascending_nodes_differ(nodes: [Int]) {
+  require is_ascending(nodes)
+  claim SpecSet.of(nodes).size() == nodes.size
+}
+
+// Whether a set is locked depends only on the distances in it, and more of them do no harm.
+pub proof fn stays_locked(bars: [Bar], set: Nodes, others: [Bar], same: Nodes) {
+  require is_locked(bars, set),
+    keeps_distances(bars, others, set),
+    set.has_all(same),
+    same.has_all(set)
+  claim is_locked(others, same)
+
+  prove set.size() == same.size()
+
+  if set.size() > 3 {
+    prove every lost: Bar { not snaps_at(others, same, lost) } by {
+      other_distances_stay(others, lost)
+      prove not snaps_at(bars, set, lost)
+      stays_braced(without_distance(bars, lost), set, without_distance(others, lost), same)
+    }
+
+    prove every a: Int {
+      every b: Int {
+        every side: Nodes {
+          if is_side(others, same, a, b, side) { not divides(same, a, b, side) }
+        }
+      }
+    } by {
+      prove is_side(bars, set, a, b, side) and not folds_at(bars, set, a, b)
+      prove not divides(set, a, b, side)
+    }
+  }
+}
+
+pub proof fn rigid_set_is_inside(bars: [Bar], outer: Nodes, set: Nodes) {
+  require is_sparse(bars),
+    every bar in bars { bar.a != bar.b },
+    holds_all(outer, bars),
+    is_rigid_set(bars, set)
+  claim outer.has_all(set)
+
+  prove every node: Int {
+    if set.has(node) and not outer.has(node) { false }
+  } by {
+    lone_node_is_in_no_rigid_set(bars, set, node)
+  }
+}
+
+pub proof fn locked_set_is_inside(bars: [Bar], outer: Nodes, set: Nodes) {
+  require holds_all(outer, bars), is_locked(bars, set), set.size() >= 2
+  claim outer.has_all(set)
+
+  locked_set_is_braced(bars, set)
+  prove every choice: Choice {
+    if braces(choice.bars, bars, set) { outer.has_all(set) }
+  } by {
+    rigid_set_is_inside(choice.bars, outer, set)
+  }
+}
+
+pub spec fn is_cover_without(basis: [Bar], lost: [Bar], set: Nodes, cover: Nodes) -> Bool {
+  is_rigid_set(basis, cover) and cover.has_all(set) and every bar in lost { not holds(cover, bar) }
+}
+
+// Each essential distance is avoided by a rigid set around this one, and what those share is rigid.
+pub proof fn cover_avoids_all_essential(basis: [Bar], bars: [Bar], set: Nodes, lost: [Bar]) {
+  require is_basis(basis, bars), is_locked(bars, set), set.size() >= 4
+  require every bar in lost { basis.has(bar) and is_essential_distance(basis, bars, bar) }
+  claim any cover: Nodes { is_cover_without(basis, lost, set, cover) }
+  decreases lost.size
+
+  if lost.last() is some(last) {
+    spec earlier = lost[..lost.size - 1]
+    cover_avoids_all_essential(basis, bars, set, earlier)
+    cover_avoids_essential(basis, bars, set, last)
+    prove every one: Nodes {
+      every other: Nodes {
+        if is_cover_without(basis, earlier, set, one)
+            and is_rigid_set(basis, other)
+            and other.has_all(set)
+            and not holds(other, last) {
+          is_cover_without(basis, lost, set, one.intersection(other))
+        }
+      }
+    } by {
+      prove one.intersection(other).has_all(set)
+      rigid_sets_merge(basis, one, other)
+    }
+  } else {
+    locked_set_is_braced(bars, set)
+    braced_set_has_cover(basis, bars, set)
+  }
+}
+
+pub proof fn rigid_set_is_in_listed_cluster(
+  bars: [Bar],
+  node_count: Int,
+  clusters: [List<Int>],
+  set: Nodes,
+  inner: Nodes,
+) {
+  require is_sparse(bars), every bar in bars { bar.a != bar.b }, is_rigid_set(bars, set)
+  require lists_every_cluster(bars, node_count, clusters), holds_each(clusters, bars)
+  require set.has_all(inner)
+  claim covering(clusters, inner) >= 1
+
+  if bars.first_where(each => holds(set, each)) is some(bar)
+      and clusters.first_where(each => holds(SpecSet.of(each), bar)) is some(nodes) {
+    prove clusters.has(nodes) and nodes.size != 1
+    cluster_swallows(bars, SpecSet.of(nodes), set, bar)
+    prove SpecSet.of(nodes).has_all(inner)
+  }
+}
+
+pub proof fn covered_once(lists: [List<Int>], set: Nodes) {
+  claim (covering(lists, set) <= 1) == every j in 0..lists.size {
+    every i in 0..j {
+      not (SpecSet.of(lists[i]).has_all(set) and SpecSet.of(lists[j]).has_all(set))
+    }
+  }
+
+  decreases lists.size
+
+  if lists.size > 0 { covered_once(lists[..lists.size - 1], set) }
+}
+
+pub proof fn clusters_cover_once(bars: [Bar], node_count: Int, clusters: [List<Int>], set: Nodes) {
+  require is_sparse(bars), lists_every_cluster(bars, node_count, clusters), set.size() >= 2
+  claim covering(clusters, set) <= 1
+
+  prove every j in 0..clusters.size {
+    every i in 0..j {
+      if SpecSet.of(clusters[i]).has_all(set) and SpecSet.of(clusters[j]).has_all(set) { false }
+    }
+  } by {
+    spec one = SpecSet.of(clusters[i])
+    spec other = SpecSet.of(clusters[j])
+    prove clusters.has(clusters[i]) and clusters.has(clusters[j])
+    prove is_cluster(bars, one) and is_cluster(bars, other)
+    prove one.intersection(other).has_all(set)
+    rigid_sets_merge(bars, one, other)
+    prove one.has_all(one.union(other)) and other.has_all(one.union(other))
+    same_set_same_list(clusters[i], clusters[j])
+  }
+
+  covered_once(clusters, set)
+}
