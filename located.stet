@@ -1,22 +1,70 @@
 // Finds the nodes whose positions follow from those of the anchors.
 
+part proofs/located
+
 import ./bars { Bar }
+import ./counting { Nodes, are_nodes, fits, holds, is_ascending, joins }
 import ./locked { find_locked_sets }
+import ./proofs/anchors { any_lock_will_do, differs_only_in, three_bars_lock_a_node }
+import ./proofs/locked_sets { ascending_nodes_differ, covered_once, stays_locked }
+import ./proofs/rigid_sets { strict_subset_is_smaller }
+import ./uniqueness {
+  covering, is_largest_around, is_located, is_locked, lists_every_locked_set, with_anchors,
+}
 
 // Returns the largest locked set that has all the anchors, when every two of them count as joined.
 // With fewer than three, it returns just the anchors.
 internal fn find_located(node_count: Size, bars: [Bar], given: [Int]) -> List<Int> {
-  anchors = Set.of(given).keys().sorted()
+  spec known = SpecSet.of(given)
+
+  proved require are_nodes(given, node_count), every bar in bars { fits(bar, node_count) }
+  claim is_located(bars, known, SpecSet.of(result)),
+    is_ascending(result),
+    are_nodes(result, node_count)
+
+  anchors = ascending_once(given)
+  proof ascending_nodes_differ(anchors)
+  prove known.size() == anchors.size
   if anchors.size < 3 { return anchors }
 
   // The anchors are locked together, so a locked set that has three of them has all.
-  sets = find_locked_sets(node_count, anchor_bars(anchors) + bars)
-  sets.first_where(nodes => anchors[..3].all(anchor => nodes.has(anchor))) else anchors
+  var joined = anchor_bars(anchors)
+  spec added = joined
+  joined.extend(bars)
+  sets = find_locked_sets(node_count, joined)
+  located = sets.first_where(nodes => has_each(nodes, anchors[..3])) else anchors
+  proof {
+    anchors_are_locked(joined, anchors)
+    stays_locked(joined, SpecSet.of(anchors), joined, known)
+    ascending_nodes_differ(anchors[..3])
+    three_anchors_pick_the_set(joined, sets, known, SpecSet.of(anchors[..3]))
+    fewer_bars_locate_the_same(bars, added, known, SpecSet.of(located))
+  }
+
+  located
+}
+
+fn ascending_once(nodes: [Int]) -> List<Int> {
+  claim is_ascending(result),
+    SpecSet.of(result).has_all(SpecSet.of(nodes)),
+    SpecSet.of(nodes).has_all(SpecSet.of(result))
+
+  Set.of(nodes).keys().sorted()
+}
+
+fn has_each(nodes: [Int], wanted: [Int]) -> Bool {
+  claim result == SpecSet.of(nodes).has_all(SpecSet.of(wanted))
+
+  wanted.all(node => nodes.has(node))
 }
 
 // Joins each anchor to the first three. That locks just the same sets as joining every two would,
 // and the number of bars doesn't grow with the square of the anchors.
 fn anchor_bars(anchors: [Int]) -> List<Bar> {
+  proved require is_ascending(anchors)
+  claim joins_to_first_three(result, anchors)
+  claim every bar in result { holds(SpecSet.of(anchors), bar) and bar.a != bar.b }
+
   var bars = List<Bar>()
   for at, anchor in anchors {
     for base in anchors[..min(at, 3)] { bars.push(Bar { a: base, b: anchor }) }

@@ -27,7 +27,8 @@ import ./proofs/braced {
 }
 import ./proofs/rigid_sets { fixed_bars_connect_nothing, fixed_stays_fixed }
 import ./uniqueness {
-  is_essential_distance, is_locked, is_lowest_fold, lists_every_locked_set, never_folds, snaps_at,
+  is_essential_distance, is_located, is_locked, is_lowest_fold, lists_every_locked_set, never_folds,
+  snaps_at,
 }
 
 pub type Bar = bars.Bar
@@ -279,6 +280,18 @@ pub fn Framework.locked_sets(self) -> List<List<Int>> {
 // With fewer, it's just the anchors. A node that's left out may still be pinned down in some other
 // way.
 pub fn Framework.located_nodes(self, anchors: [Int]) -> List<Int> fails BarError {
+  claim fails == not are_nodes(anchors, @node_count())
+  claim if fails error {
+    error is :no_such_node(node)
+      and anchors.first_where(each => each < 0 or each >= @node_count()) == node
+  }
+
+  claim if succeeds {
+    is_located(@all_bars(), SpecSet.of(anchors), SpecSet.of(result))
+      and is_ascending(result)
+      and are_nodes(result, @node_count())
+  }
+
   for anchor in anchors { @check_node(anchor) }
   find_located(@node_count(), @accepted() + @spare, anchors)
 }

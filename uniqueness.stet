@@ -121,3 +121,35 @@ pub spec fn covers_locked_sets(bars: [Bar], lists: [List<Int>]) -> Bool {
       and if set.size() >= 4 and is_locked(bars, set) { covering(lists, set) == 1 }
   }
 }
+
+// The bars, and one between every two anchors.
+pub spec fn with_anchors(bars: [Bar], anchors: Nodes) -> [Bar] {
+  claim every bar: Bar {
+    result.has(bar) == (bars.has(bar) or (holds(anchors, bar) and bar.a != bar.b))
+  }
+
+  bars + anchors.keys().flat_map(a => bars_from(a, anchors))
+}
+
+spec fn bars_from(a: Int, set: Nodes) -> [Bar] {
+  claim every bar: Bar {
+    result.has(bar) == (bar.a == a and bar.b != a and set.has(bar.b))
+  }
+
+  set.without(a).keys().map(b => Bar { a, b })
+}
+
+// Whether a set is locked and has all the anchors, and takes in every other such set.
+pub spec fn is_largest_around(bars: [Bar], anchors: Nodes, set: Nodes) -> Bool {
+  is_locked(bars, set) and set.has_all(anchors) and every other: Nodes {
+    if is_locked(bars, other) and other.has_all(anchors) { set.has_all(other) }
+  }
+}
+
+pub spec fn is_located(bars: [Bar], anchors: Nodes, set: Nodes) -> Bool {
+  if anchors.size() < 3 {
+    set.has_all(anchors) and anchors.has_all(set)
+  } else {
+    is_largest_around(with_anchors(bars, anchors), anchors, set)
+  }
+}
