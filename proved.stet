@@ -3,10 +3,13 @@
 import ./counting {
   Nodes, accepted_of, fits, fixes, held, holds, is_ascending, is_overbraced_set, is_sparse, joins,
 }
+import ./proofs/anchors { located_set_only_grows }
 import ./proofs/choices { essential_bar_is_missed }
 import ./proofs/exchange { lists_agree, replacement_is_no_smaller, replaces }
+import ./proofs/locked_sets { ascending_nodes_differ, locked_sets_agree, one_cluster_covers }
 import ./proofs/rigid_sets { overbraced_set_stays, same_set_same_list }
 import ./rigidity { Bar, BarError, Framework }
+import ./uniqueness { covering }
 
 // Whether two frameworks have the same nodes and bars, whatever their order, direction or repeats.
 pub spec fn are_same_graph(one: Framework, other: Framework) -> Bool {
@@ -150,4 +153,84 @@ pub proof fn essential_loss_raises_freedom(whole: Framework, rest: Framework, lo
     rest.accepted(),
     whole.node_count(),
   )
+}
+
+pub proof fn order_changes_no_locked_set(one: Framework, other: Framework) {
+  require are_same_graph(one, other)
+  claim if one.locked_sets() returns ours and other.locked_sets() returns theirs { ours == theirs }
+
+  if one.locked_sets() returns ours and other.locked_sets() returns theirs {
+    locked_sets_agree(one.all_bars(), other.all_bars(), ours, theirs)
+    locked_sets_agree(other.all_bars(), one.all_bars(), theirs, ours)
+    same_members_sorted(ours, theirs, (x, y) => x < y)
+  }
+}
+
+pub proof fn locked_set_is_in_one_cluster(framework: Framework) {
+  claim if framework.locked_sets() returns sets and framework.clusters() returns clusters {
+    every nodes in sets { covering(clusters, SpecSet.of(nodes)) == 1 }
+  }
+
+  if framework.locked_sets() returns sets and framework.clusters() returns clusters {
+    prove every nodes in sets { covering(clusters, SpecSet.of(nodes)) == 1 } by {
+      ascending_nodes_differ(nodes)
+      one_cluster_covers(
+        framework.accepted(),
+        framework.all_bars(),
+        framework.node_count(),
+        clusters,
+        SpecSet.of(nodes),
+      )
+    }
+  }
+}
+
+// A node stays located in any framework that has the same distances and anchors, or more.
+pub proof fn more_drops_no_located_node(
+  one: Framework,
+  anchors: [Int],
+  other: Framework,
+  more_anchors: [Int],
+) {
+  require every bar in one.all_bars() { joins(other.all_bars(), bar.a, bar.b) }
+  require every anchor in anchors { more_anchors.has(anchor) }
+  claim if one.located_nodes(anchors) returns ours
+      and other.located_nodes(more_anchors) returns theirs {
+    every node in ours { theirs.has(node) }
+  }
+
+  if one.located_nodes(anchors) returns ours and other.located_nodes(more_anchors) returns theirs {
+    located_set_only_grows(
+      one.all_bars(),
+      SpecSet.of(anchors),
+      SpecSet.of(ours),
+      other.all_bars(),
+      SpecSet.of(more_anchors),
+      SpecSet.of(theirs),
+    )
+  }
+}
+
+// The anchors may be reordered and repeated too.
+pub proof fn order_changes_no_located_node(
+  one: Framework,
+  anchors: [Int],
+  other: Framework,
+  same_anchors: [Int],
+) {
+  require are_same_graph(one, other)
+  require every anchor in anchors + same_anchors {
+    anchors.has(anchor) and same_anchors.has(anchor)
+  }
+
+  claim if one.located_nodes(anchors) returns ours
+      and other.located_nodes(same_anchors) returns theirs {
+    ours == theirs
+  }
+
+  more_drops_no_located_node(one, anchors, other, same_anchors)
+  more_drops_no_located_node(other, same_anchors, one, anchors)
+  if one.located_nodes(anchors) returns ours and other.located_nodes(same_anchors) returns theirs {
+    same_set_same_list(ours, theirs)
+  }
 }

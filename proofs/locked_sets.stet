@@ -3,10 +3,11 @@
 import ../bars { Bar }
 import ../counting {
   Nodes, holds, holds_all, holds_each, is_ascending, is_basis, is_cluster, is_rigid_set, is_sparse,
-  lists_every_cluster, without_distance,
+  joins, lists_every_cluster, without_distance,
 }
 import ../uniqueness {
-  Choice, braces, covering, divides, folds_at, is_essential_distance, is_locked, is_side, snaps_at,
+  Choice, braces, covering, divides, folds_at, is_essential_distance, is_locked, is_side,
+  lists_every_locked_set, snaps_at,
 }
 import ./braced {
   braced_set_has_cover, cover_avoids_essential, keeps_distances, locked_set_is_braced,
@@ -162,4 +163,42 @@ pub proof fn clusters_cover_once(bars: [Bar], node_count: Int, clusters: [List<I
   }
 
   covered_once(clusters, set)
+}
+
+pub proof fn one_cluster_covers(
+  basis: [Bar],
+  bars: [Bar],
+  node_count: Int,
+  clusters: [List<Int>],
+  set: Nodes,
+) {
+  require is_basis(basis, bars), is_locked(bars, set), set.size() >= 2
+  require lists_every_cluster(basis, node_count, clusters), holds_each(clusters, basis)
+  claim covering(clusters, set) == 1
+
+  locked_set_is_braced(bars, set)
+  braced_set_has_cover(basis, bars, set)
+  clusters_cover_once(basis, node_count, clusters, set)
+  prove every cover: Nodes {
+    if is_rigid_set(basis, cover) and cover.has_all(set) { covering(clusters, set) >= 1 }
+  } by {
+    rigid_set_is_in_listed_cluster(basis, node_count, clusters, cover, set)
+  }
+}
+
+// Each of our sets lies in one of theirs, which our bars lock too, so it can be no larger.
+pub proof fn locked_sets_agree(bars: [Bar], others: [Bar], ours: [List<Int>], theirs: [List<Int>]) {
+  require every bar in bars { joins(others, bar.a, bar.b) }
+  require every bar in others { joins(bars, bar.a, bar.b) }
+  require lists_every_locked_set(bars, ours), lists_every_locked_set(others, theirs)
+  claim every nodes in ours { theirs.has(nodes) } by {
+    spec set = SpecSet.of(nodes)
+    ascending_nodes_differ(nodes)
+    stays_locked(bars, set, others, set)
+    prove covering(theirs, set) == 1
+    if theirs.first_where(each => SpecSet.of(each).has_all(set)) is some(same) {
+      stays_locked(others, SpecSet.of(same), bars, SpecSet.of(same))
+      same_set_same_list(nodes, same)
+    }
+  }
 }
