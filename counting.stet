@@ -54,7 +54,7 @@ pub spec fn lists_every_cluster(bars: [Bar], node_count: Int, clusters: [List<In
 // Whether each bar is in one of the clusters.
 pub spec fn holds_each(clusters: [List<Int>], bars: [Bar]) -> Bool {
   every bar in bars {
-    any nodes in clusters { holds(SpecSet.of(nodes), bar) }
+    any nodes in clusters { nodes.has(bar.a) and nodes.has(bar.b) }
   }
 }
 
@@ -155,9 +155,11 @@ pub spec fn is_basis(chosen: [Bar], bars: [Bar]) -> Bool {
 }
 
 pub spec fn marked(is_marked: [Bool]) -> Nodes {
-  claim every node: Int { result.has(node) == (is_marked.get(node) == true) }
+  claim if is_marked.size <= Size.max_items() {
+    every node: Int { result.has(node) == (is_marked.get(node) == true) }
+  }
 
-  SpecSet.of(range_list(0, is_marked.size).filter(node => is_marked[node]))
+  first_nodes(min(is_marked.size, Size.max_items())).filter(node => is_marked.get(node) == true)
 }
 
 pub spec fn holds_all(set: Nodes, bars: [Bar]) -> Bool {

@@ -9,7 +9,8 @@ import ./proofs/anchors { any_lock_will_do, differs_only_in, three_bars_lock_a_n
 import ./proofs/locked_sets { ascending_nodes_differ, covered_once, stays_locked }
 import ./proofs/rigid_sets { strict_subset_is_smaller }
 import ./uniqueness {
-  covering, is_largest_around, is_located, is_locked, lists_every_locked_set, with_anchors,
+  covering, covers_locked_sets, is_largest_around, is_located, is_locked, lists_locked_set,
+  with_anchors,
 }
 
 // Returns the largest locked set that has all the anchors, when every two of them count as joined.
@@ -18,9 +19,8 @@ internal fn find_located(node_count: Size, bars: [Bar], given: [Int]) -> List<In
   spec known = SpecSet.of(given)
 
   proved require are_nodes(given, node_count), every bar in bars { fits(bar, node_count) }
-  claim is_located(bars, known, SpecSet.of(result)),
-    is_ascending(result),
-    are_nodes(result, node_count)
+  claim is_located(bars, known, SpecSet.of(result)), is_ascending(result)
+  claim are_nodes(result, node_count)
 
   anchors = ascending_once(given)
   proof ascending_nodes_differ(anchors)
@@ -32,12 +32,13 @@ internal fn find_located(node_count: Size, bars: [Bar], given: [Int]) -> List<In
   spec added = joined
   joined.extend(bars)
   sets = find_locked_sets(node_count, joined)
-  located = sets.first_where(nodes => has_each(nodes, anchors[..3])) else anchors
+  three = anchors[..3]
+  located = sets.first_where(nodes => has_each(nodes, three)) else anchors
   proof {
-    anchors_are_locked(joined, anchors)
+    anchors_are_locked(joined, node_count, anchors)
     stays_locked(joined, SpecSet.of(anchors), joined, known)
-    ascending_nodes_differ(anchors[..3])
-    three_anchors_pick_the_set(joined, sets, known, SpecSet.of(anchors[..3]))
+    ascending_nodes_differ(three)
+    three_anchors_pick_the_set(joined, node_count, sets, known, SpecSet.of(three))
     fewer_bars_locate_the_same(bars, added, known, SpecSet.of(located))
   }
 

@@ -14,21 +14,24 @@ import ./counting {
 import ./folds { Fold, are_links_within, find_folds, is_fold, nodes_beyond }
 import ./proofs/braced { folds_take_two_nodes, snaps_at_essential }
 import ./proofs/locked_sets {
-  ascending_nodes_differ, clusters_cover_once, cover_avoids_all_essential, covered_once,
-  is_cover_without, locked_set_is_inside, rigid_set_is_in_listed_cluster, rigid_set_is_inside,
-  stays_locked,
+  are_clusters, ascending_nodes_differ, clusters_cover_once, cover_avoids_all_essential,
+  covered_once, is_cover_without, locked_set_is_inside, rigid_set_is_in_listed_cluster,
+  rigid_set_is_inside, stays_locked,
 }
 import ./proofs/rigid_sets { ends }
 import ./rigidity { Framework }
 import ./uniqueness {
-  covering, covers_locked_sets, divides, folds_at, is_essential_distance, is_locked, is_side,
-  lists_every_locked_set, lists_locked_set, never_snaps,
+  covering, covers, covers_locked_sets, divides, folds_at, is_essential_distance, is_locked,
+  is_side, lists_locked_set, never_snaps,
 }
 
 // Returns each locked set of four or more nodes that lies in no larger one, in ascending order.
 internal fn find_locked_sets(node_count: Size, bars: [Bar]) -> List<List<Int>> {
   proved require every bar in bars { fits(bar, node_count) }
-  claim lists_every_locked_set(bars, result), every nodes in result { are_nodes(nodes, node_count) }
+  claim every nodes in result { lists_locked_set(bars, nodes) }
+  claim covers_locked_sets(bars, result)
+  claim result.strictly_sorted((x, y) => x < y)
+  claim every nodes in result { are_nodes(nodes, node_count) }
 
   all = List.filled_by(node_count, node => Int(node))
   prove every bar in bars {
@@ -45,8 +48,8 @@ internal fn find_locked_sets(node_count: Size, bars: [Bar]) -> List<List<Int>> {
   var locked = List<List<Int>>(), candidates: List<List<Int>> = [all]
   spec var max_size = Int(node_count)
   while not candidates.is_empty() {
-    invariant are_candidates(candidates, node_count, max_size),
-      covers_locked_sets(bars, locked + candidates)
+    invariant are_candidates(candidates, node_count, max_size)
+    invariant covers_locked_sets(bars, locked + candidates)
     invariant every nodes in locked {
       is_candidate(nodes, node_count) and is_locked(bars, SpecSet.of(nodes))
     }
@@ -57,15 +60,15 @@ internal fn find_locked_sets(node_count: Size, bars: [Bar]) -> List<List<Int>> {
     spec before = locked
     var smaller = List<List<Int>>()
     for at, nodes in candidates {
-      invariant are_candidates(smaller, node_count, max_size - 1),
-        refines(bars, before + candidates[..at], locked + smaller)
+      invariant are_candidates(smaller, node_count, max_size - 1)
+      invariant refines(bars, before + candidates[..at], locked + smaller)
       invariant every each in locked {
         is_candidate(each, node_count) and is_locked(bars, SpecSet.of(each))
       }
 
       own = bars_among(node_count, bars, nodes)
       if split(node_count, own, nodes) is some(pieces) {
-        proof own_bars_decide(bars, own, nodes, pieces)
+        proof own_bars_decide(bars, own, SpecSet.of(nodes), nodes, pieces)
         proof next_refines(bars, before, candidates, at, locked, smaller, pieces)
         smaller.append(pieces)
       } else {
@@ -209,6 +212,14 @@ fn large_ones(take lists: List<List<Int>>) -> List<List<Int>> {
   claim every set: Nodes {
     covering(result, set) <= covering(old lists, set)
       and if set.size() >= 4 { covering(result, set) == covering(old lists, set) }
+  }
+
+  prove every nodes in lists {
+    every set: Nodes {
+      if covers(nodes, set) { set.size() <= nodes.size }
+    }
+  } by {
+    prove SpecSet.of(nodes).has_all(set)
   }
 
   lists.retain(nodes => nodes.size >= 4)

@@ -27,8 +27,8 @@ import ./proofs/braced {
 }
 import ./proofs/rigid_sets { fixed_bars_connect_nothing, fixed_stays_fixed }
 import ./uniqueness {
-  is_essential_distance, is_located, is_locked, is_lowest_fold, lists_every_locked_set, never_folds,
-  snaps_at,
+  covers_locked_sets, is_essential_distance, is_located, is_locked, is_lowest_fold,
+  lists_locked_set, never_folds, snaps_at,
 }
 
 pub type Bar = bars.Bar
@@ -200,7 +200,8 @@ pub fn Framework.is_rigid(self) -> Bool {
 // Returns the largest sets of nodes that hold their shape. Two of them share at most one node, and
 // a node without bars is a cluster of its own. Each is in ascending order, and so is the list.
 pub fn Framework.clusters(self) -> List<List<Int>> {
-  claim lists_every_cluster(@accepted(), @node_count(), result), holds_each(result, @accepted())
+  claim lists_every_cluster(@accepted(), @node_count(), result)
+  claim holds_each(result, @accepted())
   claim every nodes in result { are_nodes(nodes, @node_count()) }
 
   find_clusters(@game)
@@ -269,7 +270,9 @@ pub fn Framework.locking(self) -> Locking {
 // Returns each locked set of four or more nodes that lies in no larger one. Two of them share at
 // most two nodes. Each is in ascending order, and so is the list.
 pub fn Framework.locked_sets(self) -> List<List<Int>> {
-  claim lists_every_locked_set(@all_bars(), result)
+  claim every nodes in result { lists_locked_set(@all_bars(), nodes) }
+  claim covers_locked_sets(@all_bars(), result)
+  claim result.strictly_sorted((x, y) => x < y)
   claim every nodes in result { are_nodes(nodes, @node_count()) }
 
   find_locked_sets(@node_count(), @accepted() + @spare)
@@ -287,10 +290,10 @@ pub fn Framework.located_nodes(self, anchors: [Int]) -> List<Int> fails BarError
   }
 
   claim if succeeds {
-    is_located(@all_bars(), SpecSet.of(anchors), SpecSet.of(result))
-      and is_ascending(result)
-      and are_nodes(result, @node_count())
+    is_located(@all_bars(), SpecSet.of(anchors), SpecSet.of(result)) and is_ascending(result)
   }
+
+  claim if succeeds { are_nodes(result, @node_count()) }
 
   for anchor in anchors { @check_node(anchor) }
   find_located(@node_count(), @accepted() + @spare, anchors)

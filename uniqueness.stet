@@ -3,7 +3,7 @@
 
 import ./bars { Bar }
 import ./counting {
-  Nodes, holds, holds_all, is_ascending, is_choice, is_essential, is_rigid_set, joins,
+  Nodes, are_nodes, holds, holds_all, is_ascending, is_choice, is_essential, is_rigid_set, joins,
   without_distance,
 }
 
@@ -89,9 +89,15 @@ pub spec fn is_essential_distance(accepted: [Bar], bars: [Bar], bar: Bar) -> Boo
   is_essential(accepted, without_distance(bars, bar), bar)
 }
 
+pub spec fn covers(nodes: [Int], set: Nodes) -> Bool {
+  every node: Int {
+    if set.has(node) { nodes.has(node) }
+  }
+}
+
 // Counts the lists that have all of a set's nodes.
 pub spec fn covering(lists: [List<Int>], set: Nodes) -> Int {
-  lists.count(nodes => SpecSet.of(nodes).has_all(set))
+  lists.count(nodes => covers(nodes, set))
 }
 
 // Whether a list has the nodes, in ascending order, of a locked set of four or more that lies in no
@@ -107,14 +113,7 @@ pub spec fn lists_locked_set(bars: [Bar], nodes: [Int]) -> Bool {
     }
 }
 
-// Whether these are such lists in ascending order, and each locked set of four or more is in one.
-// No two of them share three nodes.
-pub spec fn lists_every_locked_set(bars: [Bar], lists: [List<Int>]) -> Bool {
-  lists.strictly_sorted((x, y) => x < y)
-    and (every nodes in lists { lists_locked_set(bars, nodes) })
-    and covers_locked_sets(bars, lists)
-}
-
+// Whether each locked set of four or more is in one of the lists, and no two share three nodes.
 pub spec fn covers_locked_sets(bars: [Bar], lists: [List<Int>]) -> Bool {
   every set: Nodes {
     (if set.size() >= 3 { covering(lists, set) <= 1 })

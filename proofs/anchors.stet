@@ -31,7 +31,12 @@ proof fn two_pins_are_left(bars: [Bar], set: Nodes, node: Int, pins: Nodes, lost
   spec one = pins.keys()[if connects(lost, node, pins.keys()[0]) { 2 } else { 0 }]
   spec other = pins.keys()[if connects(lost, node, pins.keys()[1]) { 2 } else { 1 }]
   other_distances_stay(bars, lost)
-  two_bars_brace_a_node(without_distance(bars, lost), set, node, one, other)
+  two_bars_brace_a_node(
+    without_distance(bars, lost),
+    set,
+    Bar { a: node, b: one },
+    Bar { a: node, b: other },
+  )
 }
 
 // One of the four triangles is left whole, and the fourth corner is pinned to it.

@@ -36,10 +36,11 @@ proof fn held_is_limited(bars: [Bar], set: Nodes) {
   if bars.first_where(each => holds(set, each)) is some(bar) { has_two(set, bar.a, bar.b) }
 }
 
-proof fn new_node_has_room(bars: [Bar], node: Int, one: Int, other: Int) {
-  spec added = [Bar { a: node, b: one }, Bar { a: node, b: other }]
+proof fn new_node_has_room(bars: [Bar], first: Bar, second: Bar) {
+  spec added = [first, second]
+  spec node = first.a
 
-  require is_sparse(bars), one != other, node != one, node != other
+  require is_sparse(bars), second.a == node, first.b != second.b, first.b != node, second.b != node
   require every bar in bars { bar.a != bar.b and bar.a != node and bar.b != node }
 
   claim is_sparse(bars + added)
@@ -49,20 +50,24 @@ proof fn new_node_has_room(bars: [Bar], node: Int, one: Int, other: Int) {
   } by {
     prove held(bars, set) == held(bars, set.without(node))
     held_is_limited(bars, set.without(node))
-    if set.has(one) and set.has(other) { has_two(set.without(node), one, other) }
+    if set.has(first.b) and set.has(second.b) { has_two(set.without(node), first.b, second.b) }
   }
 }
 
-pub proof fn two_bars_brace_a_node(bars: [Bar], set: Nodes, node: Int, one: Int, other: Int) {
-  require is_braced(bars, set), not set.has(node), set.has(one), set.has(other), one != other
-  require joins(bars, node, one), joins(bars, node, other)
+pub proof fn two_bars_brace_a_node(bars: [Bar], set: Nodes, first: Bar, second: Bar) {
+  spec node = first.a
+
+  require is_braced(bars, set), not set.has(node), second.a == node
+  require set.has(first.b), set.has(second.b), first.b != second.b
+  require joins(bars, node, first.b), joins(bars, node, second.b)
+
   claim is_braced(bars, set.with_key(node))
 
-  spec added = [Bar { a: node, b: one }, Bar { a: node, b: other }]
+  spec added = [first, second]
   prove every choice: Choice {
     if braces(choice.bars, bars, set) { is_braced(bars, set.with_key(node)) }
   } by {
-    new_node_has_room(choice.bars, node, one, other)
+    new_node_has_room(choice.bars, first, second)
     prove held(choice.bars, set.with_key(node)) == held(choice.bars, set)
     is_braced_by(choice.bars + added, bars, set.with_key(node))
   }
@@ -102,8 +107,9 @@ pub proof fn locked_set_is_braced(bars: [Bar], set: Nodes) {
     stays_braced(bars, ends(bar), bars, set)
   } else {
     bar_is_braced(bars, bar)
-    two_bars_brace_a_node(bars, ends(bar), set.keys()[2], bar.a, bar.b)
-    stays_braced(bars, ends(bar).with_key(set.keys()[2]), bars, set)
+    spec third = set.keys()[2]
+    two_bars_brace_a_node(bars, ends(bar), Bar { a: third, b: bar.a }, Bar { a: third, b: bar.b })
+    stays_braced(bars, ends(bar).with_key(third), bars, set)
   }
 }
 

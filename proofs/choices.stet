@@ -24,9 +24,19 @@ pub proof fn one_bar_is_lost(bars: [Bar], lost: Bar) {
   prove ends(lost).size() == 2
   prove 1 <= copies <= held(bars, ends(lost))
   prove copies == 1
-  prove every set: Nodes {
-    held(rest, set) == held(bars, set) - if holds(set, lost) { copies } else { 0 }
+  prove every set: Nodes { held(rest, set) == held(bars, set) - Int(holds(set, lost)) } by {
+    copies_are_lost(bars, lost, set)
   }
+}
+
+proof fn copies_are_lost(bars: [Bar], lost: Bar, set: Nodes) {
+  spec copies = bars.count(bar => connects(bar, lost.a, lost.b))
+
+  claim if holds(set, lost) {
+    held(without_distance(bars, lost), set) == held(bars, set) - copies
+  }
+
+  claim if not holds(set, lost) { held(without_distance(bars, lost), set) == held(bars, set) }
 }
 
 pub proof fn joined_is_fixed(bars: [Bar]) {

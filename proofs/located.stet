@@ -8,23 +8,33 @@ spec fn joins_to_first_three(bars: [Bar], anchors: [Int]) -> Bool {
   }
 }
 
-proof fn anchors_are_locked(bars: [Bar], anchors: [Int]) {
-  require is_ascending(anchors), joins_to_first_three(bars, anchors)
+proof fn anchors_are_locked(bars: [Bar], node_count: Size, anchors: [Int]) {
+  require is_ascending(anchors), are_nodes(anchors, node_count), joins_to_first_three(bars, anchors)
   claim is_locked(bars, SpecSet.of(anchors))
   decreases anchors.size
 
   if anchors.size > 3 {
     spec last = anchors[anchors.size - 1]
     spec earlier = anchors[..anchors.size - 1]
-    anchors_are_locked(bars, earlier)
+    anchors_are_locked(bars, node_count, earlier)
     ascending_nodes_differ(anchors[..3])
     three_bars_lock_a_node(bars, SpecSet.of(earlier), last, SpecSet.of(anchors[..3]))
     stays_locked(bars, SpecSet.of(earlier).with_key(last), bars, SpecSet.of(anchors))
   }
 }
 
-proof fn three_anchors_pick_the_set(bars: [Bar], sets: [List<Int>], anchors: Nodes, three: Nodes) {
-  require lists_every_locked_set(bars, sets),
+proof fn three_anchors_pick_the_set(
+  bars: [Bar],
+  node_count: Size,
+  sets: [List<Int>],
+  anchors: Nodes,
+  three: Nodes,
+) {
+  require every nodes in sets {
+    are_nodes(nodes, node_count) and lists_locked_set(bars, nodes)
+  }
+
+  require covers_locked_sets(bars, sets),
     is_locked(bars, anchors),
     anchors.has_all(three),
     three.size() == 3

@@ -35,12 +35,14 @@ proof fn next_refines(
   claim refines(bars, before + candidates[..at + 1], locked + (smaller + pieces))
 }
 
-proof fn own_bars_decide(bars: [Bar], own: [Bar], nodes: [Int], pieces: [List<Int>]) {
-  require own == bars.filter(bar => holds(SpecSet.of(nodes), bar)), refines(own, [nodes], pieces)
+proof fn own_bars_decide(bars: [Bar], own: [Bar], whole: Nodes, nodes: [Int], pieces: [List<Int>]) {
+  require own == bars.filter(bar => holds(whole, bar)),
+    every node: Int { whole.has(node) == nodes.has(node) }
+  require refines(own, [nodes], pieces)
   claim refines(bars, [nodes], pieces)
 
   prove every set: Nodes {
-    if is_locked(bars, set) and SpecSet.of(nodes).has_all(set) { is_locked(own, set) }
+    if is_locked(bars, set) and covers(nodes, set) { is_locked(own, set) }
   } by {
     stays_locked(bars, set, own, set)
   }
@@ -160,7 +162,8 @@ proof fn clusters_refine(
   clusters: [List<Int>],
 ) {
   require is_sparse(kept), every bar in kept { bar.a != bar.b }, holds_all(SpecSet.of(nodes), kept)
-  require lists_every_cluster(kept, node_count, clusters), holds_each(clusters, kept)
+  require are_clusters(kept, node_count, clusters), holds_each(clusters, kept)
+  require are_nodes(nodes, node_count)
   require has_rigid_covers(kept, bars), kept.size < 2 * nodes.size - 3
   claim refines(bars, [nodes], clusters)
   claim every each in clusters {
@@ -218,19 +221,17 @@ proof fn halves_refine(
   claim refines(bars, [nodes], [near, far])
 
   prove every set: Nodes {
-    if SpecSet.of(near).has_all(set) and SpecSet.of(far).has_all(set) { set.size() <= 2 }
+    if covers(near, set) and covers(far, set) { set.size() <= 2 }
   } by {
     prove ends(Bar { a: fold.a, b: fold.b }).has_all(set)
   }
 
   prove every set: Nodes {
-    if set.size() >= 4 and is_locked(bars, set) and SpecSet.of(nodes).has_all(set) {
-      SpecSet.of(near).has_all(set) or SpecSet.of(far).has_all(set)
+    if set.size() >= 4 and is_locked(bars, set) and covers(nodes, set) {
+      covers(near, set) or covers(far, set)
     }
   } by {
     prove is_side(bars, set, fold.a, fold.b, side) and not folds_at(bars, set, fold.a, fold.b)
     prove not divides(set, fold.a, fold.b, side)
   }
-
-  prove SpecSet.of(nodes).has_all(SpecSet.of(near)) and SpecSet.of(nodes).has_all(SpecSet.of(far))
 }

@@ -2,12 +2,12 @@
 
 import ../bars { Bar }
 import ../counting {
-  Nodes, holds, holds_all, holds_each, is_ascending, is_basis, is_cluster, is_rigid_set, is_sparse,
-  joins, lists_every_cluster, without_distance,
+  Nodes, are_nodes, holds, holds_all, holds_each, is_ascending, is_basis, is_cluster, is_rigid_set,
+  is_sparse, joins, lists_cluster, lists_every_cluster, without_distance,
 }
 import ../uniqueness {
-  Choice, braces, covering, divides, folds_at, is_essential_distance, is_locked, is_side,
-  lists_every_locked_set, snaps_at,
+  Choice, braces, covering, covers, covers_locked_sets, divides, folds_at, is_essential_distance,
+  is_locked, is_side, lists_locked_set, snaps_at,
 }
 import ./braced {
   braced_set_has_cover, cover_avoids_essential, keeps_distances, locked_set_is_braced,
@@ -17,7 +17,7 @@ import ./exchange { lone_node_is_in_no_rigid_set }
 import ./rigid_sets { cluster_swallows, rigid_sets_merge, same_set_same_list }
 
 pub proof fn ascending_nodes_differ(nodes: [Int]) {
-  require is_ascending(nodes)
+  require is_ascending(nodes), every node in nodes { Int.min_value() <= node <= Int.max_value() }
   claim SpecSet.of(nodes).size() == nodes.size
 }
 
@@ -111,15 +111,21 @@ pub proof fn cover_avoids_all_essential(basis: [Bar], bars: [Bar], set: Nodes, l
   }
 }
 
+pub spec fn are_clusters(bars: [Bar], node_count: Size, clusters: [List<Int>]) -> Bool {
+  clusters.strictly_sorted((x, y) => x < y) and every nodes in clusters {
+    are_nodes(nodes, node_count) and lists_cluster(bars, node_count, nodes)
+  }
+}
+
 pub proof fn rigid_set_is_in_listed_cluster(
   bars: [Bar],
-  node_count: Int,
+  node_count: Size,
   clusters: [List<Int>],
   set: Nodes,
   inner: Nodes,
 ) {
   require is_sparse(bars), every bar in bars { bar.a != bar.b }, is_rigid_set(bars, set)
-  require lists_every_cluster(bars, node_count, clusters), holds_each(clusters, bars)
+  require are_clusters(bars, node_count, clusters), holds_each(clusters, bars)
   require set.has_all(inner)
   claim covering(clusters, inner) >= 1
 
@@ -133,9 +139,7 @@ pub proof fn rigid_set_is_in_listed_cluster(
 
 pub proof fn covered_once(lists: [List<Int>], set: Nodes) {
   claim (covering(lists, set) <= 1) == every j in 0..lists.size {
-    every i in 0..j {
-      not (SpecSet.of(lists[i]).has_all(set) and SpecSet.of(lists[j]).has_all(set))
-    }
+    every i in 0..j { not (covers(lists[i], set) and covers(lists[j], set)) }
   }
 
   decreases lists.size
@@ -143,8 +147,8 @@ pub proof fn covered_once(lists: [List<Int>], set: Nodes) {
   if lists.size > 0 { covered_once(lists[..lists.size - 1], set) }
 }
 
-pub proof fn clusters_cover_once(bars: [Bar], node_count: Int, clusters: [List<Int>], set: Nodes) {
-  require is_sparse(bars), lists_every_cluster(bars, node_count, clusters), set.size() >= 2
+pub proof fn clusters_cover_once(bars: [Bar], node_count: Size, clusters: [List<Int>], set: Nodes) {
+  require is_sparse(bars), are_clusters(bars, node_count, clusters), set.size() >= 2
   claim covering(clusters, set) <= 1
 
   prove every j in 0..clusters.size {
@@ -168,12 +172,12 @@ pub proof fn clusters_cover_once(bars: [Bar], node_count: Int, clusters: [List<I
 pub proof fn one_cluster_covers(
   basis: [Bar],
   bars: [Bar],
-  node_count: Int,
+  node_count: Size,
   clusters: [List<Int>],
   set: Nodes,
 ) {
   require is_basis(basis, bars), is_locked(bars, set), set.size() >= 2
-  require lists_every_cluster(basis, node_count, clusters), holds_each(clusters, basis)
+  require are_clusters(basis, node_count, clusters), holds_each(clusters, basis)
   claim covering(clusters, set) == 1
 
   locked_set_is_braced(bars, set)
@@ -190,7 +194,9 @@ pub proof fn one_cluster_covers(
 pub proof fn locked_sets_agree(bars: [Bar], others: [Bar], ours: [List<Int>], theirs: [List<Int>]) {
   require every bar in bars { joins(others, bar.a, bar.b) }
   require every bar in others { joins(bars, bar.a, bar.b) }
-  require lists_every_locked_set(bars, ours), lists_every_locked_set(others, theirs)
+  require every nodes in ours { lists_locked_set(bars, nodes) }
+  require every nodes in theirs { lists_locked_set(others, nodes) }
+  require covers_locked_sets(others, theirs)
   claim every nodes in ours { theirs.has(nodes) } by {
     spec set = SpecSet.of(nodes)
     ascending_nodes_differ(nodes)

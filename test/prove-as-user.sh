@@ -25,6 +25,8 @@ $1
   _ = framework.add_bar(1, node)
   _ = framework.overbraced_set(0, node)
   if framework.hinges().size == framework.suggested_bars().size { return 1 }
+  if framework.essential_bars().size == framework.locked_sets().size { return 1 }
+  if framework.locking() is :folds(a, b) and framework.located_nodes([a, b]).has(0) { return 1 }
   if framework.is_rigid() { 1 } else { 0 }
 }
 END
@@ -52,8 +54,25 @@ fn are_shown(edit framework: Framework, is_shown: [Bool]) -> Bool {
     and framework.hinges().all(hinge => is_shown[hinge.node])
 }
 
+fn are_locks_shown(framework: Framework, is_shown: [Bool]) -> Bool {
+  require is_shown.size == framework.node_count()
+  claim never panics
+
+  is_reason_shown = match framework.locking() {
+    :locked | :flexes => true
+    :folds(a, b) => is_shown[a] and is_shown[b]
+    :snaps(bar) => is_shown[bar.a] and is_shown[bar.b]
+  }
+
+  is_reason_shown
+    and framework.essential_bars().all(bar => is_shown[bar.a] and is_shown[bar.b])
+    and framework.locked_sets().all(nodes => nodes.all(node => is_shown[node]))
+    and framework.located_nodes([0, 1, 2]).all(node => is_shown[node])
+}
+
 fn main() -> u8 {
   var framework = Framework.of(3, [Bar { a: 0, b: 1 }])
+  if not are_locks_shown(framework, [true, true, true]) { return 1 }
   if are_shown(edit framework, [true, true, true]) { 0 } else { 1 }
 }
 END
