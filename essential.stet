@@ -27,8 +27,7 @@ internal fn find_essential(take game: Game, spare: [Bar]) -> List<Bar> {
   // Later bars tend to have larger sets, so starting from the last saves the most searches.
   order = spare.reversed()
   for at, bar in order {
-    invariant game.accepted == accepted, game.node_count() == links.size
-    invariant bodies.node_count() == links.size, bodies.are_below(at), bodies.are_rigid(accepted)
+    // No marked bar is essential, and none of the spare bars so far can stand in for another.
     invariant are_marks_right(accepted, spare, order[..at], bodies, is_backed_up)
 
     prove spare.has(bar) and order[..at + 1] == order[..at] + [bar]
@@ -57,8 +56,6 @@ internal fn find_essential(take game: Game, spare: [Bar]) -> List<Bar> {
 
   var essential = List<Bar>()
   for index, bar in game.accepted {
-    invariant essential == accepted[..index].filter(each => is_essential(accepted, spare, each))
-
     if not is_backed_up[index] { essential.push(bar) }
   }
 

@@ -99,10 +99,8 @@ internal fn nodes_beyond(
   claim is_side(bars, set, fold.a, fold.b, marked(result)),
     divides(set, fold.a, fold.b, marked(result))
 
-  proof links_are_mutual(links, bars)
   var search = Search.new(links.size)
   _ = way_back(edit search, links, Queue.new(links.size), fold)
-  proof cuts_are_sides(links, bars, set, fold.a, fold.b)
   proof search_divides(search, links, bars, set, fold)
   search.is_visited
 }
@@ -124,7 +122,6 @@ fn folds_before(
   var folds = List<Fold>()
   suspects = way_back(edit search, links, walked, Fold { a: pivot, b: pivot, beyond: node })
   for at, suspect in suspects {
-    invariant search.is_visited.size == links.size
     invariant every fold in folds {
       fold.a < fold.b
         and fold.beyond == node
@@ -139,10 +136,7 @@ fn folds_before(
 
     // The first two nodes of the walk have nothing before them to cut this one off from.
     if walked.nodes.all(each => each == pivot or each == suspect) { continue }
-    proof order_is_ignored(links, pivot, suspect)
     fold = Fold { a: min(pivot, suspect), b: max(pivot, suspect), beyond: node }
-    prove cuts_off(links, walked.nodes, fold.a, fold.b, node)
-      == cuts_off(links, walked.nodes, pivot, suspect, node)
     if way_back(edit search, links, walked, fold).is_empty() { folds.push(fold) }
   }
 
@@ -211,12 +205,10 @@ fn path_to(
 
   var nodes = List<Int>(), at = end
   while search.visits[at].parent is some(parent) {
-    invariant at <= end, not nodes.has(fold.a), not nodes.has(fold.b), not nodes.has(fold.beyond)
     invariant at == end or nodes.has(last)
     invariant is_path(links, nodes, search.visits[at].node, last)
     decreases at
 
-    proof path_grows(links, nodes, search.visits[parent].node, search.visits[at].node, last)
     nodes.push(search.visits[at].node)
     at = parent
   }

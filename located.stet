@@ -37,7 +37,6 @@ internal fn find_located(node_count: Size, bars: [Bar], given: [Int]) -> List<In
   proof {
     anchors_are_locked(joined, node_count, anchors)
     stays_locked(joined, SpecSet.of(anchors), joined, known)
-    ascending_nodes_differ(three)
     three_anchors_pick_the_set(joined, node_count, sets, known, SpecSet.of(three))
     fewer_bars_locate_the_same(bars, added, known, SpecSet.of(located))
   }

@@ -125,7 +125,6 @@ fn split(node_count: Size, bars: [Bar], nodes: [Int]) -> List<List<Int>>? {
     return large_ones(clusters)
   }
 
-  prove held(kept, set) == kept.size
   proof folds_take_two_nodes(kept, bars, set)
   links = links_by_node(node_count, bars)
   folds = find_folds(links, nodes[0], proof_only(bars), proof_only(set))

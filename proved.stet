@@ -173,7 +173,6 @@ pub proof fn locked_set_is_in_one_cluster(framework: Framework) {
 
   if framework.locked_sets() returns sets and framework.clusters() returns clusters {
     prove every nodes in sets { covering(clusters, SpecSet.of(nodes)) == 1 } by {
-      ascending_nodes_differ(nodes)
       one_cluster_covers(
         framework.accepted(),
         framework.all_bars(),

@@ -53,6 +53,7 @@ pub spec fn never_snaps(bars: [Bar], set: Nodes) -> Bool {
   every lost: Bar { not snaps_at(bars, set, lost) }
 }
 
+// Here a and b may be the same node, or outside the set. Neither can disconnect a rigid set.
 pub spec fn never_folds(bars: [Bar], set: Nodes) -> Bool {
   every a: Int {
     every b: Int { not folds_at(bars, set, a, b) }
@@ -127,15 +128,18 @@ pub spec fn with_anchors(bars: [Bar], anchors: Nodes) -> [Bar] {
     result.has(bar) == (bars.has(bar) or (holds(anchors, bar) and bar.a != bar.b))
   }
 
-  bars + anchors.keys().flat_map(a => bars_from(a, anchors))
+  bars + bars_between(anchors, anchors)
 }
 
-spec fn bars_from(a: Int, set: Nodes) -> [Bar] {
+spec fn bars_between(starts: Nodes, ends: Nodes) -> [Bar] {
   claim every bar: Bar {
-    result.has(bar) == (bar.a == a and bar.b != a and set.has(bar.b))
+    result.has(bar) == (starts.has(bar.a) and ends.has(bar.b) and bar.a != bar.b)
   }
 
-  set.without(a).keys().map(b => Bar { a, b })
+  decreases starts.size()
+
+  a = starts.keys().first() else return []
+  ends.without(a).keys().map(b => Bar { a, b }) + bars_between(starts.without(a), ends)
 }
 
 // Whether a set is locked and has all the anchors, and takes in every other such set.

@@ -30,7 +30,6 @@ proof fn two_pins_are_left(bars: [Bar], set: Nodes, node: Int, pins: Nodes, lost
 
   spec one = pins.keys()[if connects(lost, node, pins.keys()[0]) { 2 } else { 0 }]
   spec other = pins.keys()[if connects(lost, node, pins.keys()[1]) { 2 } else { 1 }]
-  other_distances_stay(bars, lost)
   two_bars_brace_a_node(
     without_distance(bars, lost),
     set,
@@ -47,7 +46,6 @@ proof fn four_joined_nodes_never_snap(bars: [Bar], set: Nodes, lost: Bar) {
   spec rest = without_distance(bars, lost)
   spec corner = if set.has(lost.a) { lost.a } else { set.keys()[0] }
   spec triangle = set.without(corner)
-  other_distances_stay(bars, lost)
   locked_set_is_braced(rest, triangle)
   two_pins_are_left(bars, triangle, corner, triangle, lost)
   stays_braced(rest, triangle.with_key(corner), rest, set)
@@ -56,9 +54,6 @@ proof fn four_joined_nodes_never_snap(bars: [Bar], set: Nodes, lost: Bar) {
 proof fn locked_set_is_on_one_side(bars: [Bar], set: Nodes, outer: Nodes, cut: Bar, side: Nodes) {
   require is_locked(bars, set), outer.has_all(set), is_side(bars, outer, cut.a, cut.b, side)
   claim not divides(set, cut.a, cut.b, side)
-
-  prove is_side(bars, set, cut.a, cut.b, side)
-  prove if set.size() > 3 { not folds_at(bars, set, cut.a, cut.b) }
 }
 
 pub proof fn three_bars_lock_a_node(bars: [Bar], set: Nodes, node: Int, pins: Nodes) {
@@ -86,7 +81,6 @@ pub proof fn three_bars_lock_a_node(bars: [Bar], set: Nodes, node: Int, pins: No
     locked_set_is_on_one_side(bars, set, set.with_key(node), Bar { a, b }, side)
     spec pin = pins.without(a).without(b).keys()[0]
     prove pins.has(pin) and remains(set, a, b, pin) and joins(bars, node, pin)
-    prove node == a or node == b or side.has(node) == side.has(pin)
   }
 }
 
@@ -98,10 +92,7 @@ proof fn accepted_bars_are_basis(bars: [Bar]) {
   if bars.last() is some(last) {
     spec earlier = bars[..bars.size - 1]
     accepted_bars_are_basis(earlier)
-    if not fixes(accepted_of(earlier), last) {
-      unfixed_bar_has_room(accepted_of(earlier), last)
-      fixed_stays_fixed(accepted_of(earlier), last)
-    }
+    if not fixes(accepted_of(earlier), last) { fixed_stays_fixed(accepted_of(earlier), last) }
   }
 }
 
@@ -121,13 +112,11 @@ proof fn any_bracing_will_do(chosen: [Bar], bars: [Bar], others: [Bar], inner: N
   spec basis = accepted_of(own)
   accepted_bars_are_basis(own)
   prove keeps_distances(others, own, set)
-  stays_braced(others, inner, own, inner)
   braced_set_has_cover(basis, own, inner)
   prove every bar in chosen { holds(inner, bar) or joins(own, bar.a, bar.b) }
   prove every bar in chosen { fixes(basis, bar) }
   prove holds_all(set, basis) and is_choice(basis, others)
   replacement_is_rigid(basis, chosen, set)
-  is_braced_by(basis, others, set)
 }
 
 // A set stays locked when the bars within a part of it are swapped for any that lock that part.
@@ -141,7 +130,6 @@ pub proof fn any_lock_will_do(bars: [Bar], others: [Bar], inner: Nodes, set: Nod
   if inner.size() <= 3 {
     stays_locked(bars, set, others, set)
   } else {
-    prove set.size() > 3
     prove every lost: Bar {
       every choice: Choice {
         if braces(choice.bars, without_distance(bars, lost), set) {
@@ -149,8 +137,6 @@ pub proof fn any_lock_will_do(bars: [Bar], others: [Bar], inner: Nodes, set: Nod
         }
       }
     } by {
-      other_distances_stay(others, lost)
-      prove not snaps_at(others, inner, lost)
       any_bracing_will_do(
         choice.bars,
         without_distance(bars, lost),
@@ -160,16 +146,12 @@ pub proof fn any_lock_will_do(bars: [Bar], others: [Bar], inner: Nodes, set: Nod
       )
     }
 
-    prove never_snaps(others, set)
     prove every a: Int {
       every b: Int {
         every side: Nodes {
           if is_side(others, set, a, b, side) { not divides(set, a, b, side) }
         }
       }
-    } by {
-      locked_set_is_on_one_side(others, inner, set, Bar { a, b }, side)
-      prove is_side(bars, set, a, b, side) and not folds_at(bars, set, a, b)
     }
   }
 }
@@ -185,7 +167,6 @@ proof fn anchors_join_locked_set(bars: [Bar], anchors: Nodes, pins: Nodes, set: 
   decreases anchors.difference(set).size()
 
   if anchors.difference(set).keys().first() is some(node) {
-    prove anchors.difference(set).has(node)
     three_bars_lock_a_node(bars, set, node, pins)
     strict_subset_is_smaller(anchors.difference(set.with_key(node)), anchors.difference(set))
     anchors_join_locked_set(bars, anchors, pins, set.with_key(node))

@@ -16,9 +16,6 @@ import ./rigid_sets { ends, has_two, strict_subset_is_smaller }
 pub proof fn is_braced_by(chosen: [Bar], bars: [Bar], set: Nodes) {
   require braces(chosen, bars, set)
   claim is_braced(bars, set)
-
-  spec choice = Choice { bars: chosen }
-  prove braces(choice.bars, bars, set)
 }
 
 pub proof fn bar_is_braced(bars: [Bar], bar: Bar) {
@@ -32,8 +29,6 @@ pub proof fn bar_is_braced(bars: [Bar], bar: Bar) {
 proof fn held_is_limited(bars: [Bar], set: Nodes) {
   require is_sparse(bars), every bar in bars { bar.a != bar.b }
   claim held(bars, set) <= max(2 * set.size() - 3, 0)
-
-  if bars.first_where(each => holds(set, each)) is some(bar) { has_two(set, bar.a, bar.b) }
 }
 
 proof fn new_node_has_room(bars: [Bar], first: Bar, second: Bar) {
@@ -63,13 +58,13 @@ pub proof fn two_bars_brace_a_node(bars: [Bar], set: Nodes, first: Bar, second: 
 
   claim is_braced(bars, set.with_key(node))
 
-  spec added = [first, second]
   prove every choice: Choice {
     if braces(choice.bars, bars, set) { is_braced(bars, set.with_key(node)) }
   } by {
     new_node_has_room(choice.bars, first, second)
-    prove held(choice.bars, set.with_key(node)) == held(choice.bars, set)
-    is_braced_by(choice.bars + added, bars, set.with_key(node))
+
+    // One more node takes just two more bars.
+    is_braced_by(choice.bars + [first, second], bars, set.with_key(node))
   }
 }
 
@@ -86,12 +81,6 @@ pub proof fn stays_braced(bars: [Bar], set: Nodes, others: [Bar], same: Nodes) {
     set.has_all(same),
     same.has_all(set)
   claim is_braced(others, same)
-
-  prove every choice: Choice {
-    if braces(choice.bars, bars, set) { braces(choice.bars, others, same) }
-  } by {
-    prove held(choice.bars, set) == held(choice.bars, same)
-  }
 }
 
 pub proof fn locked_set_is_braced(bars: [Bar], set: Nodes) {
@@ -101,12 +90,10 @@ pub proof fn locked_set_is_braced(bars: [Bar], set: Nodes) {
   spec bar = Bar { a: set.keys()[0], b: set.keys()[1] }
   if set.size() > 3 {
     prove not snaps_at(bars, set, bar)
-    stays_braced(without_distance(bars, bar), set, bars, set)
   } else if set.size() == 2 {
     bar_is_braced(bars, bar)
     stays_braced(bars, ends(bar), bars, set)
   } else {
-    bar_is_braced(bars, bar)
     spec third = set.keys()[2]
     two_bars_brace_a_node(bars, ends(bar), Bar { a: third, b: bar.a }, Bar { a: third, b: bar.b })
     stays_braced(bars, ends(bar).with_key(third), bars, set)
@@ -119,12 +106,6 @@ pub proof fn replacement_is_rigid(ours: [Bar], theirs: [Bar], set: Nodes) {
   claim is_rigid_set(ours, set)
 
   rigid_set_has_rigid_cover(ours, theirs, set)
-  prove held(ours, set) == ours.size
-}
-
-pub proof fn basis_replaces_choice(basis: [Bar], bars: [Bar], chosen: [Bar]) {
-  require is_basis(basis, bars), is_choice(chosen, bars)
-  claim replaces(basis, chosen)
 }
 
 // A set may be braced by redundant bars, so the accepted ones may only make a larger set rigid.
@@ -137,7 +118,6 @@ pub proof fn braced_set_has_cover(basis: [Bar], bars: [Bar], set: Nodes) {
       any cover: Nodes { is_rigid_set(basis, cover) and cover.has_all(set) }
     }
   } by {
-    basis_replaces_choice(basis, bars, choice.bars)
     rigid_set_has_rigid_cover(basis, choice.bars, set)
   }
 }
@@ -176,6 +156,7 @@ pub proof fn only_essential_snaps(basis: [Bar], bars: [Bar], set: Nodes, lost: B
   other_distances_stay(bars, lost)
   prove holds_all(set, basis)
   if not joins(basis, lost.a, lost.b) {
+    // The loss of a redundant distance leaves all the accepted ones.
     is_braced_by(basis, rest, set)
   } else if rest.first_where(bar => not fixes(others, bar)) is some(stand_in) {
     one_bar_is_lost(basis, lost)
@@ -208,7 +189,6 @@ pub proof fn snaps_at_essential(basis: [Bar], bars: [Bar], set: Nodes) {
       any bar in basis { snaps_at(bars, set, bar) }
     }
   } by {
-    only_essential_snaps(basis, bars, set, lost)
     if basis.first_where(each => connects(each, lost.a, lost.b)) is some(bar)
         and not snaps_at(bars, set, bar) {
       stays_braced(without_distance(bars, bar), set, without_distance(bars, lost), set)
@@ -224,20 +204,14 @@ proof fn one_node_divides_nothing(chosen: [Bar], bars: [Bar], set: Nodes, pivot:
   spec near = set.filter(node => side.has(node) or node == pivot)
   spec far = set.filter(node => not side.has(node) or node == pivot)
   if divides(set, pivot, pivot, side) {
-    prove every bar in chosen {
-      if holds(set, bar) { holds(near, bar) or holds(far, bar) }
-    }
-
     prove held(chosen, set) <= held(chosen, near) + held(chosen, far)
     held_is_limited(chosen, near)
     held_is_limited(chosen, far)
     strict_subset_is_smaller(near, set)
     strict_subset_is_smaller(far, set)
     spec shared = near.intersection(far)
-    prove every node in shared.keys() { node == pivot }
     prove if shared.size() >= 2 { shared.keys()[0] != shared.keys()[1] }
     prove set.has_all(near.union(far)) and shared.size() <= 1
-    prove near.size() + far.size() <= set.size() + 1
   }
 }
 
@@ -276,7 +250,6 @@ pub proof fn small_rigid_set_is_locked(chosen: [Bar], bars: [Bar], set: Nodes) {
       if set.has(a) and set.has(b) and a != b { joins(chosen, a, b) }
     }
   } by {
-    has_two(set, a, b)
     if not joins(chosen, a, b) {
       prove held(chosen, set) <= held(chosen, set.without(a)) + held(chosen, set.without(b))
       held_is_limited(chosen, set.without(a))
@@ -290,6 +263,5 @@ pub proof fn locked_whole_is_rigid(basis: [Bar], bars: [Bar], set: Nodes) {
   claim if set.size() >= 2 and is_locked(bars, set) { is_rigid_set(basis, set) } by {
     locked_set_is_braced(bars, set)
     braced_set_has_cover(basis, bars, set)
-    prove held(basis, set) == basis.size
   }
 }

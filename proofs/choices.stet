@@ -23,7 +23,6 @@ pub proof fn one_bar_is_lost(bars: [Bar], lost: Bar) {
   spec copies = bars.count(bar => connects(bar, lost.a, lost.b))
   prove ends(lost).size() == 2
   prove 1 <= copies <= held(bars, ends(lost))
-  prove copies == 1
   prove every set: Nodes { held(rest, set) == held(bars, set) - Int(holds(set, lost)) } by {
     copies_are_lost(bars, lost, set)
   }
@@ -71,15 +70,10 @@ pub proof fn essential_bar_is_missed(
 
   spec others = without_distance(accepted, lost)
   prove every bar in accepted + spare { bar == lost or rest.has(bar) }
-  prove every bar in rest { (accepted + spare).has(bar) }
   if not accepted.has(lost) {
-    prove every bar in accepted { rest.has(bar) }
     replacement_is_no_smaller(basis, accepted, node_count)
   } else if spare.first_where(bar => not fixes(others, bar)) is some(stand_in) {
     one_bar_is_lost(accepted, lost)
-    unfixed_bar_has_room(others, stand_in)
-    prove if stand_in == lost { (accepted + spare).count(bar => bar == lost) >= 2 }
-    prove if stand_in == lost { rest.count(bar => bar == lost) >= 1 }
     prove rest.has(stand_in)
     prove every bar in others { rest.has(bar) }
     replacement_is_no_smaller(basis, others + [stand_in], node_count)
@@ -88,10 +82,8 @@ pub proof fn essential_bar_is_missed(
     joined_is_fixed(others)
     prove every bar in spare { not connects(bar, lost.a, lost.b) }
     prove accepted.count(bar => connects(bar, lost.a, lost.b)) == 1
-    prove (accepted + spare).count(bar => connects(bar, lost.a, lost.b)) == 1
     prove rest.count(bar => connects(bar, lost.a, lost.b)) == 0
     prove every bar in rest { others.has(bar) or spare.has(bar) }
-    prove every bar in rest { fixes(others, bar) }
     replacement_is_no_smaller(others, basis, node_count)
   }
 }

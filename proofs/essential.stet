@@ -31,10 +31,6 @@ proof fn skipped_bar_keeps_marks(
   require are_marks_right(accepted, spare, done, bodies, is_marked)
   require fits(next, bodies.node_count()), bodies.holds(next)
   claim are_marks_right(accepted, spare, done + [next], bodies, is_marked)
-
-  prove every index, bar in accepted {
-    if not is_marked[index] { fixes(without_distance(accepted, bar), next) }
-  }
 }
 
 // A bar outside an overbraced set isn't needed to fix the spare one, or to keep the new body rigid.
@@ -54,7 +50,6 @@ proof fn overbraced_set_settles(
   claim fixes(rest, next) == not holds(set, bar)
   claim if before.are_rigid(rest) and not holds(set, bar) { after.are_rigid(rest) }
 
-  one_bar_is_lost(accepted, bar)
   if before.are_rigid(rest) and not holds(set, bar) { after.stay_rigid(before, rest, set) }
 }
 
@@ -84,9 +79,7 @@ proof fn repeats_are_ignored(accepted: [Bar], spare: [Bar], others: [Bar], bar: 
   claim is_essential(accepted, others, bar)
     == is_essential_distance(accepted, accepted + spare, bar)
 
-  one_bar_is_lost(accepted, bar)
   joined_is_fixed(without_distance(accepted, bar))
-  other_distances_stay(accepted, bar)
   prove every each in others { without_distance(accepted + spare, bar).has(each) }
   prove every each in without_distance(accepted + spare, bar) {
     others.has(each) or fixes(without_distance(accepted, bar), each)

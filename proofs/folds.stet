@@ -90,39 +90,6 @@ spec fn are_folds_before(
     }
 }
 
-proof fn order_is_ignored(links: [List<Link>], a: Int, b: Int) {
-  claim every one: Int {
-    every other: Int {
-      separates(links, a, b, one, other) == separates(links, b, a, one, other)
-    }
-  }
-
-  prove every side: Nodes { is_cut(links, a, b, side) == is_cut(links, b, a, side) }
-}
-
-proof fn path_grows(links: [List<Link>], path: [Int], from: Int, node: Int, end: Int) {
-  require leads_to(links, from, node), is_path(links, path, node, end)
-  claim is_path(links, path + [node], from, end)
-}
-
-proof fn visits_are_together(
-  search: Search,
-  links: [List<Link>],
-  fold: Fold,
-  side: Nodes,
-  at: Int,
-) {
-  require stays_beyond(search, links, fold),
-    is_cut(links, fold.a, fold.b, side),
-    0 <= at < search.visits.size
-  claim side.has(search.visits[at].node) == side.has(fold.beyond)
-  decreases at
-
-  if search.visits[at].parent is some(parent) {
-    visits_are_together(search, links, fold, side, parent)
-  }
-}
-
 proof fn finished_search_is_cut(search: Search, links: [List<Link>], fold: Fold) {
   require are_mutual(links), search.is_visited.size == links.size
   require every visit in search.visits { has_followed(search, links[visit.node], fold) }
@@ -132,15 +99,6 @@ proof fn finished_search_is_cut(search: Search, links: [List<Link>], fold: Fold)
 proof fn cuts_are_sides(links: [List<Link>], bars: [Bar], set: Nodes, a: Int, b: Int) {
   require are_links_within(links, bars, set)
   claim every side: Nodes { is_cut(links, a, b, side) == is_side(bars, set, a, b, side) }
-
-  links_are_mutual(links, bars)
-  prove every side: Nodes {
-    if is_cut(links, a, b, side) { is_side(bars, set, a, b, side) }
-  }
-
-  prove every side: Nodes {
-    if is_side(bars, set, a, b, side) { is_cut(links, a, b, side) }
-  }
 }
 
 proof fn separated_nodes_fold(links: [List<Link>], bars: [Bar], set: Nodes, a: Int, b: Int) {
@@ -150,38 +108,10 @@ proof fn separated_nodes_fold(links: [List<Link>], bars: [Bar], set: Nodes, a: I
       set.has(one) and set.has(other) and separates(links, a, b, one, other)
     }
   }
-
-  cuts_are_sides(links, bars, set, a, b)
 }
 
-// A new pair has to separate the new node from its pivot or be that pivot, and only the second can
-// be.
-proof fn pair_is_found(
-  links: [List<Link>],
-  walked: [Int],
-  pivot: Int,
-  node: Int,
-  found: [Fold],
-  a: Int,
-  b: Int,
-) {
-  require are_folds_before(links, walked, pivot, node, found),
-    walked.has(pivot),
-    leads_to(links, pivot, node)
-  require every each in walked { not separates(links, pivot, pivot, node, each) }
-  require are_together(links, walked, a, b)
-  claim has_fold(found, a, b) or are_together(links, walked + [node], a, b)
-
-  if walked.first_where(each => separates(links, a, b, node, each)) is some(other) {
-    prove cuts_off(links, walked, a, b, node) and has_other(walked, a, b)
-    prove pivot == a or pivot == b
-    order_is_ignored(links, a, b)
-    prove cuts_off(links, walked, b, a, node) and has_other(walked, b, a)
-    prove not separates(links, pivot, pivot, node, other)
-    prove not cuts_off(links, walked, pivot, pivot, node)
-  }
-}
-
+// A pair that didn't separate the walked nodes can only cut the new node off from them all, and so
+// has to include the pivot.
 proof fn walk_takes_node(
   links: [List<Link>],
   bars: [Bar],
@@ -205,18 +135,12 @@ proof fn walk_takes_node(
     separated_nodes_fold(links, bars, set, pivot, pivot)
   }
 
-  prove every fold in found { is_fold(bars, set, fold) } by {
-    separated_nodes_fold(links, bars, set, fold.a, fold.b)
-  }
-
   prove every a: Int {
     every b: Int {
       if are_together(links, walked, a, b) {
         has_fold(found, a, b) or are_together(links, walked + [node], a, b)
       }
     }
-  } by {
-    pair_is_found(links, walked, pivot, node, found, a, b)
   }
 }
 
@@ -235,12 +159,8 @@ proof fn finished_walk_has_every_fold(
   claim has_every_fold(bars, set, folds)
 
   spec side = SpecSet.of(walked.nodes)
-  links_are_mutual(links, bars)
   prove is_side(bars, set, -1, -1, side)
   prove remains(set, -1, -1, walked.nodes[0]) and side.has(walked.nodes[0])
-  prove every node: Int {
-    if set.has(node) { remains(set, -1, -1, node) and walked.nodes.has(node) }
-  }
 
   prove every a: Int {
     every b: Int {
@@ -258,15 +178,12 @@ proof fn search_divides(search: Search, links: [List<Link>], bars: [Bar], set: N
     stays_beyond(search, links, fold)
   claim divides(set, fold.a, fold.b, marked(search.is_visited))
 
-  prove marked(search.is_visited).has(fold.beyond)
   prove every side: Nodes {
     if is_side(bars, set, fold.a, fold.b, side) and divides(set, fold.a, fold.b, side) {
       divides(set, fold.a, fold.b, marked(search.is_visited))
     }
   } by {
     cuts_are_sides(links, bars, set, fold.a, fold.b)
-    prove every at, visit in search.visits { side.has(visit.node) == side.has(fold.beyond) } by {
-      visits_are_together(search, links, fold, side, at)
-    }
+    prove every at, visit in search.visits { side.has(visit.node) == side.has(fold.beyond) }
   }
 }

@@ -17,8 +17,9 @@ proof fn anchors_are_locked(bars: [Bar], node_count: Size, anchors: [Int]) {
     spec last = anchors[anchors.size - 1]
     spec earlier = anchors[..anchors.size - 1]
     anchors_are_locked(bars, node_count, earlier)
-    ascending_nodes_differ(anchors[..3])
     three_bars_lock_a_node(bars, SpecSet.of(earlier), last, SpecSet.of(anchors[..3]))
+
+    // A caller's build needs this step (test/prove-as-user.sh).
     stays_locked(bars, SpecSet.of(earlier).with_key(last), bars, SpecSet.of(anchors))
   }
 }
@@ -75,8 +76,6 @@ proof fn fewer_bars_locate_the_same(bars: [Bar], added: [Bar], anchors: Nodes, s
   claim is_located(bars, anchors, set)
 
   spec joined = with_anchors(bars, anchors)
-  prove every bar in added + bars { joined.has(bar) }
-  prove differs_only_in(joined, added + bars, anchors)
   stays_locked(added + bars, set, joined, set)
   prove every other: Nodes {
     if is_locked(joined, other) and other.has_all(anchors) { set.has_all(other) }

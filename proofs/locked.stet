@@ -57,26 +57,11 @@ proof fn found_sets_are_largest(bars: [Bar], node_count: Size, found: [List<Int>
 
   claim found.all_distinct(nodes => nodes), every nodes in found { lists_locked_set(bars, nodes) }
 
-  prove every i, nodes in found {
-    every j, other in found {
-      if SpecSet.of(other).has_all(SpecSet.of(nodes)) { i == j }
-    }
-  } by {
-    ascending_nodes_differ(nodes)
-    covered_once(found, SpecSet.of(nodes))
-  }
-
   prove every nodes in found {
     every larger: Nodes {
       if is_locked(bars, larger) and larger.has_all(SpecSet.of(nodes)) {
         SpecSet.of(nodes).has_all(larger)
       }
-    }
-  } by {
-    ascending_nodes_differ(nodes)
-    prove covering(found, larger) == 1
-    if found.first_where(each => SpecSet.of(each).has_all(larger)) is some(other) {
-      prove SpecSet.of(other).has_all(SpecSet.of(nodes))
     }
   }
 }
@@ -94,12 +79,6 @@ proof fn locked_set_is_in_cluster(basis: [Bar], bars: [Bar], lost: [Bar], kept: 
   cover_avoids_all_essential(basis, bars, set, lost)
   prove every cover: Nodes {
     if is_cover_without(basis, lost, set, cover) { is_rigid_set(kept, cover) }
-  } by {
-    prove every bar in basis {
-      if holds(cover, bar) { not joins(lost, bar.a, bar.b) }
-    }
-
-    prove held(kept, cover) == held(basis, cover)
   }
 }
 
@@ -145,13 +124,7 @@ proof fn kept_bars_suffice(basis: [Bar], bars: [Bar], lost: [Bar], kept: [Bar], 
 
   prove holds_all(whole, basis) and is_sparse(kept)
 
-  if is_rigid_set(kept, whole) {
-    prove held(basis, whole) == basis.size and held(kept, whole) == kept.size
-    prove kept.size == basis.size
-    prove every bar in basis { not joins(lost, bar.a, bar.b) }
-    prove every bar in basis { not is_essential_distance(basis, bars, bar) }
-    snaps_at_essential(basis, bars, whole)
-  }
+  if is_rigid_set(kept, whole) { snaps_at_essential(basis, bars, whole) }
 }
 
 proof fn clusters_refine(
@@ -175,7 +148,6 @@ proof fn clusters_refine(
       is_ascending(each) and each.size < nodes.size and SpecSet.of(nodes).has_all(SpecSet.of(each))
     }
   } by {
-    ascending_nodes_differ(each)
     rigid_set_is_inside(kept, SpecSet.of(nodes), SpecSet.of(each))
   }
 
@@ -186,9 +158,6 @@ proof fn clusters_refine(
     prove every each in clusters {
       if SpecSet.of(each).has_all(set) { each.size >= 2 }
     }
-
-    prove SpecSet.of(nodes).has_all(set)
-      or every each in clusters { not SpecSet.of(each).has_all(set) }
   }
 
   prove every set: Nodes {
@@ -221,17 +190,10 @@ proof fn halves_refine(
   claim refines(bars, [nodes], [near, far])
 
   prove every set: Nodes {
-    if covers(near, set) and covers(far, set) { set.size() <= 2 }
-  } by {
-    prove ends(Bar { a: fold.a, b: fold.b }).has_all(set)
-  }
-
-  prove every set: Nodes {
     if set.size() >= 4 and is_locked(bars, set) and covers(nodes, set) {
       covers(near, set) or covers(far, set)
     }
   } by {
     prove is_side(bars, set, fold.a, fold.b, side) and not folds_at(bars, set, fold.a, fold.b)
-    prove not divides(set, fold.a, fold.b, side)
   }
 }

@@ -29,12 +29,8 @@ pub proof fn stays_locked(bars: [Bar], set: Nodes, others: [Bar], same: Nodes) {
     same.has_all(set)
   claim is_locked(others, same)
 
-  prove set.size() == same.size()
-
   if set.size() > 3 {
     prove every lost: Bar { not snaps_at(others, same, lost) } by {
-      other_distances_stay(others, lost)
-      prove not snaps_at(bars, set, lost)
       stays_braced(without_distance(bars, lost), set, without_distance(others, lost), same)
     }
 
@@ -44,9 +40,6 @@ pub proof fn stays_locked(bars: [Bar], set: Nodes, others: [Bar], same: Nodes) {
           if is_side(others, same, a, b, side) { not divides(same, a, b, side) }
         }
       }
-    } by {
-      prove is_side(bars, set, a, b, side) and not folds_at(bars, set, a, b)
-      prove not divides(set, a, b, side)
     }
   }
 }
@@ -106,7 +99,6 @@ pub proof fn cover_avoids_all_essential(basis: [Bar], bars: [Bar], set: Nodes, l
       rigid_sets_merge(basis, one, other)
     }
   } else {
-    locked_set_is_braced(bars, set)
     braced_set_has_cover(basis, bars, set)
   }
 }
@@ -131,9 +123,7 @@ pub proof fn rigid_set_is_in_listed_cluster(
 
   if bars.first_where(each => holds(set, each)) is some(bar)
       and clusters.first_where(each => holds(SpecSet.of(each), bar)) is some(nodes) {
-    prove clusters.has(nodes) and nodes.size != 1
     cluster_swallows(bars, SpecSet.of(nodes), set, bar)
-    prove SpecSet.of(nodes).has_all(inner)
   }
 }
 
@@ -158,11 +148,9 @@ pub proof fn clusters_cover_once(bars: [Bar], node_count: Size, clusters: [List<
   } by {
     spec one = SpecSet.of(clusters[i])
     spec other = SpecSet.of(clusters[j])
-    prove clusters.has(clusters[i]) and clusters.has(clusters[j])
     prove is_cluster(bars, one) and is_cluster(bars, other)
     prove one.intersection(other).has_all(set)
     rigid_sets_merge(bars, one, other)
-    prove one.has_all(one.union(other)) and other.has_all(one.union(other))
     same_set_same_list(clusters[i], clusters[j])
   }
 
@@ -199,8 +187,6 @@ pub proof fn locked_sets_agree(bars: [Bar], others: [Bar], ours: [List<Int>], th
   require covers_locked_sets(others, theirs)
   claim every nodes in ours { theirs.has(nodes) } by {
     spec set = SpecSet.of(nodes)
-    ascending_nodes_differ(nodes)
-    stays_locked(bars, set, others, set)
     prove covering(theirs, set) == 1
     if theirs.first_where(each => SpecSet.of(each).has_all(set)) is some(same) {
       stays_locked(others, SpecSet.of(same), bars, SpecSet.of(same))
