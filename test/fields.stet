@@ -7,13 +7,16 @@ import rigidity { Bar, Framework }
 data Field { name: Text, bars: List<Bar> }
 
 fn fields(count: Size) -> List<Field> {
-  [
+  var all: List<Field> = [
     Field { name: "square", bars: nearest_pairs(count, 1.0, 5 * count) },
     Field { name: "thin square", bars: nearest_pairs(count, 1.0, 3 * count) },
     Field { name: "corridor", bars: nearest_pairs(count, F64(count) / 4.0, 5 * count) },
     Field { name: "wheel", bars: wheel(count) },
-    Field { name: "zipper", bars: zipper(count) },
   ]
+
+  // A longer zipper would take minutes.
+  if count <= 4000 { all.push(Field { name: "zipper", bars: zipper(count) }) }
+  all
 }
 
 // Scatters sensors over a rectangle whose width is 1, and joins the nearest pairs in random order.
