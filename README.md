@@ -1,5 +1,5 @@
 # rigidity
-Tells whether a framework of fixed-length bars holds its shape in the plane, as a sketching tool or a sensor positioning system needs to know. It finds the rigid clusters, the hinges between them, the redundant bars and the freedom that's left, and suggests bars that would stiffen the whole. It plays the pebble game, so it needs only which nodes are joined, and no lengths or coordinates.
+Tells whether a framework of fixed-length bars holds its shape in the plane, as a sketching tool or a sensor positioning system needs to know. It finds the rigid clusters, the hinges between them, the redundant bars and the freedom that's left, and suggests bars that would stiffen the whole. It also tells which shapes are locked, so that they can't even fold over, and which sensors are located. It plays the pebble game, so it needs only which nodes are joined, and no lengths or coordinates.
 
 Add it to a program with `stet add PATH/TO/THIS/FOLDER local/rigidity`, and then:
 
@@ -30,10 +30,35 @@ demo/main.stet is a whole program, which `stet build demo/main.stet -o tmp/demo`
 | `clusters()` | Returns the largest sets of nodes that hold their shape. A node without bars is a cluster of one. |
 | `hinges()` | Returns each node that clusters share, as `Hinge { node, clusters }`, with their positions in `clusters()`. |
 | `suggested_bars()` | Returns one new bar for each freedom. In a connected framework, each joins two nodes that have a neighbor in common. |
+| `essential_bars()` | Returns each bar whose loss alone would raise the freedom, as given and in the order added. No copy of a repeated bar is essential. |
+| `locking()` | Returns `:locked`, or else the first reason why not: `:flexes`, `:folds(a, b)` or `:snaps(bar)`. |
+| `locked_sets()` | Returns each locked set of four or more nodes that lies in no larger one. |
+| `located_nodes(anchors)` | Returns the nodes whose positions follow from those of the anchors. |
 
-Sets of nodes, clusters and hinges come in ascending order. A call that names a missing node, or the same node twice, fails with a `BarError` and changes nothing. That's `:no_such_node` with the first end that's missing, or else `:same_node`, and `Framework.of` fails with the error of its first bad bar. A node count is a `Size`, so a negative one panics in your own code, and one from outside needs `Size.of` first. A bar that's given again is redundant. Which bars are redundant, and which are suggested, does depend on the order: of a square's two diagonals, it's the later one that's spare. Bars can't be removed, so build a new framework from those that are left.
+Sets of nodes, clusters, hinges and locked sets come in ascending order. A call that names a missing node, or the same node twice, fails with a `BarError` and changes nothing. That's `:no_such_node` with the first end that's missing, or else `:same_node`, and `Framework.of` fails with the error of its first bad bar. A node count is a `Size`, so a negative one panics in your own code, and one from outside needs `Size.of` first. A bar that's given again is redundant. Which bars are redundant, and which are suggested, does depend on the order: of a square's two diagonals, it's the later one that's spare. Bars can't be removed, so build a new framework from those that are left.
 
 The answers are for points in general position. A special placement, such as three points in a line, can flex when the graph says that it's rigid. And rigid doesn't mean unique: two triangles that share a side can't flex, but one can be flipped over that side.
+
+## Locked shapes and located sensors
+A set of nodes is *locked* if the distances among them allow one shape only, apart from sliding, turning or mirroring the whole. Its distances are the bars with both ends in it, accepted or redundant, and a repeated bar is one distance. Up to three nodes are locked when every two are joined. Four or more are locked unless one of these applies, and `locking()` gives the first that does for the whole framework:
+- `:flexes`: it isn't rigid.
+- `:folds(a, b)`: the loss of two nodes would disconnect it. They're in ascending order, and are the pair with the lowest first node, and then the lowest second.
+- `:snaps(bar)`: it wouldn't be rigid without one distance. That's the earliest such bar, as it was given.
+
+*Anchors* are nodes whose positions are known. Here those are 0, 1 and 2:
+
+    test "a sensor has a mirror position until it has a third distance" {
+      var field = Framework.new(6)
+      for (a, b) in [(3, 0), (3, 1), (4, 1), (4, 2), (3, 4), (5, 3), (5, 4)] { _ = field.add_bar(a, b) }
+      expect field.located_nodes([0, 1, 2]) == [0, 1, 2, 3, 4]  // 5 could be on either side of 3-4.
+
+      _ = field.add_bar(5, 2)
+      expect field.located_nodes([0, 1, 2]) == [0, 1, 2, 3, 4, 5]
+    }
+
+Give the anchors in any order. Repeats are ignored, and the call fails with `:no_such_node` for the first that isn't a node. For this question alone, every two anchors count as joined. With three or more, the answer is the largest locked set that has them all, and with fewer it's just the anchors.
+
+**A node that's left out may still be pinned down, in a way that this rule doesn't see.** For instance, a flap that can fold over still fixes the distance between the two nodes that it folds at, and that distance may be all that another sensor needed.
 
 ## What's proved
 Here a set of k nodes is *rigid* if it holds 2k − 3 accepted bars. counting.stet has the definitions. For frameworks of any size:
@@ -42,20 +67,32 @@ Here a set of k nodes is *rigid* if it holds 2k − 3 accepted bars. counting.st
 - That set never changes. `overbraced_set` gives it after any later calls, and after `Framework.of` it gives the set that `add_bar` would have returned at that bar's turn (proved.stet).
 - `Framework.of` takes the bars in the order given. Each is accepted unless those accepted before it already fix its length, and `accepted()` and `redundant()` keep that order.
 - A bar is refused exactly when it names a missing node or the same node twice, and then nothing changes. The error and its node are as described above, for `add_bar`, `overbraced_set` and `Framework.of`.
-- Every bar, set, cluster and hinge that's returned names only nodes of the framework.
+- Every bar, set, cluster, hinge and fold that's returned names only nodes of the framework.
 - `clusters()` lists each largest rigid set and each node without bars, once each, and nothing else. `hinges()` lists just the nodes that are in two or more of them, each with its clusters.
 - Two frameworks with the same nodes and bars have the same freedom and the same list of clusters, whatever the bars' order, direction or repeats (proved.stet).
 - For n nodes, two or more, the freedom is 2n − 3 less the accepted bars. It's never negative, and `is_rigid()` is true exactly when all the nodes are one rigid set, or there are fewer than two.
 - Adding the suggested bars, in any order, lowers the freedom by one each time and ends at 0 (proved.stet).
 - In a connected framework, the ends of each suggested bar have a neighbor in common.
-- Every call ends, and none panics: no index is out of range, no sum overflows, and neither `panic` in pebbles.stet can be reached. That doesn't cover running out of memory, or say how long a call takes.
+- Every call ends, and none panics: no index is out of range, no sum overflows, and no `panic` in pebbles.stet or locked.stet can be reached. That doesn't cover running out of memory, or say how long a call takes.
 
-`stet add` still reports 2 calls of `panic` and 6 loops that may not terminate, since it counts them without the claims that rule them out. To have your own build prove it, write `claim never panics` and `claim terminates` in the function that calls the package, as test/prove-as-user.sh does. The lines `must not panic` and `must terminate` in your program are refused for these calls. `must only panic explicitly` allows the calls, but can't use the package's claims, so under it a lookup such as `points[bar.a]` needs its own test, or `points.get(bar.a) else panic("…")`.
+Here *locked* means that a set passes the test above, which uniqueness.stet spells out:
+- `essential_bars()` lists a bar exactly when a framework with all the other bars has more freedom (proved.stet), and keeps the bars' order.
+- `locking()` is `:locked` exactly when all the nodes are a locked set. Otherwise it gives the first reason that applies, with the lowest pair that folds, or the first accepted bar that snaps.
+- `locked_sets()` lists each largest locked set of four or more nodes, once each and in order, and nothing else. No two of them share three nodes, and each lies within just one cluster (proved.stet).
+- With three anchors or more, the located nodes are a locked set that has them all, and takes in every other such set, when every two anchors are joined. With fewer, they're just the anchors. The call fails exactly when an anchor is missing, and names the first.
+- Locked sets and located nodes are the same whatever the bars' order, direction or repeats, and the anchors' order or repeats (proved.stet).
+- More bars or anchors never drop a node from those located (proved.stet).
+
+These four questions only read the framework, so the compiler ensures that they change no later answer.
+
+`stet add` still reports 10 loops that may not terminate, since it counts them without the claims that rule them out. To have your own build prove it, write `claim never panics` and `claim terminates` in the function that calls the package, as test/prove-as-user.sh does. The lines `must not panic` and `must terminate` in your program are refused for these calls. `must only panic explicitly` allows the calls, but can't use the package's claims, so under it a lookup such as `points[bar.a]` needs its own test, or `points.get(bar.a) else panic("…")`.
 
 ## What's only tested
 - That counting bars agrees with geometry. That's Laman's theorem, which isn't proved here. The tests compare verdicts, freedom, clusters, overbraced sets and suggestions with the rank of the rigidity matrix at random points, for 24 nodes. They also compare with a model that tries every set, on every graph of five nodes and on random ones of up to nine.
+- That the test for being locked agrees with geometry. That's the theorem of Jackson and Jordán, which isn't proved here either. The tests compare with the rank of a random stress matrix at random points: `locking()` on every graph of four to six nodes and on random ones of 24, and locked sets and located nodes on random ones of ten.
+- That no redundant bar that snaps comes before the accepted one that `locking()` names. The tests compare all its answers, and locked sets and located nodes, with a model that takes away each distance and each two nodes, on every graph of six nodes and on random ones of 10 to 14.
 - Which of the possible bars are suggested. That `overbraced_set` and redundant bars change no suggestion is tested on random frameworks of 20 nodes.
-- How long a call takes. The tests limit the work of `Framework.of` on dense frameworks of 400 and 1,000 nodes.
+- How long a call takes. The tests limit the work of `Framework.of` on dense frameworks of 400 and 1,000 nodes, and that of `essential_bars()` on two frameworks of about 1,000.
 - The wording of the errors.
 
 ## Speed
@@ -70,3 +107,16 @@ These are the times that test/large.stet printed for square meshes. Its argument
 | Twelve neighbors each | 40,000 | 238,000 | 4.3 s | 2.3 s |
 
 Clusters and suggestions then took a few milliseconds. But the time for the clusters of a floppy framework can grow with the square of its nodes, and so can the time to build it, even with no redundant bar. A long strip of triangles with loose bars hung on it in random order took 2.3 s to build at 40,000 nodes, and 2.6 s for its clusters. Clusters and suggestions are worked out afresh on each call, and `hinges()` works out the clusters too.
+
+These are the times that test/fields.stet printed for sensors that are scattered at random, with a distance for each of the nearest pairs. Its argument is the number of sensors. Such a field nearly always flexes, which takes no time to say, so `locking()` was timed after adding the suggested bars.
+
+| Field | Sensors | Distances | `essential_bars` | `locking` | `locked_sets` | Located by 3 anchors | By 200 anchors |
+|-|-:|-:|-:|-:|-:|-:|-:|
+| Square | 2,000 | 10,000 | 7 ms | 1 ms | 77 ms | 73 ms | 15 ms |
+| Square | 2,000 | 6,000 | 2 ms | 1 ms | 18 ms | 19 ms | 16 ms |
+| Corridor | 2,000 | 10,000 | 1 ms | 2 ms | 11 ms | 11 ms | 19 ms |
+| Square | 10,000 | 50,000 | 100 ms | 3 ms | 1.7 s | 1.5 s | 255 ms |
+| Square | 10,000 | 30,000 | 18 ms | 7 ms | 131 ms | 135 ms | 177 ms |
+| Corridor | 10,000 | 50,000 | 7 ms | 105 ms | 77 ms | 78 ms | 122 ms |
+
+Each question is worked out afresh. For locked sets and located nodes, the game is played again on what's left each time that a piece folds away, so at worst their time grows with the cube of the nodes. A "zipper" that's built to lose one small piece at a time took 1.7 s at 2,000 nodes, and 12 s at 4,000.
