@@ -228,6 +228,16 @@ pub fn Framework.suggested_bars(self) -> List<Bar> {
   suggest_bars(@game)
 }
 
+// Returns new bars that make the framework rigid, drawn from candidates that are listed best first.
+// Each is taken unless the bars and the candidates taken before it already fix its distance. If
+// they leave some freedom, bars that aren't candidates follow, one for each freedom that's left.
+// It fails with the first bad candidate's error.
+pub fn Framework.suggested_bars_from(self, candidates: [Bar]) -> List<Bar> fails BarError {
+  // The accepted bars are all accepted again, so any that follow them are candidates.
+  trial = Framework.of(@node_count(), @accepted() + candidates)
+  trial.accepted()[@accepted().size..] + trial.suggested_bars()
+}
+
 // Returns each bar whose loss alone would raise the freedom, in the order that they were added.
 pub fn Framework.essential_bars(self) -> List<Bar> {
   claim result == @accepted().filter(bar => is_essential(@accepted(), @redundant(), bar))

@@ -89,3 +89,17 @@ test "the suggested bars stop every motion but sliding and turning" {
   for bar in Framework.of(node_count, sample(seed)).suggested_bars() { expect conditions.add(bar) }
   expect conditions.rows.size == 2 * node_count - 3
 }
+
+test "a candidate is suggested exactly when it stops a motion, and no motion is left at the end" {
+  (seed, count) = (each(0..20), each(5, 60))
+  candidates = random_bars(node_count, count, seed + 100)
+  var conditions = Conditions.of(sample(seed), seed), useful = List<Bar>()
+  for candidate in candidates {
+    if conditions.add(candidate) { useful.push(candidate) }
+  }
+
+  suggested = Framework.of(node_count, sample(seed)).suggested_bars_from(candidates)
+  expect suggested[..useful.size] == useful
+  for bar in suggested[useful.size..] { expect conditions.add(bar) }
+  expect conditions.rows.size == 2 * node_count - 3
+}
