@@ -1,5 +1,5 @@
-// Times the questions about locking on fields of sensors, and checks that their answers agree.
-// Its argument is the number of sensors.
+// Times the questions about locking and the suggestions from candidates on fields of sensors, and
+// checks that their answers agree. Its argument is the number of sensors.
 
 import random
 import rigidity { Bar, Framework }
@@ -91,6 +91,44 @@ fn measure(count: Size, field: Field) -> Bool {
     and Set.of(many).has_all(Set.of(few + anchors))
 }
 
+// Two distances for each sensor have been measured, and five more could be.
+data Survey { name: Text, bars: List<Bar>, candidates: List<Bar> }
+
+fn surveys(count: Size) -> List<Survey> {
+  square = nearest_pairs(count, 1.0, 7 * count)
+  corridor = nearest_pairs(count, F64(count) / 4.0, 7 * count)
+  strip = List.filled_by(2 * count - 3, i => Bar { a: i / 2, b: i / 2 + 1 + i % 2 })
+
+  // These are already bars, but each one fetches the strip's free pebbles from its other half.
+  back_and_forth = List.filled_by(5 * count, i => {
+    a = i / 2 % (count / 2 - 1) + i % 2 * (count / 2)
+    Bar { a, b: a + 1 }
+  })
+
+  [
+    Survey { name: "square", bars: square[..2 * count], candidates: square[2 * count..] },
+    Survey { name: "corridor", bars: corridor[..2 * count], candidates: corridor[2 * count..] },
+    Survey { name: "strip", bars: strip, candidates: back_and_forth },
+  ]
+}
+
+// Returns whether the suggestions are those that adding the candidates one by one leads to.
+fn measure_survey(count: Size, survey: Survey) -> Bool {
+  var framework = Framework.of(count, survey.bars)
+  start = Clock.monotonic()
+  suggested = framework.suggested_bars_from(survey.candidates)
+  time = Clock.monotonic() - start
+
+  var chosen = List<Bar>()
+  for bar in survey.candidates {
+    if framework.add_bar(bar.a, bar.b) is :accepted { chosen.push(bar) }
+  }
+
+  columns = [survey.candidates.size, time.ms(), chosen.size, framework.freedom()]
+  print_row("{survey.name}, {survey.bars.size} bars", columns.map(number => "{number}"))
+  suggested == chosen + framework.suggested_bars()
+}
+
 fn print_row(name: Str, columns: [Text]) {
   Console.print(name.pad_end(26) + columns.map(column => column.pad_start(12)).join(""))
 }
@@ -107,6 +145,14 @@ fn main() -> u8 {
   for field in fields(count) {
     if not measure(count, field) {
       Log.line("wrong answer for {field.name}")
+      return 1
+    }
+  }
+
+  print_row("{count} sensors", ["candidates", "ms", "chosen", "others"])
+  for survey in surveys(count) {
+    if not measure_survey(count, survey) {
+      Log.line("wrong suggestions for {survey.name}")
       return 1
     }
   }

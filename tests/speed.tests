@@ -31,6 +31,21 @@ test "a long strip isn't searched again from its start for each redundant bar" {
   expect tasks.isolated(limits: limits, () => framework.essential_bars()).is_empty()
 }
 
+test "10,000 candidates for 2,000 sensors with 4,000 distances take well under a second" {
+  // The sensors are in rows of 40, and each is in range of those up to three steps away.
+  var in_range = all_bars(2000).filter(bar => {
+    (bar.a / 40 - bar.b / 40).abs() + (bar.a % 40 - bar.b % 40).abs() <= 3
+  })
+
+  var rng = random.new(1)
+  rng.shuffle(edit in_range)
+  framework = Framework.of(2000, in_range[..4000])
+  candidates = in_range[4000..14_000]
+  limits = tasks.Limits { cpu: :total(200ms) }
+  suggested = tasks.isolated(limits: limits, () => framework.suggested_bars_from(candidates))
+  expect suggested.size == framework.freedom()
+}
+
 type GroupCount = Int where 1 <= it <= 4
 
 // Splits the nodes into groups, in each of which most pairs have a bar and a few have two. If the
