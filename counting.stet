@@ -107,6 +107,16 @@ pub spec fn redundant_of(given: [Bar]) -> [Bar] {
   redundant_of(earlier) + if fixes(accepted_of(earlier), last) { [last] } else { [] }
 }
 
+// Taking candidates in order, each is chosen unless the bars and those chosen before it already fix
+// its length.
+pub spec fn chosen_from(bars: [Bar], candidates: [Bar]) -> [Bar] {
+  claim every bar in result { candidates.has(bar) }
+
+  last = candidates.last() else return []
+  earlier = chosen_from(bars, candidates[..candidates.size - 1])
+  if fixes(bars + earlier, last) { earlier } else { earlier + [last] }
+}
+
 // Whether a set is rigid and has both ends of a bar, and lies inside every other such set.
 pub spec fn is_overbraced_set(bars: [Bar], bar: Bar, set: Nodes) -> Bool {
   is_rigid_set(bars, set) and holds(set, bar) and every other: Nodes {

@@ -12,9 +12,9 @@ import ./bodies { Bodies }
 import ./bracing { suggest_bars }
 import ./clusters { find_clusters, find_hinges, lists_every_hinge }
 import ./counting {
-  accepted_of, are_nodes, first_nodes, fits, fixes, has_common_neighbor, held, holds_all,
-  holds_each, is_ascending, is_basis, is_connected, is_essential, is_overbraced_set, is_rigid_set,
-  is_sparse, lists_every_cluster, redundant_of,
+  accepted_of, are_nodes, chosen_from, first_nodes, fits, fixes, has_common_neighbor, held,
+  holds_all, holds_each, is_ascending, is_basis, is_connected, is_essential, is_overbraced_set,
+  is_rigid_set, is_sparse, lists_every_cluster, redundant_of,
 }
 import ./essential { find_essential, find_essential_distances }
 import ./folds { find_folds }
@@ -25,6 +25,7 @@ import ./proofs/braced {
   braced_set_has_cover, folds_take_two_nodes, locked_set_is_braced, locked_whole_is_rigid,
   small_rigid_set_is_locked, snaps_at_essential,
 }
+import ./proofs/candidates { candidates_follow_bars }
 import ./proofs/rigid_sets { fixed_bars_connect_nothing, fixed_stays_fixed }
 import ./uniqueness {
   covers_locked_sets, is_essential_distance, is_located, is_locked, is_lowest_fold,
@@ -233,7 +234,23 @@ pub fn Framework.suggested_bars(self) -> List<Bar> {
 // they leave some freedom, bars that aren't candidates follow, one for each freedom that's left.
 // It fails with the first bad candidate's error.
 pub fn Framework.suggested_bars_from(self, candidates: [Bar]) -> List<Bar> fails BarError {
+  claim fails == any bar in candidates { not fits(bar, @node_count()) }
+  claim if fails error {
+    candidates.first_where(each => not fits(each, @node_count())) is some(bar)
+      and is_error_for(error, bar, @node_count())
+  }
+
+  claim if succeeds { chosen_from(@accepted(), candidates).is_prefix_of(result) }
+  claim if succeeds {
+    result.size == @freedom() and is_sparse(@accepted() + result)
+  }
+
+  claim if succeeds {
+    every bar in result { fits(bar, @node_count()) }
+  }
+
   // The accepted bars are all accepted again, so any that follow them are candidates.
+  proof candidates_follow_bars(@accepted(), candidates)
   trial = Framework.of(@node_count(), @accepted() + candidates)
   trial.accepted()[@accepted().size..] + trial.suggested_bars()
 }
