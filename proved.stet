@@ -4,6 +4,7 @@ import ./counting {
   Nodes, accepted_of, fits, fixes, held, holds, is_ascending, is_overbraced_set, is_sparse, joins,
 }
 import ./proofs/anchors { located_set_only_grows }
+import ./proofs/candidates { chosen_only_grows, no_choice_is_larger }
 import ./proofs/choices { essential_bar_is_missed }
 import ./proofs/exchange { lists_agree, replacement_is_no_smaller, replaces }
 import ./proofs/locked_sets { ascending_nodes_differ, locked_sets_agree, one_cluster_covers }
@@ -135,6 +136,27 @@ pub fn freedom_after_each(take framework: Framework, swaps: [(Size, Size)]) -> L
 proof fn has_room_for_each(bars: [Bar], suggested: [Bar], order: [Bar], at: Int) {
   require is_sparse(bars + suggested), is_permutation(order, suggested), 0 <= at < order.size
   claim not fixes(bars + order[..at], order[at])
+}
+
+// No suggestion goes to a worse pair than it has to. If some of the best few candidates would each
+// remove a freedom, then as many suggestions, from the first on, are among those few.
+pub proof fn no_better_candidate_is_passed_over(
+  framework: Framework,
+  candidates: [Bar],
+  few: Size,
+  rival: [Bar],
+) {
+  require few <= candidates.size, every bar in rival { joins(candidates[..few], bar.a, bar.b) }
+  require is_sparse(framework.accepted() + rival)
+  claim if framework.suggested_bars_from(candidates) returns suggested {
+    rival.size <= suggested.size
+      and every bar in suggested[..rival.size] { candidates[..few].has(bar) }
+  }
+
+  if framework.suggested_bars_from(candidates) returns _ {
+    no_choice_is_larger(framework.accepted(), candidates[..few], rival, framework.node_count())
+    chosen_only_grows(framework.accepted(), candidates, few)
+  }
 }
 
 // A bar is listed as essential just when a framework with all the other bars has more freedom.
