@@ -13,9 +13,10 @@ proof fn sparse_bars_are_accepted(bars: [Bar]) {
 
   if bars.last() is some(last) {
     spec earlier = bars[..bars.size - 1]
-    prove bars == earlier + [last]
-    prove is_sparse(earlier) and not fixes(earlier, last)
     sparse_bars_are_accepted(earlier)
+
+    // If the earlier bars fixed the last one, it would be a bar too many for their rigid set.
+    prove not fixes(earlier, last)
   }
 }
 
@@ -51,10 +52,7 @@ proof fn chosen_fix_all(bars: [Bar], candidates: [Bar]) {
     spec earlier = candidates[..candidates.size - 1]
     spec before = bars + chosen_from(bars, earlier)
     chosen_fix_all(bars, earlier)
-    if not fixes(before, last) {
-      prove is_sparse(before + [last])
-      fixed_stays_fixed(before, last)
-    }
+    if not fixes(before, last) { fixed_stays_fixed(before, last) }
   } else {
     prove every bar in bars { fixes(bars, bar) } by { ends_are_rigid(bars, bar) }
   }
