@@ -25,6 +25,7 @@ $1
   _ = framework.add_bar(1, node)
   _ = framework.overbraced_set(0, node)
   if framework.hinges().size == framework.suggested_bars().size { return 1 }
+  if framework.suggested_bars_from([Bar { a: node, b: 0 }]).is_empty() { return 1 }
   if framework.essential_bars().size == framework.locked_sets().size { return 1 }
   if framework.locking() is :folds(a, b) and framework.located_nodes([a, b]).has(0) { return 1 }
   if framework.is_rigid() { 1 } else { 0 }
@@ -48,7 +49,8 @@ fn are_shown(edit framework: Framework, is_shown: [Bool]) -> Bool {
   bars = framework.accepted() + framework.redundant() + framework.suggested_bars()
   added = if framework.add_bar(0, 1) is :redundant(nodes) { nodes } else { List<Int>() }
   asked = framework.overbraced_set(0, 2) else List<Int>()
-  bars.all(bar => is_shown[bar.a] and is_shown[bar.b])
+  drawn = framework.suggested_bars_from([Bar { a: 2, b: 1 }])
+  (bars + drawn).all(bar => is_shown[bar.a] and is_shown[bar.b])
     and (added + asked).all(node => is_shown[node])
     and framework.clusters().all(nodes => nodes.all(node => is_shown[node]))
     and framework.hinges().all(hinge => is_shown[hinge.node])
