@@ -85,7 +85,7 @@ Here *locked* means that a set passes the test above, which uniqueness.stet spel
 
 These four questions only read the framework, so the compiler ensures that they change no later answer.
 
-`stet add` still reports 10 loops that may not terminate, since it counts them without the claims that rule them out. To have your own build prove it, write `claim never panics` and `claim terminates` in the function that calls the package, as test/prove-as-user.sh does. The lines `must not panic` and `must terminate` in your program are refused for these calls. `must only panic explicitly` allows the calls, but can't use the package's claims, so under it a lookup such as `points[bar.a]` needs its own test, or `points.get(bar.a) else panic("…")`.
+`stet add` still reports 10 loops that may not terminate, since it counts them without the claims that rule them out. To have your own build prove it, write `claim never panics` and `claim terminates` in the function that calls the package, as slow/prove-as-user.sh does. The lines `must not panic` and `must terminate` in your program are refused for these calls. `must only panic explicitly` allows the calls, but can't use the package's claims, so under it a lookup such as `points[bar.a]` needs its own test, or `points.get(bar.a) else panic("…")`.
 
 ## What's only tested
 - That counting bars agrees with geometry. That's Laman's theorem, which isn't proved here. The tests compare verdicts, freedom, clusters, overbraced sets and suggestions with the rank of the rigidity matrix at random points, for 24 nodes. They also compare with a model that tries every set, on every graph of five nodes and on random ones of up to nine.

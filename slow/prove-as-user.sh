@@ -1,6 +1,9 @@
 #!/bin/sh
 # Adds the package to a new program, and proves that. A user's build proves what it needs of the
 # package's claims again, and can refuse a proof that passes here.
+#
+# It takes about two minutes with an empty cache, so the gate doesn't run it. Run it by hand after
+# any change to a claim or a proof.
 set -eu
 package=$(cd "$(dirname "$0")/.." && pwd)
 scratch=$(mktemp -d)
