@@ -30,14 +30,31 @@ demo/main.stet is a whole program, which `stet build demo/main.stet -o tmp/demo`
 | `clusters()` | Returns the largest sets of nodes that hold their shape. A node without bars is a cluster of one. |
 | `hinges()` | Returns each node that clusters share, as `Hinge { node, clusters }`, with their positions in `clusters()`. |
 | `suggested_bars()` | Returns one new bar for each freedom. In a connected framework, each joins two nodes that have a neighbor in common. |
+| `suggested_bars_from(candidates)` | Returns one new bar for each freedom, drawn from your list of pairs for as long as that has any that help. |
 | `essential_bars()` | Returns each bar whose loss alone would raise the freedom, as given and in the order added. No copy of a repeated bar is essential. |
 | `locking()` | Returns `:locked`, or else the first reason why not: `:flexes`, `:folds(a, b)` or `:snaps(bar)`. |
 | `locked_sets()` | Returns each locked set of four or more nodes that lies in no larger one. |
 | `located_nodes(anchors)` | Returns the nodes whose positions follow from those of the anchors. |
 
-Sets of nodes, clusters, hinges and locked sets come in ascending order. A call that names a missing node, or the same node twice, fails with a `BarError` and changes nothing. That's `:no_such_node` with the first end that's missing, or else `:same_node`, and `Framework.of` fails with the error of its first bad bar. A node count is a `Size`, so a negative one panics in your own code, and one from outside needs `Size.of` first. A bar that's given again is redundant. Which bars are redundant, and which are suggested, does depend on the order: of a square's two diagonals, it's the later one that's spare. Bars can't be removed, so build a new framework from those that are left.
+Sets of nodes, clusters, hinges and locked sets come in ascending order. A call that names a missing node, or the same node twice, fails with a `BarError` and changes nothing. That's `:no_such_node` with the first end that's missing, or else `:same_node`, and a call that takes a list of bars fails with the error of the first bad one, even if it wouldn't have been needed. A node count is a `Size`, so a negative one panics in your own code, and one from outside needs `Size.of` first. A bar that's given again is redundant. Which bars are redundant, and which are suggested, does depend on the order: of a square's two diagonals, it's the later one that's spare. Bars can't be removed, so build a new framework from those that are left.
 
 The answers are for points in general position. A special placement, such as three points in a line, can flex when the graph says that it's rigid. And rigid doesn't mean unique: two triangles that share a side can't flex, but one can be flipped over that side.
+
+## Suggesting distances that can be measured
+`suggested_bars()` doesn't know which sensors are in range of each other. If you do, give `suggested_bars_from` the pairs that could be measured, best first. It takes each one unless the framework's bars and the candidates taken before it already fix its distance, and returns them in the list's order, with their ends as given. The ends needn't have a neighbor in common. Asking adds no bar.
+
+**If the candidates aren't enough to make the framework rigid, pairs that you didn't list come after them,** one for each freedom that's left. They're what `suggested_bars()` would give once the chosen candidates were added, so they may be out of range. Filter by your list to leave them out:
+
+    test "a chain is braced by pairs that are in range, as far as they go" {
+      chain = Framework.of(4, [Bar { a: 0, b: 1 }, Bar { a: 1, b: 2 }, Bar { a: 2, b: 3 }])
+      in_range = [Bar { a: 3, b: 0 }, Bar { a: 0, b: 3 }, Bar { a: 0, b: 2 }, Bar { a: 1, b: 3 }]
+      expect chain.suggested_bars_from(in_range) == [Bar { a: 3, b: 0 }, Bar { a: 0, b: 2 }]
+
+      too_few = [Bar { a: 3, b: 0 }]
+      suggested = chain.suggested_bars_from(too_few)
+      expect suggested == [Bar { a: 3, b: 0 }, Bar { a: 1, b: 3 }]
+      expect suggested.filter(bar => too_few.has(bar)) == [Bar { a: 3, b: 0 }]
+    }
 
 ## Locked shapes and located sensors
 A set of nodes is *locked* if the distances among them allow one shape only, apart from sliding, turning or mirroring the whole. Its distances are the bars with both ends in it, accepted or redundant, and a repeated bar is one distance. Up to three nodes are locked when every two are joined. Four or more are locked unless one of these applies, and `locking()` gives the first that does for the whole framework:
@@ -66,13 +83,15 @@ Here a set of k nodes is *rigid* if it holds 2k − 3 accepted bars. counting.st
 - A bar is called redundant exactly when a rigid set already has both its ends. The overbraced set that comes with it is such a set, and lies inside every other.
 - That set never changes. `overbraced_set` gives it after any later calls, and after `Framework.of` it gives the set that `add_bar` would have returned at that bar's turn (proved.stet).
 - `Framework.of` takes the bars in the order given. Each is accepted unless those accepted before it already fix its length, and `accepted()` and `redundant()` keep that order.
-- A bar is refused exactly when it names a missing node or the same node twice, and then nothing changes. The error and its node are as described above, for `add_bar`, `overbraced_set` and `Framework.of`.
+- A bar is refused exactly when it names a missing node or the same node twice, and then nothing changes. The error and its node are as described above, for `add_bar`, `overbraced_set`, `Framework.of` and `suggested_bars_from`.
 - Every bar, set, cluster, hinge and fold that's returned names only nodes of the framework.
 - `clusters()` lists each largest rigid set and each node without bars, once each, and nothing else. `hinges()` lists just the nodes that are in two or more of them, each with its clusters.
 - Two frameworks with the same nodes and bars have the same freedom and the same list of clusters, whatever the bars' order, direction or repeats (proved.stet).
 - For n nodes, two or more, the freedom is 2n − 3 less the accepted bars. It's never negative, and `is_rigid()` is true exactly when all the nodes are one rigid set, or there are fewer than two.
-- Adding the suggested bars, in any order, lowers the freedom by one each time and ends at 0 (proved.stet).
-- In a connected framework, the ends of each suggested bar have a neighbor in common.
+- Adding the bars from `suggested_bars()`, in any order, lowers the freedom by one each time and ends at 0 (proved.stet).
+- In a connected framework, the ends of each of those bars have a neighbor in common.
+- `suggested_bars_from` begins with the candidates whose distance isn't fixed by the bars and the candidates taken before them, in order and as given. In all it returns one bar for each freedom, and none would be redundant, so together they make the framework rigid.
+- No other choice does better. If m of the first k candidates would together remove m freedoms, then the first m suggestions are all among those k (proved.stet).
 - Every call ends, and none panics: no index is out of range, no sum overflows, and no `panic` in pebbles.stet or locked.stet can be reached. That doesn't cover running out of memory, or say how long a call takes.
 
 Here *locked* means that a set passes the test above, which uniqueness.stet spells out:
@@ -83,7 +102,7 @@ Here *locked* means that a set passes the test above, which uniqueness.stet spel
 - Locked sets and located nodes are the same whatever the bars' order, direction or repeats, and the anchors' order or repeats (proved.stet).
 - More bars or anchors never drop a node from those located (proved.stet).
 
-These four questions only read the framework, so the compiler ensures that they change no later answer.
+These four questions and both calls for suggestions only read the framework, so the compiler ensures that they change no later answer.
 
 `stet add` still reports 10 loops that may not terminate, since it counts them without the claims that rule them out. To have your own build prove it, write `claim never panics` and `claim terminates` in the function that calls the package, as slow/prove-as-user.sh does. The lines `must not panic` and `must terminate` in your program are refused for these calls. `must only panic explicitly` allows the calls, but can't use the package's claims, so under it a lookup such as `points[bar.a]` needs its own test, or `points.get(bar.a) else panic("…")`.
 
@@ -91,8 +110,8 @@ These four questions only read the framework, so the compiler ensures that they 
 - That counting bars agrees with geometry. That's Laman's theorem, which isn't proved here. The tests compare verdicts, freedom, clusters, overbraced sets and suggestions with the rank of the rigidity matrix at random points, for 24 nodes. They also compare with a model that tries every set, on every graph of five nodes and on random ones of up to nine.
 - That the test for being locked agrees with geometry. That's the theorem of Jackson and Jordán, which isn't proved here either. The tests compare with the rank of a random stress matrix at random points: `locking()` on every graph of four to six nodes and on random ones of 24, and locked sets and located nodes on random ones of ten.
 - That no redundant bar that snaps comes before the accepted one that `locking()` names. The tests compare all its answers, and locked sets and located nodes, with a model that takes away each distance and each two nodes, on every graph of six nodes and on random ones of 10 to 14.
-- Which of the possible bars are suggested. That `overbraced_set` and redundant bars change no suggestion is tested on random frameworks of 20 nodes.
-- How long a call takes. The tests limit the work of `Framework.of` on dense frameworks of 400 and 1,000 nodes, and that of `essential_bars()` on two frameworks of about 1,000.
+- Which of the possible bars are suggested without a list, or after the candidates run out. That `overbraced_set` and redundant bars change no suggestion is tested on random frameworks of 20 nodes.
+- How long a call takes. The tests limit the work of `Framework.of` on dense frameworks of 400 and 1,000 nodes, that of `essential_bars()` on two frameworks of about 1,000, and that of `suggested_bars_from` on 2,000 sensors with 10,000 candidates.
 - The wording of the errors.
 
 ## Speed
@@ -120,3 +139,14 @@ These are the times that test/fields.stet printed for sensors that are scattered
 | Corridor | 10,000 | 50,000 | 7 ms | 105 ms | 77 ms | 78 ms | 122 ms |
 
 Each question is worked out afresh. For locked sets and located nodes, the game is played again on what's left each time that a piece folds away, so at worst their time grows with the cube of the nodes. A "zipper" that's built to lose one small piece at a time took 1.7 s at 2,000 nodes, and 12 s at 4,000.
+
+`suggested_bars_from` builds the framework again with the candidates, so it takes about as long as `Framework.of` would with both, however short the list is. test/fields.stet printed these times too. The strip of triangles has candidates that are made to be slow, from each half in turn.
+
+| Field | Sensors | Distances | Candidates | Time | Candidates chosen | Other bars |
+|-|-:|-:|-:|-:|-:|-:|
+| Square | 2,000 | 4,000 | 10,000 | 15 ms | 412 | 2 |
+| Corridor | 2,000 | 4,000 | 10,000 | 4 ms | 535 | 12 |
+| Strip | 2,000 | 3,997 | 10,000 | 178 ms | 0 | 0 |
+| Square | 10,000 | 20,000 | 50,000 | 187 ms | 1,988 | 2 |
+| Corridor | 10,000 | 20,000 | 50,000 | 21 ms | 2,677 | 75 |
+| Strip | 10,000 | 19,997 | 50,000 | 4.8 s | 0 | 0 |

@@ -51,6 +51,18 @@ test "when the candidates run out, other bars follow them to make the framework 
   expect suggested(square(), [(1, 0)]) == [(1, 3)]
 }
 
+// This is the README's example.
+test "a chain is braced by pairs that are in range, as far as they go" {
+  chain = Framework.of(4, [Bar { a: 0, b: 1 }, Bar { a: 1, b: 2 }, Bar { a: 2, b: 3 }])
+  in_range = [Bar { a: 3, b: 0 }, Bar { a: 0, b: 3 }, Bar { a: 0, b: 2 }, Bar { a: 1, b: 3 }]
+  expect chain.suggested_bars_from(in_range) == [Bar { a: 3, b: 0 }, Bar { a: 0, b: 2 }]
+
+  too_few = [Bar { a: 3, b: 0 }]
+  suggested = chain.suggested_bars_from(too_few)
+  expect suggested == [Bar { a: 3, b: 0 }, Bar { a: 1, b: 3 }]
+  expect suggested.filter(bar => too_few.has(bar)) == [Bar { a: 3, b: 0 }]
+}
+
 test "an empty list gives the same suggestions as no list" (count: u8, seed: u32) {
   framework = Framework.of(80, random_bars(80, count, seed))
   expect framework.suggested_bars_from([]) == framework.suggested_bars()
