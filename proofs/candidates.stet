@@ -2,7 +2,7 @@
 // choice does better.
 
 import ../bars { Bar }
-import ../counting { Nodes, accepted_of, chosen_from, fits, fixes, held, is_sparse, joins }
+import ../counting { accepted_of, chosen_from, fits, fixes, is_sparse, joins }
 import ./exchange { replacement_is_no_smaller }
 import ./rigid_sets { ends_are_rigid, fixed_stays_fixed }
 

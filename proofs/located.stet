@@ -19,7 +19,7 @@ proof fn anchors_are_locked(bars: [Bar], node_count: Size, anchors: [Int]) {
     anchors_are_locked(bars, node_count, earlier)
     three_bars_lock_a_node(bars, SpecSet.of(earlier), last, SpecSet.of(anchors[..3]))
 
-    // A caller's build needs this step (test/prove-as-user.sh).
+    // A caller's build needs this step (slow/prove-as-user.sh).
     stays_locked(bars, SpecSet.of(earlier).with_key(last), bars, SpecSet.of(anchors))
   }
 }
