@@ -78,33 +78,35 @@ Give the anchors in any order. Repeats are ignored, and the call fails with `:no
 **A node that's left out may still be pinned down, in a way that this rule doesn't see.** For instance, a flap that can fold over still fixes the distance between the two nodes that it folds at, and that distance may be all that another sensor needed.
 
 ## What's proved
-Here a set of k nodes is *rigid* if it holds 2k − 3 accepted bars. counting.stet has the definitions. For frameworks of any size:
+These rules hold for frameworks of any size. They're about which nodes are joined, and that they agree with geometry is only tested. The claims are in rigidity.stet and proved.stet.
+
+Here a set of k nodes is *rigid* if it holds 2k − 3 accepted bars, as counting.stet spells out. Redundant bars don't count. A distance is *fixed* if a rigid set has both its ends.
 - No set of k nodes, for k of two or more, holds over 2k − 3 accepted bars.
-- A bar is called redundant exactly when a rigid set already has both its ends. The overbraced set that comes with it is such a set, and lies inside every other.
-- That set never changes. `overbraced_set` gives it after any later calls, and after `Framework.of` it gives the set that `add_bar` would have returned at that bar's turn (proved.stet).
+- A bar is called redundant exactly when its distance is already fixed. Its overbraced set is the smallest rigid set that has both its ends.
+- That set never changes. `overbraced_set` gives it after any later calls, and after `Framework.of` it gives the set that `add_bar` would have returned at that bar's turn.
 - `Framework.of` takes the bars in the order given. Each is accepted unless those accepted before it already fix its length, and `accepted()` and `redundant()` keep that order.
 - A bar is refused exactly when it names a missing node or the same node twice, and then nothing changes. The error and its node are as described above, for `add_bar`, `overbraced_set`, `Framework.of` and `suggested_bars_from`.
 - Every bar, set, cluster, hinge and fold that's returned names only nodes of the framework.
 - `clusters()` lists each largest rigid set and each node without bars, once each, and nothing else. `hinges()` lists just the nodes that are in two or more of them, each with its clusters.
-- Two frameworks with the same nodes and bars have the same freedom and the same list of clusters, whatever the bars' order, direction or repeats (proved.stet).
+- Two frameworks with the same nodes and bars have the same freedom and the same list of clusters, whatever the bars' order, direction or repeats.
 - For n nodes, two or more, the freedom is 2n − 3 less the accepted bars. It's never negative, and `is_rigid()` is true exactly when all the nodes are one rigid set, or there are fewer than two.
-- Adding the bars from `suggested_bars()`, in any order, lowers the freedom by one each time and ends at 0 (proved.stet).
+- Adding the bars from `suggested_bars()`, in any order, lowers the freedom by one each time and ends at 0.
 - In a connected framework, the ends of each of those bars have a neighbor in common.
-- `suggested_bars_from` begins with the candidates whose distance isn't fixed by the bars and the candidates taken before them, in order and as given. In all it returns one bar for each freedom, and none would be redundant, so together they make the framework rigid.
-- No other choice does better. If m of the first k candidates would together remove m freedoms, then the first m suggestions are all among those k (proved.stet).
-- Every call ends, and none panics: no index is out of range, no sum overflows, and no `panic` in pebbles.stet or locked.stet can be reached. That doesn't cover running out of memory, or say how long a call takes.
+- `suggested_bars_from` takes each candidate, in order and as given, unless the bars and the candidates taken before it already fix its distance. If some freedom is left, pairs that you didn't list follow. Each suggestion removes one freedom, and together they make the framework rigid.
+- It goes no further down the list than it has to. If the first k candidates can remove m freedoms, then the first m suggestions all come from those k.
+- `essential_bars()` lists just the bars whose loss alone would raise the freedom, in the order added.
+- Every call ends, and none panics. That doesn't cover running out of memory, or say how long a call takes.
 
-Here *locked* means that a set passes the test above, which uniqueness.stet spells out:
-- `essential_bars()` lists a bar exactly when a framework with all the other bars has more freedom (proved.stet), and keeps the bars' order.
+Here *locked* means that a set passes the test under "Locked shapes and located sensors", which uniqueness.stet spells out:
 - `locking()` is `:locked` exactly when all the nodes are a locked set. Otherwise it gives the first reason that applies, with the lowest pair that folds, or the first accepted bar that snaps.
-- `locked_sets()` lists each largest locked set of four or more nodes, once each and in order, and nothing else. No two of them share three nodes, and each lies within just one cluster (proved.stet).
-- With three anchors or more, the located nodes are a locked set that has them all, and takes in every other such set, when every two anchors are joined. With fewer, they're just the anchors. The call fails exactly when an anchor is missing, and names the first.
-- Locked sets and located nodes are the same whatever the bars' order, direction or repeats, and the anchors' order or repeats (proved.stet).
-- More bars or anchors never drop a node from those located (proved.stet).
+- `locked_sets()` lists each largest locked set of four or more nodes, once each and in order, and nothing else. No two of them share three nodes, and each lies within just one cluster.
+- With three anchors or more, the located nodes are the largest locked set that has them all, when every two anchors count as joined. With fewer, they're just the anchors. The call fails exactly when an anchor is missing, and names the first.
+- Locked sets and located nodes are the same whatever the bars' order, direction or repeats, and the anchors' order or repeats.
+- More bars or anchors never drop a node from those located.
 
-These four questions and both calls for suggestions only read the framework, so the compiler ensures that they change no later answer.
+Asking a question changes no later answer. The compiler ensures that for every question but `overbraced_set`, since they only read the framework. `overbraced_set` is proved to keep the nodes and bars as they were, but that it changes no suggestion is only tested.
 
-`stet add` still reports 10 loops that may not terminate, since it counts them without the claims that rule them out. To have your own build prove it, write `claim never panics` and `claim terminates` in the function that calls the package, as slow/prove-as-user.sh does. The lines `must not panic` and `must terminate` in your program are refused for these calls. `must only panic explicitly` allows the calls, but can't use the package's claims, so under it a lookup such as `points[bar.a]` needs its own test, or `points.get(bar.a) else panic("…")`.
+`stet add` still reports 10 loops that may not terminate, since it counts them without the claims that rule them out. To have your own build prove that its calls end and never panic, write `claim never panics` and `claim terminates` in the function that calls the package, as slow/prove-as-user.sh does. The lines `must not panic` and `must terminate` in your program are refused for these calls. `must only panic explicitly` allows the calls, but can't use the package's claims, so under it a lookup such as `points[bar.a]` needs its own test, or `points.get(bar.a) else panic("…")`.
 
 ## What's only tested
 - That counting bars agrees with geometry. That's Laman's theorem, which isn't proved here. The tests compare verdicts, freedom, clusters, overbraced sets and suggestions with the rank of the rigidity matrix at random points, for 24 nodes. They also compare with a model that tries every set, on every graph of five nodes and on random ones of up to nine.
