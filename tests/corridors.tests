@@ -1,0 +1,58 @@
+// Corridors whose layout repeats. In some, each bay only comes loose once the one before it has.
+
+import random
+import rigidity { Bar, Framework }
+import ./shapes { bars_of, from_both_ends, shuffled }
+import ./work { run_within }
+
+// Where the sensors are in each bay, which is 10 long, and the square of their range.
+data Layout { spots: List<(Int, Int)>, range_squared: Int }
+
+const eight_to_a_bay = Layout {
+  spots: [(0, 2), (3, 14), (4, 2), (4, 12), (5, 16), (6, 8), (7, 3), (7, 15)],
+  range_squared: 64,
+}
+
+// Joins every two sensors that are in range, which is under two bays.
+fn corridor(layout: Layout, count: Size) -> List<Bar> {
+  per_bay = layout.spots.size
+  points = List.filled_by(count, node => {
+    (x, y) = layout.spots[node % per_bay]
+    (node / per_bay * 10 + x, y)
+  })
+
+  var bars = List<Bar>()
+  for a, (x, y) in points {
+    for b in a + 1..min(a + 3 * per_bay, count) {
+      square = (x - points[b].0).pow(2) + (y - points[b].1).pow(2)
+      if square <= layout.range_squared { bars.push(Bar { a, b }) }
+    }
+  }
+
+  bars
+}
+
+test "a corridor of three bays has five locked sets" {
+  bars = corridor(eight_to_a_bay, 24)
+  framework = Framework.of(24, bars)
+  expect bars.size == 54 and framework.is_rigid() and framework.locking() == :folds(2, 6)
+  expect framework.essential_bars() == bars_of([(0, 2), (0, 6)])
+  expect framework.locked_sets()
+    == [[1, 3, 4, 5, 7], [2, 5, 6, 8], [9, 11, 12, 13, 15], [10, 13, 14, 16], [17, 19, 20, 21, 23]]
+}
+
+test "a corridor of 2,000 sensors, shuffled and given from both ends, is quick to ask about" {
+  bars = shuffled(from_both_ends(corridor(eight_to_a_bay, 2000)), 1)
+  framework = Framework.of(2000, bars)
+  var sets = List<List<Int>>()
+  for bay in 0..250 {
+    sets.push([1, 3, 4, 5, 7].map(spot => 8 * bay + spot))
+    if bay < 249 { sets.push([2, 5, 6, 8].map(spot => 8 * bay + spot)) }
+  }
+
+  expect bars.size == 9988
+  expect run_within(2s, () => framework.locked_sets()) == sets
+  expect run_within(2s, () => framework.located_nodes([0, 1, 2])) == [0, 1, 2, 5, 6, 8]
+  expect run_within(2s, () => framework.locking()) == :folds(2, 6)
+  expect run_within(2s, () => framework.essential_bars()).is_empty()
+}

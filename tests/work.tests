@@ -1,0 +1,7 @@
+// Limits the work of a call. A test counts CPU time in steps, so it doesn't depend on the machine.
+
+import tasks
+
+pub fn run_within<T: Copy + Owned>(limit: Duration, work: concurrent fn() -> T) -> T {
+  tasks.isolated(limits: tasks.Limits { cpu: :total(limit) }, () => work())
+}
