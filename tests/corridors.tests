@@ -2,7 +2,7 @@
 
 import random
 import rigidity { Bar, Framework }
-import ./shapes { bars_of, from_both_ends, shuffled }
+import ./shapes { bars_of, from_both_ends, rearranged, shuffled }
 import ./work { run_within }
 
 // Where the sensors are in each bay, which is 10 long, and the square of their range.
@@ -55,4 +55,40 @@ test "a corridor of 2,000 sensors, shuffled and given from both ends, is quick t
   expect run_within(2s, () => framework.located_nodes([0, 1, 2])) == [0, 1, 2, 5, 6, 8]
   expect run_within(2s, () => framework.locking()) == :folds(2, 6)
   expect run_within(2s, () => framework.essential_bars()).is_empty()
+}
+
+// The width leaves each sensor a handful of neighbors, so that the corridor is barely locked. About
+// one of these in a hundred comes apart a bay at a time.
+fn random_layout(seed: Int) -> Layout {
+  var rng = random.new(seed)
+  per_bay = 3 + rng.below(18)
+  range_squared = 30 + rng.below(110)
+  width = per_bay * range_squared * (25 + rng.below(40)) / 1000
+  spots = List.filled_by(per_bay, _ => (Int(rng.below(10)), Int(rng.below(width))))
+  Layout { spots: spots.sorted(), range_squared }
+}
+
+// Renumbers the sensors, and shuffles, turns and repeats the bars. Neither may make it slow to find
+// the locked sets, or change them.
+fn expect_quick_in_any_order(layout: Layout, seed: Int) {
+  var numbers = List.filled_by(1000, node => Int(node)), rng = random.new(seed)
+  rng.shuffle(edit numbers)
+  bars = corridor(layout, 1000)
+  renumbered = bars.map(bar => Bar { a: numbers[bar.a], b: numbers[bar.b] })
+  plain = Framework.of(1000, bars)
+  mixed = Framework.of(1000, rearranged(renumbered, seed))
+
+  sets = run_within(500ms, () => plain.locked_sets())
+  expect run_within(500ms, () => mixed.locked_sets())
+    == sets.map(nodes => nodes.map(node => numbers[node]).sorted()).sorted()
+}
+
+test "any repeating corridor is quick to lock" (seed: u32) {
+  expect_quick_in_any_order(random_layout(seed), seed)
+}
+
+test "those that come apart a bay at a time are as quick" {
+  // These took the longest, of 160,000 layouts, if each split searched the whole corridor.
+  seed = each(111_329, 120_434, 150_859, 19_701, 121_915, 41_296, 82_363, 3802, 19_147, 39_601)
+  expect_quick_in_any_order(random_layout(seed), seed)
 }
