@@ -5,6 +5,7 @@ part proofs/located
 import ./bars { Bar }
 import ./counting { Nodes, are_nodes, fits, holds, is_ascending, joins }
 import ./locked { find_locked_sets }
+import ./nodes { has_each }
 import ./proofs/anchors { any_lock_will_do, differs_only_in, three_bars_lock_a_node }
 import ./proofs/locked_sets { ascending_nodes_differ, covered_once, stays_locked }
 import ./proofs/rigid_sets { strict_subset_is_smaller }
@@ -52,15 +53,9 @@ fn ascending_once(nodes: [Int]) -> List<Int> {
   Set.of(nodes).keys().sorted()
 }
 
-fn has_each(nodes: [Int], wanted: [Int]) -> Bool {
-  claim result == SpecSet.of(nodes).has_all(SpecSet.of(wanted))
-
-  wanted.all(node => nodes.has(node))
-}
-
 // Joins each anchor to the first three. That locks just the same sets as joining every two would,
 // and the number of bars doesn't grow with the square of the anchors.
-fn anchor_bars(anchors: [Int]) -> List<Bar> {
+internal fn anchor_bars(anchors: [Int]) -> List<Bar> {
   proved require is_ascending(anchors)
   claim joins_to_first_three(result, anchors)
   claim every bar in result { holds(SpecSet.of(anchors), bar) and bar.a != bar.b }

@@ -12,6 +12,8 @@ import ./counting {
   is_choice, is_rigid_set, is_sparse, joins, lists_every_cluster, marked,
 }
 import ./folds { Fold, are_links_within, find_folds, is_fold, nodes_beyond }
+import ./located { anchor_bars }
+import ./nodes { has_each, membership, other_nodes }
 import ./proofs/braced { folds_take_two_nodes, snaps_at_essential }
 import ./proofs/locked_sets {
   are_clusters, ascending_nodes_differ, clusters_cover_once, cover_avoids_all_essential,
@@ -24,6 +26,10 @@ import ./uniqueness {
   covering, covers, covers_locked_sets, divides, folds_at, is_essential_distance, is_locked,
   is_side, lists_locked_set, never_snaps,
 }
+import ./windows { Window, window_beside }
+
+// A few bays of a narrow corridor. This affects only the speed.
+const first_window_size = 32
 
 // Returns each locked set of four or more nodes that lies in no larger one, in ascending order.
 internal fn find_locked_sets(node_count: Size, bars: [Bar]) -> List<List<Int>> {
@@ -67,7 +73,7 @@ internal fn find_locked_sets(node_count: Size, bars: [Bar]) -> List<List<Int>> {
       }
 
       own = bars_among(node_count, bars, nodes)
-      if split(node_count, own, nodes) is some(pieces) {
+      if split_and_peel(node_count, own, nodes) is some(pieces) {
         proof own_bars_decide(bars, own, SpecSet.of(nodes), nodes, pieces)
         proof next_refines(bars, before, candidates, at, locked, smaller, pieces)
         smaller.append(pieces)
@@ -91,15 +97,53 @@ fn bars_among(node_count: Size, bars: [Bar], nodes: [Int]) -> List<Bar> {
   proved require are_nodes(nodes, node_count), every bar in bars { fits(bar, node_count) }
   claim result == bars.filter(bar => holds(SpecSet.of(nodes), bar))
 
-  var is_member = List.filled(node_count, false)
-  for at, node in nodes {
-    invariant is_member.size == node_count,
-      every each in 0..node_count { is_member[each] == nodes[..at].has(each) }
+  is_member = membership(node_count, nodes)
+  bars.filter(bar => is_member[bar.a] and is_member[bar.b])
+}
 
-    is_member[node] = true
+// Splits a set, and peels any piece that's still large and has most of it.
+fn split_and_peel(node_count: Size, bars: [Bar], nodes: [Int]) -> List<List<Int>>? {
+  var pieces = try split(node_count, bars, nodes)
+  large = max(nodes.size / 2, 4 * first_window_size)
+  at = pieces.find_where(piece => piece.size > large) else return pieces
+  rest = pieces.remove(at)
+  pieces + peel(node_count, bars, rest, other_nodes(nodes, rest))
+}
+
+// Splits more pieces off a set that has just lost some nodes, for as long as each loss leads to
+// another nearby. A corridor may lose a bay at a time, and splitting all of it for each bay would
+// take cubic time.
+fn peel(
+  node_count: Size,
+  bars: [Bar],
+  take rest: List<Int>,
+  take lost: List<Int>,
+) -> List<List<Int>> {
+  links = links_by_node(node_count, bars)
+  var peeled = List<List<Int>>(), size: Size = first_window_size
+  while size <= rest.size / 4 {
+    if window_beside(links, rest, lost, size) is some(window)
+        and split_window(node_count, bars, window) is some((attached, others)) {
+      peeled.append(others)
+      lost = other_nodes(window.nodes, attached)
+      rest = other_nodes(rest, lost)
+      size = first_window_size
+    } else {
+      size *= 4
+    }
   }
 
-  bars.filter(bar => is_member[bar.a] and is_member[bar.b])
+  peeled + [rest]
+}
+
+// Splits a window with its rim locked, which is the most that the bars outside could do for it.
+// Returns the piece that has the rim, and the others, or none if the whole window is locked.
+fn split_window(node_count: Size, bars: [Bar], window: Window) -> (List<Int>, List<List<Int>>)? {
+  joined = anchor_bars(window.rim) + bars_among(node_count, bars, window.nodes)
+  var pieces = try split(node_count, joined, window.nodes)
+  at = pieces.find_where(piece => has_each(piece, window.rim)) else panic("a locked rim was split")
+  attached = pieces.remove(at)
+  (attached, pieces)
 }
 
 // Takes a set's own bars, and returns none if it's locked. Otherwise it returns smaller sets of
