@@ -2,6 +2,6 @@
 
 import tasks
 
-pub fn run_within<T: Copy + Owned>(limit: Duration, work: concurrent fn() -> T) -> T {
+pub fn run_within<T: Copy + Owned, E: Copy>(limit: Duration, work: concurrent fn() -> T fails E) -> T {
   tasks.isolated(limits: tasks.Limits { cpu: :total(limit) }, () => work())
 }
