@@ -1,8 +1,10 @@
 // Distances that are given more than once.
 
 import rigidity { Bar, Framework }
-import ./shapes { bars_of, framework_of, from_both_ends, shuffled }
-import ./work { run_within }
+import ./shapes {
+  all_bars, bars_of, framework_of, from_both_ends, patchwork, random_bars, rearranged, shuffled,
+}
+import ./work { enough_for, run_within }
 
 fn strip(count: Size) -> List<Bar> {
   List.filled_by(2 * count - 3, i => Bar { a: i / 2, b: i / 2 + 1 + i % 2 })
@@ -60,4 +62,76 @@ test "a full table with repeats is quick" {
   expect run_within(200ms, () => framework.locking()) == :locked
   expect run_within(200ms, () => framework.locked_sets()) == [all]
   expect run_within(200ms, () => framework.located_nodes([0, 1, 2])) == all
+}
+
+type Shape = strip | band | full_table | patchwork | random_bars
+type Repeating = at_once | afterward | backward | all_mixed
+
+fn bars_with_repeats(shape: Shape, repeating: Repeating, seed: Int) -> List<Bar> {
+  bars = match shape {
+    :strip => strip(600)
+    :band => all_bars(400).filter(bar => bar.b - bar.a <= 3)
+    :full_table => without_repeats(table_from_both_ends(120))
+    :patchwork => patchwork(300, seed)
+    :random_bars => random_bars(300, 700, seed)
+  }
+
+  match repeating {
+    :at_once => from_both_ends(bars)
+    :afterward => bars + rearranged(bars, seed)
+    :backward => bars + bars.reversed()
+    :all_mixed => rearranged(bars + bars + bars, seed)
+  }
+}
+
+fn without_repeats(bars: [Bar]) -> List<Bar> {
+  var pairs = Set<(Int, Int)>(), firsts = List<Bar>()
+  for bar in bars {
+    if pairs.add((min(bar.a, bar.b), max(bar.a, bar.b))) { firsts.push(bar) }
+  }
+
+  firsts
+}
+
+type Call = build | suggest_from | essential_bars | locking | locked_sets | located_nodes
+
+fn make_call(call: Call, framework: Framework, bars: [Bar]) {
+  match call {
+    :build => _ = Framework.of(framework.node_count(), bars)
+    :suggest_from => _ = Framework.new(framework.node_count()).suggested_bars_from(bars)
+    :essential_bars => _ = framework.essential_bars()
+    :locking => _ = framework.locking()
+    :locked_sets => _ = framework.locked_sets()
+    :located_nodes => _ = framework.located_nodes([0, 1, 2])
+  }
+}
+
+test "repeats add only a little work for each bar of the list, in any call" {
+  shape = each(Shape.all)
+  repeating = each(Repeating.all)
+  bars = bars_with_repeats(shape, repeating, each(1..=2))
+  firsts = without_repeats(bars)
+  node_count = 1 + (bars.map(bar => max(bar.a, bar.b)).max() else 0)
+  plain = Framework.of(node_count, firsts)
+  repeated = Framework.of(node_count, bars)
+
+  call = each(Call.all)
+  limit = enough_for(() => make_call(call, plain, firsts)) + 1us * bars.size / 10
+  run_within(limit, () => make_call(call, repeated, bars))
+}
+
+test "an accepted bar takes little work to add again, or to ask about" (seed: u32) {
+  whole = Framework.of(1000, strip(1000))
+  again = rearranged(whole.accepted(), seed)
+  spare = run_within(1us * again.size, () => {
+    var framework = copy whole
+    for bar in again {
+      _ = framework.add_bar(bar.a, bar.b)
+      _ = framework.overbraced_set(bar.a, bar.b)
+    }
+
+    copy framework.redundant()
+  })
+
+  expect spare == again
 }
