@@ -10,11 +10,12 @@ import ./counting {
 import ./pebbles { Game }
 import ./proofs/braced { other_distances_stay }
 import ./proofs/choices { joined_is_fixed, one_bar_is_lost }
+import ./repeats { new_distances }
 import ./uniqueness { is_essential_distance }
 
 // A spare bar can stand in for just the accepted bars of its overbraced set, so this returns those
 // that are in no such set.
-internal fn find_essential(take game: Game, spare: [Bar]) -> List<Bar> {
+fn find_essential(take game: Game, spare: [Bar]) -> List<Bar> {
   spec accepted = old game.accepted
 
   proved require is_sparse(accepted)
@@ -62,6 +63,16 @@ internal fn find_essential(take game: Game, spare: [Bar]) -> List<Bar> {
   essential
 }
 
+// Returns the essential distances that were given just once.
+internal fn find_essential_bars(game: Game, spare: [Bar]) -> List<Bar> {
+  proved require is_sparse(game.accepted)
+  proved require every bar in spare { fits(bar, game.node_count()) and fixes(game.accepted, bar) }
+  claim result == game.accepted.filter(bar => is_essential(game.accepted, spare, bar))
+
+  copies = spare.filter(bar => game.has_bar(bar.a, bar.b))
+  other_distances(find_essential_distances(game, spare), copies)
+}
+
 // Returns the accepted bars that would be essential if no bar were repeated.
 internal fn find_essential_distances(game: Game, spare: [Bar]) -> List<Bar> {
   proved require is_sparse(game.accepted)
@@ -69,7 +80,7 @@ internal fn find_essential_distances(game: Game, spare: [Bar]) -> List<Bar> {
   claim result
     == game.accepted.filter(bar => is_essential_distance(game.accepted, game.accepted + spare, bar))
 
-  others = other_distances(spare, game.accepted)
+  others = new_distances(spare, game.accepted)
   prove every bar in game.accepted {
     is_essential(game.accepted, others, bar)
       == is_essential_distance(game.accepted, game.accepted + spare, bar)

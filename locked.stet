@@ -21,6 +21,7 @@ import ./proofs/locked_sets {
   rigid_set_is_inside, stays_locked,
 }
 import ./proofs/rigid_sets { ends }
+import ./repeats { new_distances }
 import ./rigidity { Framework }
 import ./uniqueness {
   covering, covers, covers_locked_sets, divides, folds_at, is_essential_distance, is_locked,
@@ -51,6 +52,7 @@ internal fn find_locked_sets(node_count: Size, bars: [Bar]) -> List<List<Int>> {
   }
 
   if node_count < 4 { return [] }
+  distances = new_distances(bars)
   var locked = List<List<Int>>(), candidates: List<List<Int>> = [all]
   spec var max_size = Int(node_count)
   while not candidates.is_empty() {
@@ -72,7 +74,7 @@ internal fn find_locked_sets(node_count: Size, bars: [Bar]) -> List<List<Int>> {
         is_candidate(each, node_count) and is_locked(bars, SpecSet.of(each))
       }
 
-      own = bars_among(node_count, bars, nodes)
+      own = bars_among(node_count, distances, nodes)
       if split_and_peel(node_count, own, nodes) is some(pieces) {
         proof own_bars_decide(bars, own, SpecSet.of(nodes), nodes, pieces)
         proof next_refines(bars, before, candidates, at, locked, smaller, pieces)

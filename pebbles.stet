@@ -19,6 +19,10 @@ data Pebbles { first: Size? = none, second: Size? = none }
 
 fn Pebbles.free_count(self) -> Int { Int(@first is none) + Int(@second is none) }
 
+fn Pebbles.points_to(self, node: Int) -> Bool {
+  (@first is some(one) and one == node) or (@second is some(two) and two == node)
+}
+
 fn Pebbles.cover(edit self, target: Size) {
   require @free_count() > 0
 
@@ -154,6 +158,13 @@ internal fn Game.node_count(self) -> Size { @pebbles.size }
 internal fn Game.add_node(edit self) {
   @pebbles.push(Pebbles {})
   @search.is_visited.push(false)
+}
+
+// Returns whether an accepted bar joins two nodes. That takes no search, since it's an arrow.
+internal fn Game.has_bar(self, a: Size, b: Size) -> Bool {
+  proved require fits(Bar { a, b }, @node_count())
+
+  @pebbles[a].points_to(b) or @pebbles[b].points_to(a)
 }
 
 // Accepts a bar between two different nodes if four pebbles can be gathered at its ends.

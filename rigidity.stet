@@ -16,7 +16,7 @@ import ./counting {
   holds_all, holds_each, is_ascending, is_basis, is_connected, is_essential, is_overbraced_set,
   is_rigid_set, is_sparse, lists_every_cluster, redundant_of,
 }
-import ./essential { find_essential, find_essential_distances }
+import ./essential { find_essential_bars, find_essential_distances }
 import ./folds { find_folds }
 import ./located { find_located }
 import ./locked { find_locked_sets }
@@ -27,6 +27,7 @@ import ./proofs/braced {
 }
 import ./proofs/candidates { candidates_follow_bars }
 import ./proofs/rigid_sets { fixed_bars_connect_nothing, fixed_stays_fixed }
+import ./repeats { Repeats, new_distances }
 import ./uniqueness {
   covers_locked_sets, is_essential_distance, is_located, is_locked, is_lowest_fold,
   lists_locked_set, never_folds, snaps_at,
@@ -97,6 +98,7 @@ pub fn Framework.of(node_count: Size, given: [Bar]) -> Framework fails BarError 
   }
 
   var framework = Framework.new(node_count), bodies = Bodies.new(node_count)
+  var repeats = Repeats.new()
   for at, bar in given {
     invariant framework.node_count() == node_count,
       is_permutation(framework.all_bars(), given[..at])
@@ -106,7 +108,7 @@ pub fn Framework.of(node_count: Size, given: [Bar]) -> Framework fails BarError 
 
     // No overbraced set is returned here, so a bar that's known to be redundant needs no search.
     framework.check_ends(bar.a, bar.b)
-    if bodies.holds(bar) {
+    if bodies.holds(bar) or repeats.is_repeat(given, at) {
       framework.spare.push(bar)
     } else if not framework.place(bar) {
       bodies.add(framework.game, at)
@@ -155,6 +157,11 @@ pub fn Framework.add_bar(edit self, a: Int, b: Int) -> Verdict fails BarError {
   }
 
   @check_ends(a, b)
+  if @game.has_bar(a, b) {
+    @spare.push(Bar { a, b })
+    return :redundant([min(a, b), max(a, b)])
+  }
+
   if @place(Bar { a, b }) { :accepted } else { :redundant(@game.reached_nodes()) }
 }
 
@@ -180,6 +187,7 @@ pub fn Framework.overbraced_set(edit self, a: Int, b: Int) -> List<Int>? fails B
   }
 
   @check_ends(a, b)
+  if @game.has_bar(a, b) { return [min(a, b), max(a, b)] }
   if @game.gather(a, b) { none } else { @game.reached_nodes() }
 }
 
@@ -260,7 +268,7 @@ pub fn Framework.essential_bars(self) -> List<Bar> {
   claim result == @accepted().filter(bar => is_essential(@accepted(), @redundant(), bar))
   claim every bar in result { fits(bar, @node_count()) }
 
-  find_essential(@game, @spare)
+  find_essential_bars(@game, @spare)
 }
 
 // Tells whether the distances allow one shape only, apart from sliding, turning or mirroring the
@@ -287,8 +295,9 @@ pub fn Framework.locking(self) -> Locking {
 
   proof folds_take_two_nodes(@accepted(), @all_bars(), all)
   proof snaps_at_essential(@accepted(), @all_bars(), all)
-  links = bars.links_by_node(@node_count(), @accepted() + @spare)
-  found = find_folds(links, 0, proof_only(@all_bars()), proof_only(all))
+  distances = new_distances(@accepted() + @spare)
+  links = bars.links_by_node(@node_count(), distances)
+  found = find_folds(links, 0, proof_only(distances), proof_only(all))
   if found.map(fold => (fold.a, fold.b)).min() is some((a, b)) { return :folds(a, b) }
   if @essential_distances().first() is some(bar) { return :snaps(bar) }
   :locked

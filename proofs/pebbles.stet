@@ -62,10 +62,6 @@ proof fn four_pebbles_leave_room(pebbles: [Pebbles], bars: [Bar], bar: Bar) {
   }
 }
 
-spec fn Pebbles.points_to(self, node: Int) -> Bool {
-  (@first is some(one) and one == node) or (@second is some(two) and two == node)
-}
-
 spec fn Pebbles.stays_in(self, set: Nodes) -> Bool {
   (if @first is some(one) { set.has(one) }) and (if @second is some(two) { set.has(two) })
 }

@@ -3,7 +3,10 @@
 import sim
 import tasks
 
-pub fn run_within<T: Copy + Owned, E: Copy>(limit: Duration, work: concurrent fn() -> T fails E) -> T {
+pub fn run_within<T: Copy + Owned, E: Copy>(
+  limit: Duration,
+  work: concurrent fn() -> T fails E,
+) -> T {
   tasks.isolated(limits: tasks.Limits { cpu: :total(limit) }, () => work())
 }
 
