@@ -69,8 +69,22 @@ internal fn find_essential_bars(game: Game, spare: [Bar]) -> List<Bar> {
   proved require every bar in spare { fits(bar, game.node_count()) and fixes(game.accepted, bar) }
   claim result == game.accepted.filter(bar => is_essential(game.accepted, spare, bar))
 
-  copies = spare.filter(bar => game.has_bar(bar.a, bar.b))
-  other_distances(find_essential_distances(game, spare), copies)
+  copies = copies_of_accepted(game, spare)
+  distances = find_essential_distances(game, spare)
+  proof only_copies_back_up_more(game.accepted, spare, distances, copies)
+  other_distances(distances, copies)
+}
+
+fn copies_of_accepted(game: Game, bars: [Bar]) -> List<Bar> {
+  proved require every bar in bars { fits(bar, game.node_count()) }
+  claim result == bars.filter(bar => joins(game.accepted, bar.a, bar.b))
+
+  var copies = List<Bar>()
+  for bar in bars {
+    if game.has_bar(bar.a, bar.b) { copies.push(bar) }
+  }
+
+  copies
 }
 
 // Returns the accepted bars that would be essential if no bar were repeated.

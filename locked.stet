@@ -3,7 +3,7 @@
 // It starts from all the nodes, and splits any set that isn't locked in a way that leaves each
 // locked set whole. A piece may have needed the bars of another, so each is tried again by itself.
 
-part proofs/locked
+part proofs/locked, proofs/peeling
 
 import ./bars { Bar, Link, links_by_node, other_distances }
 import ./clusters { sort_distinct }
@@ -12,15 +12,16 @@ import ./counting {
   is_choice, is_rigid_set, is_sparse, joins, lists_every_cluster, marked,
 }
 import ./folds { Fold, are_links_within, find_folds, is_fold, nodes_beyond }
-import ./located { anchor_bars }
+import ./located { anchor_bars, anchors_are_locked }
 import ./nodes { has_each, membership, other_nodes }
-import ./proofs/braced { folds_take_two_nodes, snaps_at_essential }
+import ./proofs/braced { folds_take_two_nodes, keeps_distances, snaps_at_essential }
 import ./proofs/locked_sets {
   are_clusters, ascending_nodes_differ, clusters_cover_once, cover_avoids_all_essential,
   covered_once, is_cover_without, locked_set_is_inside, rigid_set_is_in_listed_cluster,
   rigid_set_is_inside, stays_locked,
 }
-import ./proofs/rigid_sets { ends }
+import ./proofs/rigid_sets { ends, strict_subset_is_smaller }
+import ./proofs/rims { in_view, is_rim, locked_rim_will_do }
 import ./repeats { new_distances }
 import ./rigidity { Framework }
 import ./uniqueness {
@@ -105,10 +106,18 @@ fn bars_among(node_count: Size, bars: [Bar], nodes: [Int]) -> List<Bar> {
 
 // Splits a set, and peels any piece that's still large and has most of it.
 fn split_and_peel(node_count: Size, bars: [Bar], nodes: [Int]) -> List<List<Int>>? {
+  proved require is_candidate(nodes, node_count), holds_all(SpecSet.of(nodes), bars)
+  proved require every bar in bars { fits(bar, node_count) }
+  claim match result {
+    some(pieces) =>
+      are_candidates(pieces, node_count, nodes.size - 1) and refines(bars, [nodes], pieces)
+    none => is_locked(bars, SpecSet.of(nodes))
+  }
+
   var pieces = try split(node_count, bars, nodes)
   large = max(nodes.size / 2, 4 * first_window_size)
   at = pieces.find_where(piece => piece.size > large) else return pieces
-  rest = pieces.remove(at)
+  rest = take_piece(edit pieces, at)
   pieces + peel(node_count, bars, rest, other_nodes(nodes, rest))
 }
 
@@ -121,14 +130,27 @@ fn peel(
   take rest: List<Int>,
   take lost: List<Int>,
 ) -> List<List<Int>> {
+  proved require is_candidate(rest, node_count), are_nodes(lost, node_count)
+  proved require every bar in bars { fits(bar, node_count) }
+  claim are_candidates(result, node_count, old rest.size), refines(bars, [old rest], result)
+
   links = links_by_node(node_count, bars)
   var peeled = List<List<Int>>(), size: Size = first_window_size
   while size <= rest.size / 4 {
-    if window_beside(links, rest, lost, size) is some(window)
-        and split_window(node_count, bars, window) is some((attached, others)) {
-      peeled.append(others)
+    invariant is_candidate(rest, node_count), rest.size <= old rest.size
+    invariant are_nodes(lost, node_count), size > 0
+    invariant are_candidates(peeled, node_count, old rest.size)
+    invariant refines(bars, [old rest], peeled + [rest])
+    decreases (rest.size, rest.size - size)
+
+    if window_beside(links, rest, lost, size, proof_only(bars)) is some(window)
+        and split_window(node_count, bars, window, proof_only(rest)) is some((attached, others)) {
+      spec before = rest
       lost = other_nodes(window.nodes, attached)
       rest = other_nodes(rest, lost)
+      prove is_left_of(rest, before, window, attached)
+      proof last_refines(bars, old rest, peeled, before, others, rest)
+      peeled.append(others)
       size = first_window_size
     } else {
       size *= 4
@@ -140,12 +162,41 @@ fn peel(
 
 // Splits a window with its rim locked, which is the most that the bars outside could do for it.
 // Returns the piece that has the rim, and the others, or none if the whole window is locked.
-fn split_window(node_count: Size, bars: [Bar], window: Window) -> (List<Int>, List<List<Int>>)? {
+fn split_window(
+  node_count: Size,
+  bars: [Bar],
+  window: Window,
+  set: ProofOnly<List<Int>>,
+) -> (List<Int>, List<List<Int>>)? {
+  proved require is_candidate(set, node_count), window.is_on(bars, set)
+  proved require every bar in bars { fits(bar, node_count) }
+  claim if result is some((attached, others)) {
+    are_candidates(others, node_count, set.size) and every rest: List<Int> {
+      if is_left_of(rest, set, window, attached) {
+        4 <= rest.size < set.size and refines(bars, [set], others + [rest])
+      }
+    }
+  }
+
   joined = anchor_bars(window.rim) + bars_among(node_count, bars, window.nodes)
   var pieces = try split(node_count, joined, window.nodes)
+  proof anchors_are_locked(joined, node_count, window.rim)
+  proof ascending_nodes_differ(window.rim)
+  prove covering(pieces, SpecSet.of(window.rim)) == 1
   at = pieces.find_where(piece => has_each(piece, window.rim)) else panic("a locked rim was split")
-  attached = pieces.remove(at)
+  attached = take_piece(edit pieces, at)
+  proof window_splits_set(bars, joined, node_count, set, window, attached, pieces)
   (attached, pieces)
+}
+
+fn take_piece(edit pieces: List<List<Int>>, at: Size) -> List<Int> {
+  proved require at < pieces.size
+  claim result == (old pieces)[at], every piece in pieces { (old pieces).has(piece) }
+  claim every set: Nodes {
+    covering(old pieces, set) == covering(pieces + [result], set)
+  }
+
+  pieces.remove(at)
 }
 
 // Takes a set's own bars, and returns none if it's locked. Otherwise it returns smaller sets of

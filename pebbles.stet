@@ -163,7 +163,9 @@ internal fn Game.add_node(edit self) {
 // Returns whether an accepted bar joins two nodes. That takes no search, since it's an arrow.
 internal fn Game.has_bar(self, a: Size, b: Size) -> Bool {
   proved require fits(Bar { a, b }, @node_count())
+  claim result == joins(@accepted, a, b)
 
+  proof bars_are_arrows(@pebbles, @accepted, a, b)
   @pebbles[a].points_to(b) or @pebbles[b].points_to(a)
 }
 

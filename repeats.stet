@@ -1,19 +1,33 @@
 // Tells which bars repeat a distance, in a fixed time for each, so that no repeat costs a search.
 
-import ./bars { Bar }
+import ./bars { Bar, connects }
+import ./counting { joins }
 
 // A set of pairs of nodes. Each mask stands for one node's pairs with 64 others, which keeps a full
 // table small enough for the processor's cache. A Set of its bars takes five times as long.
 type Distances { masks: Map<(Int, Int), u64> = Map() }
 
-fn key_of(a: Int, b: Int) -> (Int, Int) { (min(a, b), max(a, b).floor_div(64)) }
+fn key_of(bar: Bar) -> (Int, Int) { (min(bar.a, bar.b), max(bar.a, bar.b).floor_div(64)) }
 
-fn bit_of(a: Int, b: Int) -> u64 { u64(1) << max(a, b).floor_mod(64) }
+fn bit_of(bar: Bar) -> u64 { u64(1) << max(bar.a, bar.b).floor_mod(64) }
+
+spec fn Distances.has(self, bar: Bar) -> Bool {
+  @masks.get(key_of(bar)) is some(mask) and (mask & bit_of(bar)) != 0
+}
+
+spec fn Distances.are_those_of(self, bars: [Bar]) -> Bool {
+  every bar: Bar { @has(bar) == joins(bars, bar.a, bar.b) }
+}
 
 // Adds a bar's distance, and returns whether it's new.
 fn Distances.add(edit self, bar: Bar) -> Bool {
-  edit mask = @masks.get_or_insert(key_of(bar.a, bar.b), 0)
-  bit = bit_of(bar.a, bar.b)
+  claim result == not (old self).has(bar)
+  claim every other: Bar {
+    @has(other) == ((old self).has(other) or connects(bar, other.a, other.b))
+  }
+
+  edit mask = @masks.get_or_insert(key_of(bar), 0)
+  bit = bit_of(bar)
   is_new = (mask & bit) == 0
   mask |= bit
   is_new
@@ -21,9 +35,20 @@ fn Distances.add(edit self, bar: Bar) -> Bool {
 
 // Returns the first bar of each distance that isn't among the known ones.
 internal fn new_distances(bars: [Bar], known: [Bar] = []) -> List<Bar> {
+  claim every bar in result { bars.has(bar) and not joins(known, bar.a, bar.b) }
+  claim every bar in bars { joins(known, bar.a, bar.b) or joins(result, bar.a, bar.b) }
+  claim every at, bar in result { not joins(result[..at], bar.a, bar.b) }
+
   var seen = Distances {}, firsts = List<Bar>()
-  for bar in known { _ = seen.add(bar) }
+  for at, bar in known {
+    invariant seen.are_those_of(known[..at])
+
+    _ = seen.add(bar)
+  }
+
   for bar in bars {
+    invariant seen.are_those_of(known + firsts)
+
     if seen.add(bar) { firsts.push(bar) }
   }
 
@@ -35,9 +60,22 @@ pub type Repeats { seen: Distances, pub readonly read_count: Size }
 
 internal fn Repeats.new() -> Repeats { Repeats { seen: Distances {}, read_count: 0 } }
 
+pub spec fn Repeats.is_reading(self, bars: [Bar]) -> Bool {
+  @read_count <= bars.size and @seen.are_those_of(bars[..@read_count])
+}
+
 // Returns whether a bar that hasn't been read yet has the distance of an earlier one.
 internal fn Repeats.is_repeat(edit self, bars: [Bar], at: Size) -> Bool {
-  for skipped in @read_count..at { _ = @seen.add(bars[skipped]) }
+  proved require @is_reading(bars), @read_count <= at < bars.size
+  claim @is_reading(bars), @read_count == at + 1
+  claim result == joins(bars[..at], bars[at].a, bars[at].b)
+
+  for skipped in @read_count..at {
+    invariant @seen.are_those_of(bars[..skipped])
+
+    _ = @seen.add(bars[skipped])
+  }
+
   @read_count = at + 1
   not @seen.add(bars[at])
 }

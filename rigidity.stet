@@ -23,9 +23,10 @@ import ./locked { find_locked_sets }
 import ./pebbles { Game }
 import ./proofs/braced {
   braced_set_has_cover, folds_take_two_nodes, locked_set_is_braced, locked_whole_is_rigid,
-  small_rigid_set_is_locked, snaps_at_essential,
+  repeats_change_no_fold, small_rigid_set_is_locked, snaps_at_essential,
 }
 import ./proofs/candidates { candidates_follow_bars }
+import ./proofs/choices { copy_overbraces_its_ends }
 import ./proofs/rigid_sets { fixed_bars_connect_nothing, fixed_stays_fixed }
 import ./repeats { Repeats, new_distances }
 import ./uniqueness {
@@ -105,6 +106,7 @@ pub fn Framework.of(node_count: Size, given: [Bar]) -> Framework fails BarError 
     invariant bodies.node_count() == node_count,
       bodies.are_below(at),
       bodies.are_rigid(framework.accepted())
+    invariant repeats.is_reading(given), repeats.read_count <= at
 
     // No overbraced set is returned here, so a bar that's known to be redundant needs no search.
     framework.check_ends(bar.a, bar.b)
@@ -157,6 +159,7 @@ pub fn Framework.add_bar(edit self, a: Int, b: Int) -> Verdict fails BarError {
   }
 
   @check_ends(a, b)
+  proof copy_overbraces_its_ends(@accepted(), bar)
   if @game.has_bar(a, b) {
     @spare.push(Bar { a, b })
     return :redundant([min(a, b), max(a, b)])
@@ -187,6 +190,7 @@ pub fn Framework.overbraced_set(edit self, a: Int, b: Int) -> List<Int>? fails B
   }
 
   @check_ends(a, b)
+  proof copy_overbraces_its_ends(@accepted(), bar)
   if @game.has_bar(a, b) { return [min(a, b), max(a, b)] }
   if @game.gather(a, b) { none } else { @game.reached_nodes() }
 }
@@ -296,6 +300,7 @@ pub fn Framework.locking(self) -> Locking {
   proof folds_take_two_nodes(@accepted(), @all_bars(), all)
   proof snaps_at_essential(@accepted(), @all_bars(), all)
   distances = new_distances(@accepted() + @spare)
+  proof repeats_change_no_fold(@all_bars(), distances, all)
   links = bars.links_by_node(@node_count(), distances)
   found = find_folds(links, 0, proof_only(distances), proof_only(all))
   if found.map(fold => (fold.a, fold.b)).min() is some((a, b)) { return :folds(a, b) }

@@ -1,32 +1,69 @@
 // Picks out a small part of a set, beside some nodes that it has just lost.
 
-import ./bars { Link }
+import ./bars { Bar, Link, are_links_of, has_links_for }
+import ./counting { are_nodes, is_ascending }
 import ./nodes { membership }
+import ./proofs/links { are_mutual, links_are_mutual }
+import ./proofs/rims { is_rim, links_show_rim }
 import ./queue { Queue }
 
 // Some of a set's nodes. The rim has each of them that has a bar to the rest of the set.
 pub data Window { nodes: List<Int>, rim: List<Int> }
 
+pub spec fn Window.is_on(self, bars: [Bar], set: [Int]) -> Bool {
+  is_ascending(@nodes)
+    and is_ascending(@rim)
+    and 4 <= @rim.size <= @nodes.size <= set.size
+    and SpecSet.of(set).has_all(SpecSet.of(@nodes))
+    and is_rim(bars, SpecSet.of(set), SpecSet.of(@nodes), SpecSet.of(@rim))
+}
+
 // Returns a window on about this many of a set's nodes, or none if it finds fewer than four.
-internal fn window_beside(links: [List<Link>], set: [Int], lost: [Int], size: Size) -> Window? {
+internal fn window_beside(
+  links: [List<Link>],
+  set: [Int],
+  lost: [Int],
+  size: Size,
+  bars: ProofOnly<List<Bar>>,
+) -> Window? {
+  proved require are_links_of(links, bars), has_links_for(links, bars)
+  proved require is_ascending(set), are_nodes(set, links.size), are_nodes(lost, links.size)
+  claim if result is some(window) { window.is_on(bars, set) }
+
+  proof links_are_mutual(links, bars)
   is_member = membership(links.size, set)
   near = nearest_members(links, is_member, lost, size)
   nodes = set.filter(node => near.has(node))
+  prove is_ascending(nodes)
 
   // The rim takes the farthest four too, since a split only keeps locked sets of four or more.
   farthest = near.nodes.last_items(4)
   rim = nodes.filter(node => farthest.has(node) or leads_out(links[node], is_member, near))
+  prove is_ascending(rim) and every node in rim { nodes.has(node) }
+  prove every node in nodes {
+    every link in links[node] {
+      if set.has(link.neighbor) { nodes.has(link.neighbor) or rim.has(node) }
+    }
+  }
+
+  proof links_show_rim(links, bars, SpecSet.of(set), SpecSet.of(nodes), SpecSet.of(rim))
   if rim.size < 4 { none } else { Window { nodes, rim } }
 }
 
 fn leads_out(own_links: [Link], is_member: [Bool], near: Queue) -> Bool {
+  proved require every link in own_links { link.neighbor < is_member.size }
+
   own_links.any(link => is_member[link.neighbor] and not near.has(link.neighbor))
 }
 
 // Walks outward from the lost nodes until it has come to enough members.
 fn nearest_members(links: [List<Link>], is_member: [Bool], lost: [Int], count: Size) -> Queue {
+  proved require are_mutual(links), is_member.size == links.size, are_nodes(lost, links.size)
+
   var near = Queue.new(links.size)
   for at in 0..lost.size + count {
+    invariant near.node_count() == links.size
+
     node = lost.get(at) else near.nodes.get(at - lost.size) else break
 
     // A hub's neighbors would fill the window, and they needn't be near at all.

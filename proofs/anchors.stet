@@ -84,7 +84,7 @@ pub proof fn three_bars_lock_a_node(bars: [Bar], set: Nodes, node: Int, pins: No
   }
 }
 
-proof fn accepted_bars_are_basis(bars: [Bar]) {
+pub proof fn accepted_bars_are_basis(bars: [Bar]) {
   require every bar in bars { bar.a != bar.b }
   claim is_basis(accepted_of(bars), bars)
   decreases bars.size

@@ -31,7 +31,7 @@ proof fn held_is_limited(bars: [Bar], set: Nodes) {
   claim held(bars, set) <= max(2 * set.size() - 3, 0)
 }
 
-proof fn new_node_has_room(bars: [Bar], first: Bar, second: Bar) {
+pub proof fn new_node_has_room(bars: [Bar], first: Bar, second: Bar) {
   spec added = [first, second]
   spec node = first.a
 
@@ -263,5 +263,17 @@ pub proof fn locked_whole_is_rigid(basis: [Bar], bars: [Bar], set: Nodes) {
   claim if set.size() >= 2 and is_locked(bars, set) { is_rigid_set(basis, set) } by {
     locked_set_is_braced(bars, set)
     braced_set_has_cover(basis, bars, set)
+  }
+}
+
+pub proof fn repeats_change_no_fold(bars: [Bar], distances: [Bar], set: Nodes) {
+  require every bar in distances { bars.has(bar) },
+    every bar in bars { joins(distances, bar.a, bar.b) }
+  claim every a: Int {
+    every b: Int { folds_at(bars, set, a, b) == folds_at(distances, set, a, b) }
+  } by {
+    prove every side: Nodes {
+      is_side(bars, set, a, b, side) == is_side(distances, set, a, b, side)
+    }
   }
 }

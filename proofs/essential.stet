@@ -72,8 +72,9 @@ proof fn repeats_are_ignored(accepted: [Bar], spare: [Bar], others: [Bar], bar: 
   require is_sparse(accepted),
     accepted.has(bar),
     every each in accepted + spare { each.a != each.b }
-  require every each: Bar {
-    others.has(each) == (spare.has(each) and not joins(accepted, each.a, each.b))
+  require every each in others { spare.has(each) and not joins(accepted, each.a, each.b) }
+  require every each in spare {
+    joins(accepted, each.a, each.b) or joins(others, each.a, each.b)
   }
 
   claim is_essential(accepted, others, bar)
@@ -82,6 +83,56 @@ proof fn repeats_are_ignored(accepted: [Bar], spare: [Bar], others: [Bar], bar: 
   joined_is_fixed(without_distance(accepted, bar))
   prove every each in others { without_distance(accepted + spare, bar).has(each) }
   prove every each in without_distance(accepted + spare, bar) {
-    others.has(each) or fixes(without_distance(accepted, bar), each)
+    joins(others, each.a, each.b) or fixes(without_distance(accepted, bar), each)
+  }
+}
+
+// A copy of a bar can stand in for it, since the other accepted bars never fix its distance.
+proof fn copy_stands_in(accepted: [Bar], spare: [Bar], bar: Bar) {
+  require is_sparse(accepted), accepted.has(bar), every each in accepted { each.a != each.b }
+  claim is_essential(accepted, spare, bar)
+    == (is_essential_distance(accepted, accepted + spare, bar) and not joins(spare, bar.a, bar.b))
+
+  one_bar_is_lost(accepted, bar)
+  joined_is_fixed(without_distance(accepted, bar))
+}
+
+proof fn only_copies_back_up_more(accepted: [Bar], spare: [Bar], distances: [Bar], copies: [Bar]) {
+  require is_sparse(accepted), every bar in accepted { bar.a != bar.b }
+  require distances
+    == accepted.filter(bar => is_essential_distance(accepted, accepted + spare, bar))
+  require copies == spare.filter(bar => joins(accepted, bar.a, bar.b))
+  claim distances.filter(bar => not joins(copies, bar.a, bar.b))
+    == accepted.filter(bar => is_essential(accepted, spare, bar))
+
+  prove every bar in accepted {
+    is_essential(accepted, spare, bar)
+      == (is_essential_distance(accepted, accepted + spare, bar)
+        and not joins(copies, bar.a, bar.b))
+  } by {
+    copy_stands_in(accepted, spare, bar)
+    prove joins(copies, bar.a, bar.b) == joins(spare, bar.a, bar.b)
+  }
+
+  two_filters_are_one(
+    accepted,
+    bar => is_essential_distance(accepted, accepted + spare, bar),
+    bar => not joins(copies, bar.a, bar.b),
+    bar => is_essential(accepted, spare, bar),
+  )
+}
+
+proof fn two_filters_are_one(
+  bars: [Bar],
+  first: fn(Bar) -> Bool,
+  second: fn(Bar) -> Bool,
+  both: fn(Bar) -> Bool,
+) {
+  require every bar in bars { both(bar) == (first(bar) and second(bar)) }
+  claim bars.filter(first).filter(second) == bars.filter(both)
+  decreases bars.size
+
+  if bars.size > 0 {
+    two_filters_are_one(bars[..bars.size - 1], first, second, both)
   }
 }

@@ -2,13 +2,13 @@
 
 part of located
 
-spec fn joins_to_first_three(bars: [Bar], anchors: [Int]) -> Bool {
+pub spec fn joins_to_first_three(bars: [Bar], anchors: [Int]) -> Bool {
   every at, anchor in anchors {
     every i in 0..min(at, 3) { joins(bars, anchor, anchors[i]) }
   }
 }
 
-proof fn anchors_are_locked(bars: [Bar], node_count: Size, anchors: [Int]) {
+pub proof fn anchors_are_locked(bars: [Bar], node_count: Size, anchors: [Int]) {
   require is_ascending(anchors), are_nodes(anchors, node_count), joins_to_first_three(bars, anchors)
   claim is_locked(bars, SpecSet.of(anchors))
   decreases anchors.size

@@ -36,8 +36,7 @@ proof fn next_refines(
 }
 
 proof fn own_bars_decide(bars: [Bar], own: [Bar], whole: Nodes, nodes: [Int], pieces: [List<Int>]) {
-  require own == bars.filter(bar => holds(whole, bar)),
-    every node: Int { whole.has(node) == nodes.has(node) }
+  require keeps_distances(bars, own, whole), every node: Int { whole.has(node) == nodes.has(node) }
   require refines(own, [nodes], pieces)
   claim refines(bars, [nodes], pieces)
 

@@ -275,6 +275,20 @@ proof fn bar_has_arrow(pebbles: [Pebbles], bars: [Bar], a: Size, b: Size) {
   no_arrow_loops(pebbles, bars, b)
 }
 
+proof fn bars_are_arrows(pebbles: [Pebbles], bars: [Bar], a: Size, b: Size) {
+  require accounts_for(pebbles, bars), every bar in bars { fits(bar, pebbles.size) }
+  require fits(Bar { a, b }, pebbles.size)
+  claim joins(bars, a, b) == (pebbles[a].points_to(b) or pebbles[b].points_to(a))
+
+  spec both = ends(Bar { a, b })
+  if joins(bars, a, b) {
+    bar_has_arrow(pebbles, bars, a, b)
+  } else {
+    prove held(bars, both) == 0 and both.size() == 2
+    unspent_of_two(pebbles, both, a, b)
+  }
+}
+
 proof fn no_arrow_loops(pebbles: [Pebbles], bars: [Bar], node: Size) {
   require accounts_for(pebbles, bars), every bar in bars { fits(bar, pebbles.size) }
   require node < pebbles.size

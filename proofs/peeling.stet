@@ -1,0 +1,103 @@
+// Why the pieces that come off a window come off the whole set too.
+
+part of locked
+
+// Whether a list has just a set's nodes that are outside a window or stay attached to its rim.
+spec fn is_left_of(rest: [Int], set: [Int], window: Window, attached: [Int]) -> Bool {
+  is_ascending(rest) and every node: Int {
+    rest.has(node) == (set.has(node) and (attached.has(node) or not window.nodes.has(node)))
+  }
+}
+
+// Only one piece has the rim, so that has all that a locked set from outside has in the window.
+proof fn set_stays_in_one_piece(
+  bars: [Bar],
+  joined: [Bar],
+  whole: [Int],
+  window: Window,
+  attached: List<Int>,
+  others: [List<Int>],
+  set: Nodes,
+) {
+  spec inside = SpecSet.of(window.nodes)
+  spec rim = SpecSet.of(window.rim)
+
+  require window.is_on(bars, whole), keeps_distances(bars, joined, inside)
+  require is_locked(joined, rim), rim.size() >= 4, covers(attached, rim)
+  require refines(joined, [window.nodes], others + [attached])
+  require is_locked(bars, set), set.size() >= 4, covers(whole, set), not covers(window.nodes, set)
+
+  claim covers(attached, set.intersection(inside))
+
+  spec near = in_view(set, inside, rim)
+  locked_rim_will_do(bars, joined, set, inside, rim)
+  prove covers(window.nodes, near) and near.has_all(rim) and near.size() >= 4
+  prove covering(others + [attached], near) == 1
+  prove covering(others + [attached], rim) <= 1
+  prove covering(others, rim) == 0
+  prove covering(others, near) == 0
+}
+
+proof fn window_splits_set(
+  bars: [Bar],
+  joined: [Bar],
+  node_count: Size,
+  whole: List<Int>,
+  window: Window,
+  attached: List<Int>,
+  others: [List<Int>],
+) {
+  spec inside = SpecSet.of(window.nodes)
+  spec rim = SpecSet.of(window.rim)
+
+  require is_candidate(whole, node_count), is_candidate(attached, node_count)
+  require window.is_on(bars, whole), keeps_distances(bars, joined, inside)
+  require is_locked(joined, rim), rim.size() >= 4, covers(attached, rim)
+  require refines(joined, [window.nodes], others + [attached]), attached.size < window.nodes.size
+
+  claim every rest: List<Int> {
+    if is_left_of(rest, whole, window, attached) { 4 <= rest.size < whole.size }
+  } by {
+    ascending_nodes_differ(rest)
+    ascending_nodes_differ(window.nodes)
+    prove SpecSet.of(rest).has_all(rim) and not SpecSet.of(attached).has_all(inside)
+    strict_subset_is_smaller(SpecSet.of(rest), SpecSet.of(whole))
+  }
+
+  claim every rest: List<Int> {
+    if is_left_of(rest, whole, window, attached) { refines(bars, [whole], others + [rest]) }
+  } by {
+    prove every set: Nodes {
+      if set.size() >= 3 { covering(others + [rest], set) <= covering([whole], set) }
+    } by {
+      prove covering(others + [attached], set) <= covering([window.nodes], set)
+      prove if covers(window.nodes, set) { covers(rest, set) == covers(attached, set) }
+    }
+
+    prove every set: Nodes {
+      if set.size() >= 4 and is_locked(bars, set) and covers(whole, set) {
+        covering(others + [rest], set) >= 1
+      }
+    } by {
+      if covers(window.nodes, set) {
+        stays_locked(bars, set, joined, set)
+        prove covering(others + [attached], set) == 1
+      } else {
+        set_stays_in_one_piece(bars, joined, whole, window, attached, others, set)
+        prove covers(rest, set)
+      }
+    }
+  }
+}
+
+proof fn last_refines(
+  bars: [Bar],
+  whole: List<Int>,
+  peeled: [List<Int>],
+  last: List<Int>,
+  others: [List<Int>],
+  rest: List<Int>,
+) {
+  require refines(bars, [whole], peeled + [last]), refines(bars, [last], others + [rest])
+  claim refines(bars, [whole], peeled + others + [rest])
+}
