@@ -21,7 +21,7 @@ import ./proofs/locked_sets {
   rigid_set_is_inside, stays_locked,
 }
 import ./proofs/rigid_sets { ends, strict_subset_is_smaller }
-import ./proofs/rims { in_view, is_rim, locked_rim_will_do }
+import ./proofs/rims { in_view, locked_rim_will_do, rim_serves_subset }
 import ./repeats { new_distances }
 import ./rigidity { Framework }
 import ./uniqueness {
@@ -168,7 +168,8 @@ fn split_window(
   window: Window,
   set: ProofOnly<List<Int>>,
 ) -> (List<Int>, List<List<Int>>)? {
-  proved require is_candidate(set, node_count), window.is_on(bars, set)
+  proved require is_candidate(set, node_count), window.is_on(bars, SpecSet.of(set))
+  proved require window.nodes.size <= set.size
   proved require every bar in bars { fits(bar, node_count) }
   claim if result is some((attached, others)) {
     are_candidates(others, node_count, set.size) and every rest: List<Int> {
@@ -181,7 +182,8 @@ fn split_window(
   joined = anchor_bars(window.rim) + bars_among(node_count, bars, window.nodes)
   var pieces = try split(node_count, joined, window.nodes)
   proof anchors_are_locked(joined, node_count, window.rim)
-  proof ascending_nodes_differ(window.rim)
+
+  // The rim is a locked set, so just one piece has it.
   prove covering(pieces, SpecSet.of(window.rim)) == 1
   at = pieces.find_where(piece => has_each(piece, window.rim)) else panic("a locked rim was split")
   attached = take_piece(edit pieces, at)

@@ -26,7 +26,6 @@ import ./proofs/braced {
   repeats_change_no_fold, small_rigid_set_is_locked, snaps_at_essential,
 }
 import ./proofs/candidates { candidates_follow_bars }
-import ./proofs/choices { copy_overbraces_its_ends }
 import ./proofs/rigid_sets { fixed_bars_connect_nothing, fixed_stays_fixed }
 import ./repeats { Repeats, new_distances }
 import ./uniqueness {
@@ -159,7 +158,6 @@ pub fn Framework.add_bar(edit self, a: Int, b: Int) -> Verdict fails BarError {
   }
 
   @check_ends(a, b)
-  proof copy_overbraces_its_ends(@accepted(), bar)
   if @game.has_bar(a, b) {
     @spare.push(Bar { a, b })
     return :redundant([min(a, b), max(a, b)])
@@ -190,7 +188,6 @@ pub fn Framework.overbraced_set(edit self, a: Int, b: Int) -> List<Int>? fails B
   }
 
   @check_ends(a, b)
-  proof copy_overbraces_its_ends(@accepted(), bar)
   if @game.has_bar(a, b) { return [min(a, b), max(a, b)] }
   if @game.gather(a, b) { none } else { @game.reached_nodes() }
 }

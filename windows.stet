@@ -1,21 +1,23 @@
 // Picks out a small part of a set, beside some nodes that it has just lost.
 
+part proofs/windows
+
 import ./bars { Bar, Link, are_links_of, has_links_for }
-import ./counting { are_nodes, is_ascending }
+import ./counting { Nodes, are_nodes, is_ascending }
 import ./nodes { membership }
 import ./proofs/links { are_mutual, links_are_mutual }
-import ./proofs/rims { is_rim, links_show_rim }
+import ./proofs/rims { is_rim }
 import ./queue { Queue }
 
 // Some of a set's nodes. The rim has each of them that has a bar to the rest of the set.
 pub data Window { nodes: List<Int>, rim: List<Int> }
 
-pub spec fn Window.is_on(self, bars: [Bar], set: [Int]) -> Bool {
+pub spec fn Window.is_on(self, bars: [Bar], set: Nodes) -> Bool {
   is_ascending(@nodes)
     and is_ascending(@rim)
-    and 4 <= @rim.size <= @nodes.size <= set.size
-    and SpecSet.of(set).has_all(SpecSet.of(@nodes))
-    and is_rim(bars, SpecSet.of(set), SpecSet.of(@nodes), SpecSet.of(@rim))
+    and 4 <= @rim.size <= @nodes.size
+    and set.has_all(SpecSet.of(@nodes))
+    and is_rim(bars, set, SpecSet.of(@nodes), SpecSet.of(@rim))
 }
 
 // Returns a window on about this many of a set's nodes, or none if it finds fewer than four.
@@ -28,26 +30,32 @@ internal fn window_beside(
 ) -> Window? {
   proved require are_links_of(links, bars), has_links_for(links, bars)
   proved require is_ascending(set), are_nodes(set, links.size), are_nodes(lost, links.size)
-  claim if result is some(window) { window.is_on(bars, set) }
+  claim if result is some(window) { window.is_on(bars, SpecSet.of(set)) }
+  claim if result is some(window) { window.nodes.size <= set.size }
 
   proof links_are_mutual(links, bars)
   is_member = membership(links.size, set)
   near = nearest_members(links, is_member, lost, size)
   nodes = set.filter(node => near.has(node))
-  prove is_ascending(nodes)
+  window = Window { rim: rim_among(nodes, links, is_member, near), nodes }
+  if window.rim.size < 4 { return none }
+  proof links_show_rim(links, bars, SpecSet.of(set), window)
+  window
+}
 
-  // The rim takes the farthest four too, since a split only keeps locked sets of four or more.
-  farthest = near.nodes.last_items(4)
-  rim = nodes.filter(node => farthest.has(node) or leads_out(links[node], is_member, near))
-  prove is_ascending(rim) and every node in rim { nodes.has(node) }
-  prove every node in nodes {
+// The rim takes the farthest four too, since a split only keeps locked sets of four or more.
+fn rim_among(nodes: [Int], links: [List<Link>], is_member: [Bool], near: Queue) -> List<Int> {
+  proved require are_mutual(links), is_member.size == links.size
+  proved require is_ascending(nodes), are_nodes(nodes, links.size)
+  claim is_ascending(result), result.size <= nodes.size, every node in result { nodes.has(node) }
+  claim every node in nodes {
     every link in links[node] {
-      if set.has(link.neighbor) { nodes.has(link.neighbor) or rim.has(node) }
+      if is_member[link.neighbor] { near.nodes.has(link.neighbor) or result.has(node) }
     }
   }
 
-  proof links_show_rim(links, bars, SpecSet.of(set), SpecSet.of(nodes), SpecSet.of(rim))
-  if rim.size < 4 { none } else { Window { nodes, rim } }
+  farthest = near.nodes.last_items(4)
+  nodes.filter(node => farthest.has(node) or leads_out(links[node], is_member, near))
 }
 
 fn leads_out(own_links: [Link], is_member: [Bool], near: Queue) -> Bool {

@@ -271,9 +271,5 @@ pub proof fn repeats_change_no_fold(bars: [Bar], distances: [Bar], set: Nodes) {
     every bar in bars { joins(distances, bar.a, bar.b) }
   claim every a: Int {
     every b: Int { folds_at(bars, set, a, b) == folds_at(distances, set, a, b) }
-  } by {
-    prove every side: Nodes {
-      is_side(bars, set, a, b, side) == is_side(distances, set, a, b, side)
-    }
   }
 }

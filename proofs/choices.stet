@@ -2,8 +2,8 @@
 
 import ../bars { Bar, connects }
 import ../counting {
-  Nodes, fits, fixes, held, holds, is_basis, is_essential, is_overbraced_set, is_rigid_set,
-  is_sparse, joins, without_distance,
+  Nodes, fits, fixes, held, holds, is_basis, is_essential, is_rigid_set, is_sparse, joins,
+  without_distance,
 }
 import ./exchange { replacement_is_no_smaller }
 import ./rigid_sets { ends, ends_are_rigid }
@@ -47,17 +47,6 @@ pub proof fn joined_is_fixed(bars: [Bar]) {
       ends_are_rigid(bars, same)
     }
   }
-}
-
-// A copy of an accepted bar overbraces just its own two ends.
-pub proof fn copy_overbraces_its_ends(bars: [Bar], bar: Bar) {
-  spec both = SpecSet.of([min(bar.a, bar.b), max(bar.a, bar.b)])
-
-  require is_sparse(bars), bar.a != bar.b
-
-  claim if joins(bars, bar.a, bar.b) { is_overbraced_set(bars, bar, both) and fixes(bars, bar) }
-
-  prove both.size() == 2
 }
 
 pub proof fn unfixed_bar_has_room(bars: [Bar], added: Bar) {

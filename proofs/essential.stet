@@ -81,7 +81,6 @@ proof fn repeats_are_ignored(accepted: [Bar], spare: [Bar], others: [Bar], bar: 
     == is_essential_distance(accepted, accepted + spare, bar)
 
   joined_is_fixed(without_distance(accepted, bar))
-  prove every each in others { without_distance(accepted + spare, bar).has(each) }
   prove every each in without_distance(accepted + spare, bar) {
     joins(others, each.a, each.b) or fixes(without_distance(accepted, bar), each)
   }
@@ -93,7 +92,6 @@ proof fn copy_stands_in(accepted: [Bar], spare: [Bar], bar: Bar) {
   claim is_essential(accepted, spare, bar)
     == (is_essential_distance(accepted, accepted + spare, bar) and not joins(spare, bar.a, bar.b))
 
-  one_bar_is_lost(accepted, bar)
   joined_is_fixed(without_distance(accepted, bar))
 }
 
@@ -111,7 +109,6 @@ proof fn only_copies_back_up_more(accepted: [Bar], spare: [Bar], distances: [Bar
         and not joins(copies, bar.a, bar.b))
   } by {
     copy_stands_in(accepted, spare, bar)
-    prove joins(copies, bar.a, bar.b) == joins(spare, bar.a, bar.b)
   }
 
   two_filters_are_one(

@@ -13,7 +13,7 @@ spec fn is_left_of(rest: [Int], set: [Int], window: Window, attached: [Int]) -> 
 proof fn set_stays_in_one_piece(
   bars: [Bar],
   joined: [Bar],
-  whole: [Int],
+  whole: Nodes,
   window: Window,
   attached: List<Int>,
   others: [List<Int>],
@@ -25,15 +25,17 @@ proof fn set_stays_in_one_piece(
   require window.is_on(bars, whole), keeps_distances(bars, joined, inside)
   require is_locked(joined, rim), rim.size() >= 4, covers(attached, rim)
   require refines(joined, [window.nodes], others + [attached])
-  require is_locked(bars, set), set.size() >= 4, covers(whole, set), not covers(window.nodes, set)
+  require is_locked(bars, set), set.size() >= 4, whole.has_all(set), not covers(window.nodes, set)
 
   claim covers(attached, set.intersection(inside))
 
   spec near = in_view(set, inside, rim)
+
+  // A caller's build needs this step (slow/prove-as-user.sh).
+  rim_serves_subset(bars, whole, set, inside, rim)
   locked_rim_will_do(bars, joined, set, inside, rim)
   prove covers(window.nodes, near) and near.has_all(rim) and near.size() >= 4
   prove covering(others + [attached], near) == 1
-  prove covering(others + [attached], rim) <= 1
   prove covering(others, rim) == 0
   prove covering(others, near) == 0
 }
@@ -51,15 +53,13 @@ proof fn window_splits_set(
   spec rim = SpecSet.of(window.rim)
 
   require is_candidate(whole, node_count), is_candidate(attached, node_count)
-  require window.is_on(bars, whole), keeps_distances(bars, joined, inside)
+  require window.is_on(bars, SpecSet.of(whole)), keeps_distances(bars, joined, inside)
   require is_locked(joined, rim), rim.size() >= 4, covers(attached, rim)
   require refines(joined, [window.nodes], others + [attached]), attached.size < window.nodes.size
 
   claim every rest: List<Int> {
     if is_left_of(rest, whole, window, attached) { 4 <= rest.size < whole.size }
   } by {
-    ascending_nodes_differ(rest)
-    ascending_nodes_differ(window.nodes)
     prove SpecSet.of(rest).has_all(rim) and not SpecSet.of(attached).has_all(inside)
     strict_subset_is_smaller(SpecSet.of(rest), SpecSet.of(whole))
   }
@@ -81,10 +81,8 @@ proof fn window_splits_set(
     } by {
       if covers(window.nodes, set) {
         stays_locked(bars, set, joined, set)
-        prove covering(others + [attached], set) == 1
       } else {
-        set_stays_in_one_piece(bars, joined, whole, window, attached, others, set)
-        prove covers(rest, set)
+        set_stays_in_one_piece(bars, joined, SpecSet.of(whole), window, attached, others, set)
       }
     }
   }

@@ -1,21 +1,18 @@
 // Why a window with its rim locked keeps all that a locked set has in it.
 
-import ../bars { Bar, Link, are_links_of, has_links_for }
+import ../bars { Bar }
 import ../counting {
-  Nodes, accepted_of, fixes, held, holds, holds_all, is_basis, is_choice, is_rigid_set, is_sparse,
-  joins, without_distance,
+  Nodes, accepted_of, fixes, holds, holds_all, is_basis, is_choice, is_rigid_set, is_sparse, joins,
+  without_distance,
 }
 import ../uniqueness {
   Choice, braces, divides, folds_at, is_braced, is_locked, is_side, never_folds, remains, snaps_at,
 }
 import ./anchors { accepted_bars_are_basis }
-import ./braced {
-  braced_set_has_cover, is_braced_by, keeps_distances, new_node_has_room, other_distances_stay,
-}
+import ./braced { braced_set_has_cover, keeps_distances, new_node_has_room, other_distances_stay }
 import ./exchange { rigid_set_has_rigid_cover }
-import ./links { links_are_mutual }
 import ./locked_sets { rigid_set_is_inside, stays_locked }
-import ./rigid_sets { held_grows, rigid_sets_merge }
+import ./rigid_sets { rigid_sets_merge }
 
 // Whether each of a set's bars that leaves a window does so from the rim.
 pub spec fn is_rim(bars: [Bar], set: Nodes, window: Nodes, rim: Nodes) -> Bool {
@@ -26,23 +23,9 @@ pub spec fn is_rim(bars: [Bar], set: Nodes, window: Nodes, rim: Nodes) -> Bool {
   }
 }
 
-pub proof fn links_show_rim(
-  links: [List<Link>],
-  bars: [Bar],
-  set: Nodes,
-  window: Nodes,
-  rim: Nodes,
-) {
-  require are_links_of(links, bars), has_links_for(links, bars), window.has_all(rim)
-  require every node, own in links {
-    every link in own {
-      if window.has(node) and set.has(link.neighbor) { window.has(link.neighbor) or rim.has(node) }
-    }
-  }
-
+pub proof fn rim_serves_subset(bars: [Bar], whole: Nodes, set: Nodes, window: Nodes, rim: Nodes) {
+  require is_rim(bars, whole, window, rim), whole.has_all(set)
   claim is_rim(bars, set, window, rim)
-
-  links_are_mutual(links, bars)
 }
 
 // The rim, and a set's other nodes in the window.
@@ -69,8 +52,6 @@ spec fn can_tie_on(bars: [Bar], base: Nodes, far: Nodes) -> Bool {
 proof fn is_tied_on_by(bars: [Bar], added: [Bar], base: Nodes, far: Nodes) {
   require ties_on(bars, added, base, far)
   claim can_tie_on(bars, base, far)
-
-  prove ties_on(bars, Choice { bars: added }.bars, base, far)
 }
 
 proof fn new_nodes_can_be_tied_on(bars: [Bar], near: Nodes, base: Nodes, far: Nodes) {
@@ -87,21 +68,14 @@ proof fn new_nodes_can_be_tied_on(bars: [Bar], near: Nodes, base: Nodes, far: No
       if ties_on(bars, added.bars, base, far.without(node)) { can_tie_on(bars, base, far) }
     } by {
       new_node_has_room(bars + added.bars, first, second)
-      prove bars + added.bars + [first, second] == bars + (added.bars + [first, second])
       is_tied_on_by(bars, added.bars + [first, second], base, far)
     }
-  } else {
-    is_tied_on_by(bars, [], base, far)
   }
 }
 
 proof fn tied_nodes_are_rigid(bars: [Bar], added: [Bar], base: Nodes, far: Nodes) {
   require is_rigid_set(bars, base), not base.has_any(far), ties_on(bars, added, base, far)
   claim is_rigid_set(bars + added, base.union(far))
-
-  held_grows(bars, base, base.union(far))
-  prove held(added, base.union(far)) == added.size
-  prove base.union(far).size() == base.size() + far.size()
 }
 
 // Two bars for each far node are only enough for those nodes, so the near ones were rigid already.
@@ -109,9 +83,6 @@ proof fn rigid_before_ties(bars: [Bar], added: [Bar], near: Nodes, far: Nodes, a
   require is_sparse(bars), holds_all(near, bars), near.size() >= 2, added.size == 2 * far.size()
   require is_rigid_set(bars + added, all), all.has_all(near.union(far)), not near.has_any(far)
   claim is_rigid_set(bars, near)
-
-  prove held(bars, near) == bars.size
-  prove near.union(far).size() == near.size() + far.size()
 }
 
 // With the far nodes tied on to a rigid set around the rim, each bar that braces the set is fixed.
@@ -187,8 +158,6 @@ proof fn braced_rim_will_do(bars: [Bar], joined: [Bar], set: Nodes, window: Node
 
     rigid_rim_will_do(choice.bars, basis, set, window, rim, base)
   }
-
-  is_braced_by(basis, joined, near)
 }
 
 // Otherwise a single node of the rim would cut the far node off from the inner one.
@@ -204,12 +173,7 @@ proof fn outer_part_has_three(bars: [Bar], set: Nodes, window: Nodes, rim: Nodes
     if set.has(far) and not window.has(far) and outer.size() < 3 { false }
   } by {
     spec pivot = outer.without(far).keys().first() else rim.keys()[0]
-    prove every node: Int {
-      if outer.has(node) { node == far or node == pivot }
-    }
-
     prove is_side(bars, set, pivot, pivot, outer) and divides(set, pivot, pivot, outer)
-    prove folds_at(bars, set, pivot, pivot)
   }
 }
 
@@ -260,7 +224,6 @@ pub proof fn locked_rim_will_do(bars: [Bar], joined: [Bar], set: Nodes, window: 
     outer_part_has_three(bars, set, window, rim)
     view_never_folds(bars, joined, set, window, rim)
     prove every lost: Bar { not snaps_at(joined, near, lost) } by {
-      prove not snaps_at(bars, set, lost) and not snaps_at(joined, rim, lost)
       other_distances_stay(joined, lost)
       braced_rim_will_do(
         without_distance(bars, lost),
