@@ -30,7 +30,10 @@ import ./uniqueness {
 }
 import ./windows { Window, window_beside }
 
-// A few bays of a narrow corridor. This affects only the speed.
+// Most frameworks come apart in a few rounds, and peeling would only slow those.
+const rounds_before_peeling = 3
+
+// A few bays of a narrow corridor. A window grows if it's too small to split.
 const first_window_size = 32
 
 // Returns each locked set of four or more nodes that lies in no larger one, in ascending order.
@@ -54,29 +57,34 @@ internal fn find_locked_sets(node_count: Size, bars: [Bar]) -> List<List<Int>> {
 
   if node_count < 4 { return [] }
   distances = new_distances(bars)
-  var locked = List<List<Int>>(), candidates: List<List<Int>> = [all]
-  spec var max_size = Int(node_count)
+  var locked = List<List<Int>>(), candidates: List<List<Int>> = [all], round = 0
   while not candidates.is_empty() {
-    invariant are_candidates(candidates, node_count, max_size)
+    invariant round >= 0, are_candidates(candidates, node_count, node_count - round)
     invariant covers_locked_sets(bars, locked + candidates)
     invariant every nodes in locked {
       is_candidate(nodes, node_count) and is_locked(bars, SpecSet.of(nodes))
     }
 
-    decreases max_size
+    decreases node_count - round
 
-    prove max_size >= candidates[0].size
+    prove node_count - round >= candidates[0].size
     spec before = locked
     var smaller = List<List<Int>>()
     for at, nodes in candidates {
-      invariant are_candidates(smaller, node_count, max_size - 1)
+      invariant are_candidates(smaller, node_count, node_count - round - 1)
       invariant refines(bars, before + candidates[..at], locked + smaller)
       invariant every each in locked {
         is_candidate(each, node_count) and is_locked(bars, SpecSet.of(each))
       }
 
       own = bars_among(node_count, distances, nodes)
-      if split_and_peel(node_count, own, nodes) is some(pieces) {
+      found = if round < rounds_before_peeling {
+        split(node_count, own, nodes)
+      } else {
+        split_and_peel(node_count, own, nodes)
+      }
+
+      if found is some(pieces) {
         proof own_bars_decide(bars, own, SpecSet.of(nodes), nodes, pieces)
         proof next_refines(bars, before, candidates, at, locked, smaller, pieces)
         smaller.append(pieces)
@@ -88,7 +96,7 @@ internal fn find_locked_sets(node_count: Size, bars: [Bar]) -> List<List<Int>> {
     }
 
     candidates = smaller
-    spec max_size -= 1
+    round += 1
   }
 
   proof found_sets_are_largest(bars, node_count, locked)
@@ -136,7 +144,7 @@ fn peel(
 
   links = links_by_node(node_count, bars)
   var peeled = List<List<Int>>(), size: Size = first_window_size
-  while size <= rest.size / 4 {
+  while size <= rest.size / 2 {
     invariant is_candidate(rest, node_count), rest.size <= old rest.size
     invariant are_nodes(lost, node_count), size > 0
     invariant are_candidates(peeled, node_count, old rest.size)
