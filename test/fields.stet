@@ -7,16 +7,13 @@ import rigidity { Bar, Framework }
 data Field { name: Text, bars: List<Bar> }
 
 fn fields(count: Size) -> List<Field> {
-  var all: List<Field> = [
+  [
     Field { name: "square", bars: nearest_pairs(count, 1.0, 5 * count) },
     Field { name: "thin square", bars: nearest_pairs(count, 1.0, 3 * count) },
     Field { name: "corridor", bars: nearest_pairs(count, F64(count) / 4.0, 5 * count) },
     Field { name: "wheel", bars: wheel(count) },
+    Field { name: "zipper", bars: zipper(count) },
   ]
-
-  // A longer zipper would take minutes.
-  if count <= 4000 { all.push(Field { name: "zipper", bars: zipper(count) }) }
-  all
 }
 
 // Scatters sensors over a rectangle whose width is 1, and joins the nearest pairs in random order.
@@ -44,7 +41,7 @@ fn wheel(count: Size) -> List<Bar> {
 
 // A locked strip with a row of teeth along it. Each tooth is two triangles, and shares a node with
 // the strip and with each tooth beside it. It only folds once the one before it is gone, so the
-// search for locked sets takes a round for each tooth.
+// teeth have to be peeled off one at a time. The bars are in random order.
 fn zipper(count: Size) -> List<Bar> {
   teeth = count / 5
   length = count - 2 * teeth - 1
@@ -61,6 +58,8 @@ fn zipper(count: Size) -> List<Bar> {
     }
   }
 
+  var rng = random.new(1)
+  rng.shuffle(edit bars)
   bars
 }
 
@@ -99,16 +98,20 @@ fn surveys(count: Size) -> List<Survey> {
   corridor = nearest_pairs(count, F64(count) / 4.0, 7 * count)
   strip = List.filled_by(2 * count - 3, i => Bar { a: i / 2, b: i / 2 + 1 + i % 2 })
 
-  // These are already bars, but each one fetches the strip's free pebbles from its other half.
+  // These are already bars, so they need no search.
   back_and_forth = List.filled_by(5 * count, i => {
     a = i / 2 % (count / 2 - 1) + i % 2 * (count / 2)
     Bar { a, b: a + 1 }
   })
 
+  // The first copy of each of these fetches the strip's free pebbles from its other half.
+  longer = back_and_forth.map(bar => Bar { a: bar.a, b: min(bar.a + 3, count - 1) })
+
   [
     Survey { name: "square", bars: square[..2 * count], candidates: square[2 * count..] },
     Survey { name: "corridor", bars: corridor[..2 * count], candidates: corridor[2 * count..] },
     Survey { name: "strip", bars: strip, candidates: back_and_forth },
+    Survey { name: "strip, longer", bars: strip, candidates: longer },
   ]
 }
 
