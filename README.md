@@ -75,6 +75,8 @@ A set of nodes is *locked* if the distances among them allow one shape only, apa
 
 Give the anchors in any order. Repeats are ignored, and the call fails with `:no_such_node` for the first that isn't a node. For this question alone, every two anchors count as joined. With three or more, the answer is the largest locked set that has them all, and with fewer it's just the anchors.
 
+**The anchors mustn't all be in a line, or nearly so, as they would be along a wall. You have to check that yourself,** since the package has no coordinates. With bars 3-0, 3-1 and 3-2, anchors 0, 1 and 2 locate node 3. But if they're at (0, 0), (1, 0) and (2, 0), then (1, 1) and (1, −1) fit the same distances.
+
 **A node that's left out may still be pinned down, in a way that this rule doesn't see.** For instance, a flap that can fold over still fixes the distance between the two nodes that it folds at, and that distance may be all that another sensor needed.
 
 ## What's proved
