@@ -108,18 +108,18 @@ Here *locked* means that a set passes the test under "Locked shapes and located 
 
 Asking a question changes no later answer. The compiler ensures that for every question but `overbraced_set`, since they only read the framework. `overbraced_set` is proved to keep the nodes and bars as they were, but that it changes no suggestion is only tested.
 
-`stet add` still reports 10 loops that may not terminate, since it counts them without the claims that rule them out. To have your own build prove that its calls end and never panic, write `claim never panics` and `claim terminates` in the function that calls the package, as slow/prove-as-user.sh does. The lines `must not panic` and `must terminate` in your program are refused for these calls. `must only panic explicitly` allows the calls, but can't use the package's claims, so under it a lookup such as `points[bar.a]` needs its own test, or `points.get(bar.a) else panic("…")`.
+`stet add` still reports 11 loops that may not terminate, since it counts them without the claims that rule them out. To have your own build prove that its calls end and never panic, write `claim never panics` and `claim terminates` in the function that calls the package, as slow/prove-as-user.sh does. The lines `must not panic` and `must terminate` in your program are refused for these calls. `must only panic explicitly` allows the calls, but can't use the package's claims, so under it a lookup such as `points[bar.a]` needs its own test, or `points.get(bar.a) else panic("…")`.
 
 ## What's only tested
 - That counting bars agrees with geometry. That's Laman's theorem, which isn't proved here. The tests compare verdicts, freedom, clusters, overbraced sets and suggestions with the rank of the rigidity matrix at random points, for 24 nodes. They also compare with a model that tries every set, on every graph of five nodes and on random ones of up to nine.
 - That the test for being locked agrees with geometry. That's the theorem of Jackson and Jordán, which isn't proved here either. The tests compare with the rank of a random stress matrix at random points: `locking()` on every graph of four to six nodes and on random ones of 24, and locked sets and located nodes on random ones of ten.
 - That no redundant bar that snaps comes before the accepted one that `locking()` names. The tests compare all its answers, and locked sets and located nodes, with a model that takes away each distance and each two nodes, on every graph of six nodes and on random ones of 10 to 14.
 - Which of the possible bars are suggested without a list, or after the candidates run out. That `overbraced_set` and redundant bars change no suggestion is tested on random frameworks of 20 nodes.
-- How long a call takes. The tests limit the work of `Framework.of` on dense frameworks of 400 and 1,000 nodes, that of `essential_bars()` on two frameworks of about 1,000, and that of `suggested_bars_from` on 2,000 sensors with 10,000 candidates.
+- How long a call takes. The tests limit the work of `Framework.of` on dense frameworks of 400 and 1,000 nodes, that of `essential_bars()` on two frameworks of about 1,000, and that of `suggested_bars_from` on 2,000 sensors with 10,000 candidates. They limit that of `locked_sets()` on repeating corridors of 1,000 sensors, drawn at random, and the work that repeats add to building and to the questions, on five shapes.
 - The wording of the errors.
 
 ## Speed
-Memory is linear. A bar can take a search of the whole framework, so at worst the time to build one grows with nodes times bars. `Framework.of` skips the search for a bar inside a rigid set that it has already found, and takes every distance among 2,000 nodes, in random order, in 0.05 s. `add_bar` has to search out each redundant bar's set, so give a long list to `Framework.of`, and ask for just the sets that you need.
+Memory is linear. A bar can take a search of the whole framework, so at worst the time to build one grows with nodes times bars. `Framework.of` skips the search for a repeat, or for a bar inside a rigid set that it has already found, and takes every distance among 2,000 nodes, in random order, in 0.05 s. `add_bar` has to search out each redundant bar's set, so give a long list to `Framework.of`, and ask for just the sets that you need.
 
 These are the times that test/large.stet printed for square meshes. Its argument is the length of a side.
 
@@ -142,15 +142,28 @@ These are the times that test/fields.stet printed for sensors that are scattered
 | Square | 10,000 | 30,000 | 18 ms | 7 ms | 131 ms | 135 ms | 177 ms |
 | Corridor | 10,000 | 50,000 | 7 ms | 105 ms | 77 ms | 78 ms | 122 ms |
 
-Each question is worked out afresh. For locked sets and located nodes, the game is played again on what's left each time that a piece folds away, so at worst their time grows with the cube of the nodes. A "zipper" that's built to lose one small piece at a time took 1.7 s at 2,000 nodes, and 12 s at 4,000.
+Each question is worked out afresh. For locked sets and located nodes, the game is played again each time that a piece comes away. Some shapes lose one small piece after another, as a corridor whose layout repeats can, and then it's played on just the nodes near the last loss. Their time grows about with the square of the nodes: with its bars shuffled, a "zipper" that's built to come apart like that took 0.2 s at 2,000 nodes and 4 s at 10,000, and the corridor below took a minute at 40,000. If each loss could only be seen from the whole framework, the time would grow with the cube, but no such shape is known.
 
-`suggested_bars_from` builds the framework again with the candidates, so it takes about as long as `Framework.of` would with both, however short the list is. test/fields.stet printed these times too. The strip of triangles has candidates that are made to be slow, from each half in turn.
+In a list, a repeat adds only a small, fixed amount of work to building and to each question. So does giving `add_bar` a copy of an accepted bar. **A copy of a redundant bar costs `add_bar` a search, as the first did,** since it returns the overbraced set. These are the times that test/repeats.stet printed. Its argument is the number of nodes. The corridor has eight sensors to a bay, numbered at random, and its bars and the strip's are shuffled.
+
+| Shape | Nodes | Bars | `Framework.of` | `essential_bars` | `locking` | `locked_sets` | `located_nodes` |
+|-|-:|-:|-:|-:|-:|-:|-:|
+| Repeating corridor | 2,000 | 4,994 | 5 ms | 6 ms | 0 ms | 162 ms | 160 ms |
+| The same, from both ends | 2,000 | 9,988 | 4 ms | 7 ms | 0 ms | 134 ms | 150 ms |
+| Repeating corridor | 10,000 | 24,994 | 64 ms | 217 ms | 4 ms | 3.0 s | 3.3 s |
+| The same, from both ends | 10,000 | 49,988 | 57 ms | 204 ms | 3 ms | 3.3 s | 3.3 s |
+| Strip of triangles | 10,000 | 19,997 | 10 ms | 0 ms | 0.9 s | 9 ms | 9 ms |
+| The same, ten times over | 10,000 | 199,970 | 10 ms | 5 ms | 0.8 s | 10 ms | 13 ms |
+| Full table | 2,000 | 2 million | 52 ms | 85 ms | 135 ms | 231 ms | 188 ms |
+| The same, from both ends | 2,000 | 4 million | 58 ms | 61 ms | 139 ms | 177 ms | 214 ms |
+
+`suggested_bars_from` builds the framework again with the candidates, so it takes about as long as `Framework.of` would with both, however short the list is. test/fields.stet printed these times too. The strip of triangles has candidates that are made to be slow: new distances, from each half in turn.
 
 | Field | Sensors | Distances | Candidates | Time | Candidates chosen | Other bars |
 |-|-:|-:|-:|-:|-:|-:|
 | Square | 2,000 | 4,000 | 10,000 | 15 ms | 412 | 2 |
 | Corridor | 2,000 | 4,000 | 10,000 | 4 ms | 535 | 12 |
-| Strip | 2,000 | 3,997 | 10,000 | 178 ms | 0 | 0 |
+| Strip | 2,000 | 3,997 | 10,000 | 35 ms | 0 | 0 |
 | Square | 10,000 | 20,000 | 50,000 | 187 ms | 1,988 | 2 |
 | Corridor | 10,000 | 20,000 | 50,000 | 21 ms | 2,677 | 75 |
-| Strip | 10,000 | 19,997 | 50,000 | 4.8 s | 0 | 0 |
+| Strip | 10,000 | 19,997 | 50,000 | 0.9 s | 0 | 0 |

@@ -1,4 +1,5 @@
 # Reviews
+Both bugs below have since been mended, and the owner has settled the three questions.
 
 ## 2027-01-08, at 87eb17e
 One bug, in speed. No wrong answer and no panic.
