@@ -8,12 +8,7 @@ internal fn membership(node_count: Size, nodes: [Int]) -> List<Bool> {
   claim result.size == node_count, every node in 0..node_count { result[node] == nodes.has(node) }
 
   var is_member = List.filled(node_count, false)
-  for at, node in nodes {
-    invariant is_member.size == node_count,
-      every each in 0..node_count { is_member[each] == nodes[..at].has(each) }
-
-    is_member[node] = true
-  }
+  for node in nodes { is_member[node] = true }
 
   is_member
 }

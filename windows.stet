@@ -39,6 +39,8 @@ internal fn window_beside(
   nodes = set.filter(node => near.has(node))
   window = Window { rim: rim_among(nodes, links, is_member, near), nodes }
   if window.rim.size < 4 { return none }
+
+  // A caller's build needs this step (slow/prove-as-user.sh).
   proof links_show_rim(links, bars, SpecSet.of(set), window)
   window
 }
@@ -70,8 +72,6 @@ fn nearest_members(links: [List<Link>], is_member: [Bool], lost: [Int], count: S
 
   var near = Queue.new(links.size)
   for at in 0..lost.size + count {
-    invariant near.node_count() == links.size
-
     node = lost.get(at) else near.nodes.get(at - lost.size) else break
 
     // A hub's neighbors would fill the window, and they needn't be near at all.

@@ -35,7 +35,6 @@ proof fn set_stays_in_one_piece(
   rim_serves_subset(bars, whole, set, inside, rim)
   locked_rim_will_do(bars, joined, set, inside, rim)
   prove covers(window.nodes, near) and near.has_all(rim) and near.size() >= 4
-  prove covering(others + [attached], near) == 1
   prove covering(others, rim) == 0
   prove covering(others, near) == 0
 }
@@ -70,8 +69,8 @@ proof fn window_splits_set(
     prove every set: Nodes {
       if set.size() >= 3 { covering(others + [rest], set) <= covering([whole], set) }
     } by {
+      // Within the window, the rest takes the place of the attached piece.
       prove covering(others + [attached], set) <= covering([window.nodes], set)
-      prove if covers(window.nodes, set) { covers(rest, set) == covers(attached, set) }
     }
 
     prove every set: Nodes {

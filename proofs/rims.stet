@@ -2,7 +2,7 @@
 
 import ../bars { Bar }
 import ../counting {
-  Nodes, accepted_of, fixes, holds, holds_all, is_basis, is_choice, is_rigid_set, is_sparse, joins,
+  Nodes, accepted_of, fixes, holds, holds_all, is_choice, is_rigid_set, is_sparse, joins,
   without_distance,
 }
 import ../uniqueness {
