@@ -41,20 +41,37 @@ test "a corridor of three bays has five locked sets" {
     == [[1, 3, 4, 5, 7], [2, 5, 6, 8], [9, 11, 12, 13, 15], [10, 13, 14, 16], [17, 19, 20, 21, 23]]
 }
 
+// The locked sets that a corridor with eight to a bay comes apart into, from one bay to its end.
+fn sets_of_bays(first: Size, bay_count: Size) -> List<List<Int>> {
+  var sets = List<List<Int>>()
+  for bay in first..bay_count {
+    sets.push([1, 3, 4, 5, 7].map(spot => 8 * bay + spot))
+    if bay < bay_count - 1 { sets.push([2, 5, 6, 8].map(spot => 8 * bay + spot)) }
+  }
+
+  sets
+}
+
 test "a corridor of 2,000 sensors, shuffled and given from both ends, is quick to ask about" {
   bars = shuffled(from_both_ends(corridor(eight_to_a_bay, 2000)), 1)
   framework = Framework.of(2000, bars)
-  var sets = List<List<Int>>()
-  for bay in 0..250 {
-    sets.push([1, 3, 4, 5, 7].map(spot => 8 * bay + spot))
-    if bay < 249 { sets.push([2, 5, 6, 8].map(spot => 8 * bay + spot)) }
-  }
-
   expect bars.size == 9988
-  expect run_within(2s, () => framework.locked_sets()) == sets
+  expect run_within(2s, () => framework.locked_sets()) == sets_of_bays(0, 250)
   expect run_within(2s, () => framework.located_nodes([0, 1, 2])) == [0, 1, 2, 5, 6, 8]
   expect run_within(2s, () => framework.locking()) == :folds(2, 6)
   expect run_within(2s, () => framework.essential_bars()).is_empty()
+}
+
+test "one more bar halfway along a corridor locks the bays before it, and none after" {
+  bars = corridor(eight_to_a_bay, 2000) + [Bar { a: 998, b: 999 }]
+  framework = Framework.of(2000, if each(true, false) { shuffled(bars, 1) } else { bars })
+  first_half = List.filled_by(1001, node => Int(node))
+  var sets: List<List<Int>> = [[1, 3, 4, 5, 7], [2] + first_half[5..]]
+  sets.append(sets_of_bays(125, 250))
+
+  expect sets.size == 251
+  expect framework.locked_sets() == sets
+  expect framework.located_nodes([0, 1, 2]) == first_half
 }
 
 // The width leaves each sensor a handful of neighbors, so that the corridor is barely locked. About

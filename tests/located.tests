@@ -2,7 +2,8 @@ import random
 import rigidity { Framework }
 import ./locking_model { model_located }
 import ./shapes {
-  bars_of, braced_square, framework_of, graphs_of, open_book, patchwork, random_bars, rearranged,
+  bars_of, braced_square, framework_of, full_four, graphs_of, open_book, patchwork, random_bars,
+  rearranged,
 }
 
 test "a square's last corner is located by three distances, and not by two" {
@@ -18,6 +19,16 @@ test "a book needs an anchor on each side of its spine" {
   _ = framework.add_bar(2, 3)
   expect framework.located_nodes([0, 1, 2]) == [0, 1, 2, 3]
   expect framework.located_nodes([0, 1, 4]) == [0, 1, 2, 3, 4, 5]
+}
+
+test "a locked set that's hinged to a located one needs two anchors of its own" {
+  framework = Framework.of(7, full_four(0) + full_four(3))
+  expect framework.freedom() == 1 and framework.hinges().map(hinge => hinge.node) == [3]
+  expect framework.essential_bars().is_empty()
+  expect framework.locked_sets() == [[0, 1, 2, 3], [3, 4, 5, 6]]
+  expect framework.located_nodes([0, 1, 3]) == [0, 1, 2, 3]
+  expect framework.located_nodes([0, 1, 4]) == [0, 1, 2, 3, 4]
+  expect framework.located_nodes([0, 1, 4, 5]) == [0, 1, 2, 3, 4, 5, 6]
 }
 
 test "anchors may be repeated, too few or missing, and none of that changes the framework" {

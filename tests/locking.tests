@@ -1,7 +1,8 @@
 import rigidity { Bar, Framework }
 import ./locking_model { model_locking }
 import ./shapes {
-  all_bars, braced_square, doubled_square, framework_of, graphs_of, open_book, prism, random_bars,
+  all_bars, bars_of, braced_square, doubled_square, framework_of, full_four, graphs_of, open_book,
+  prism, random_bars,
 }
 
 test "a square folds at its diagonal until it has the other" {
@@ -27,6 +28,35 @@ test "a book folds at its spine, with or without a bar there" {
   expect framework.locking() == :folds(2, 3)
   _ = framework.add_bar(2, 3)
   expect framework.locking() == :folds(2, 3)
+}
+
+test "a node that's added to a locked set takes three bars to lock" {
+  var framework = Framework.of(4, full_four(0))
+  expect framework.add_node() == 4
+  expect framework.freedom() == 2 and framework.locking() == :flexes
+  expect framework.locked_sets() == [[0, 1, 2, 3]]
+
+  expect framework.add_bar(4, 0) == :accepted and framework.add_bar(4, 1) == :accepted
+  expect framework.locking() == :folds(0, 1)
+  expect framework.essential_bars() == bars_of([(4, 0), (4, 1)])
+
+  expect framework.add_bar(4, 2) == :redundant([0, 1, 2, 4])
+  expect framework.locking() == :locked
+}
+
+test "two locked sets snap apart until there are four distances between them" {
+  between = bars_of([(6, 2), (0, 4), (1, 5)])
+  var framework = Framework.of(8, full_four(0) + full_four(4) + between)
+  expect framework.essential_bars() == between
+  expect framework.locking() == :snaps(Bar { a: 6, b: 2 })
+  expect framework.locked_sets() == [[0, 1, 2, 3], [4, 5, 6, 7]]
+
+  _ = framework.add_bar(2, 6)
+  expect framework.essential_bars() == bars_of([(0, 4), (1, 5)])
+  expect framework.locking() == :snaps(Bar { a: 6, b: 2 })
+
+  _ = framework.add_bar(3, 7)
+  expect framework.locking() == :locked
 }
 
 test "up to three nodes are locked when every two are joined" {

@@ -43,6 +43,21 @@ test "repeats are listed in their turn and as given, and have overbraced sets" {
   expect framework.overbraced_set(0, 3) == [0, 1, 2, 3]
 }
 
+test "a copy of a redundant bar has that bar's set, and a copy of an accepted one has its ends" {
+  var framework = framework_of(4, [(0, 1), (1, 2), (2, 3), (3, 0), (0, 2), (1, 3)])
+  expect framework.add_bar(3, 1) == :redundant([0, 1, 2, 3])
+  expect framework.add_bar(2, 0) == :redundant([0, 2])
+  expect framework.redundant() == bars_of([(1, 3), (3, 1), (2, 0)])
+}
+
+test "distances to nodes that are 64 apart aren't taken for repeats" {
+  pairs = [(0, 1), (0, 65), (129, 0), (64, 65), (0, 64), (0, 63), (65, 0), (0, 129)]
+  framework = framework_of(130, pairs)
+  expect framework.freedom() == 251
+  expect framework.redundant() == bars_of([(65, 0), (0, 129)])
+  expect framework.essential_bars() == bars_of([(0, 1), (64, 65), (0, 64), (0, 63)])
+}
+
 test "a strip with each bar given ten times, shuffled, is quick" {
   bars = shuffled(strip(2000).flat_map(bar => List.filled(10, bar)), 1)
   framework = run_within(50ms, () => Framework.of(2000, bars))

@@ -50,6 +50,14 @@ pub fn all_bars(node_count: Size) -> List<Bar> {
   bars
 }
 
+// A bar between every two of the four nodes from this one on, in ascending order.
+pub fn full_four(first: Int) -> List<Bar> {
+  [(0, 1), (0, 2), (0, 3), (1, 2), (1, 3), (2, 3)].map(((a, b)) => Bar {
+    a: first + a,
+    b: first + b,
+  })
+}
+
 // The bars of every graph that these nodes could make.
 pub fn graphs_of(node_count: Size) -> List<List<Bar>> {
   var graphs: List<List<Bar>> = [[]]
