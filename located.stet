@@ -3,12 +3,13 @@
 part proofs/located
 
 import ./bars { Bar }
-import ./counting { Nodes, are_nodes, fits, holds, is_ascending, joins }
+import ./counting { Nodes, are_nodes, fits, holds, is_ascending }
 import ./locked { find_locked_sets }
 import ./nodes { has_each }
-import ./proofs/anchors { any_lock_will_do, differs_only_in, three_bars_lock_a_node }
+import ./proofs/anchors { any_lock_will_do }
 import ./proofs/locked_sets { ascending_nodes_differ, covered_once, stays_locked }
 import ./proofs/rigid_sets { strict_subset_is_smaller }
+import ./scaffold { scaffold_bars, scaffold_locks_nodes }
 import ./uniqueness {
   covering, covers_locked_sets, is_largest_around, is_located, is_locked, lists_locked_set,
   with_anchors,
@@ -29,14 +30,14 @@ internal fn find_located(node_count: Size, bars: [Bar], given: [Int]) -> List<In
   if anchors.size < 3 { return anchors }
 
   // The anchors are locked together, so a locked set that has three of them has all.
-  var joined = anchor_bars(anchors)
+  var joined = scaffold_bars(anchors)
   spec added = joined
   joined.extend(bars)
   sets = find_locked_sets(node_count, joined)
   three = anchors[..3]
   located = sets.first_where(nodes => has_each(nodes, three)) else anchors
   proof {
-    anchors_are_locked(joined, node_count, anchors)
+    scaffold_locks_nodes(joined, node_count, anchors)
     stays_locked(joined, SpecSet.of(anchors), joined, known)
     three_anchors_pick_the_set(joined, node_count, sets, known, SpecSet.of(three))
     fewer_bars_locate_the_same(bars, added, known, SpecSet.of(located))
@@ -51,19 +52,4 @@ fn ascending_once(nodes: [Int]) -> List<Int> {
     SpecSet.of(nodes).has_all(SpecSet.of(result))
 
   Set.of(nodes).keys().sorted()
-}
-
-// Joins each anchor to the first three. That locks just the same sets as joining every two would,
-// and the number of bars doesn't grow with the square of the anchors.
-internal fn anchor_bars(anchors: [Int]) -> List<Bar> {
-  proved require is_ascending(anchors)
-  claim joins_to_first_three(result, anchors)
-  claim every bar in result { holds(SpecSet.of(anchors), bar) and bar.a != bar.b }
-
-  var bars = List<Bar>()
-  for at, anchor in anchors {
-    for base in anchors[..min(at, 3)] { bars.push(Bar { a: base, b: anchor }) }
-  }
-
-  bars
 }

@@ -12,7 +12,6 @@ import ./counting {
   is_choice, is_rigid_set, is_sparse, joins, lists_every_cluster, marked,
 }
 import ./folds { Fold, are_links_within, find_folds, is_fold, nodes_beyond }
-import ./located { anchor_bars, anchors_are_locked }
 import ./nodes { has_each, membership, other_nodes }
 import ./proofs/braced { folds_take_two_nodes, keeps_distances, snaps_at_essential }
 import ./proofs/locked_sets {
@@ -24,6 +23,7 @@ import ./proofs/rigid_sets { ends, strict_subset_is_smaller }
 import ./proofs/rims { in_view, locked_rim_will_do, rim_serves_subset }
 import ./repeats { new_distances }
 import ./rigidity { Framework }
+import ./scaffold { scaffold_bars, scaffold_locks_nodes }
 import ./uniqueness {
   covering, covers, covers_locked_sets, divides, folds_at, is_essential_distance, is_locked,
   is_side, lists_locked_set, never_snaps,
@@ -187,9 +187,9 @@ fn split_window(
     }
   }
 
-  joined = anchor_bars(window.rim) + bars_among(node_count, bars, window.nodes)
+  joined = scaffold_bars(window.rim) + bars_among(node_count, bars, window.nodes)
   var pieces = try split(node_count, joined, window.nodes)
-  proof anchors_are_locked(joined, node_count, window.rim)
+  proof scaffold_locks_nodes(joined, node_count, window.rim)
 
   // The rim is a locked set, so just one piece has it.
   prove covering(pieces, SpecSet.of(window.rim)) == 1

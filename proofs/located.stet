@@ -2,28 +2,6 @@
 
 part of located
 
-pub spec fn joins_to_first_three(bars: [Bar], anchors: [Int]) -> Bool {
-  every at, anchor in anchors {
-    every i in 0..min(at, 3) { joins(bars, anchor, anchors[i]) }
-  }
-}
-
-pub proof fn anchors_are_locked(bars: [Bar], node_count: Size, anchors: [Int]) {
-  require is_ascending(anchors), are_nodes(anchors, node_count), joins_to_first_three(bars, anchors)
-  claim is_locked(bars, SpecSet.of(anchors))
-  decreases anchors.size
-
-  if anchors.size > 3 {
-    spec last = anchors[anchors.size - 1]
-    spec earlier = anchors[..anchors.size - 1]
-    anchors_are_locked(bars, node_count, earlier)
-    three_bars_lock_a_node(bars, SpecSet.of(earlier), last, SpecSet.of(anchors[..3]))
-
-    // A caller's build needs this step (slow/prove-as-user.sh).
-    stays_locked(bars, SpecSet.of(earlier).with_key(last), bars, SpecSet.of(anchors))
-  }
-}
-
 proof fn three_anchors_pick_the_set(
   bars: [Bar],
   node_count: Size,
