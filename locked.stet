@@ -57,24 +57,24 @@ internal fn find_locked_sets(node_count: Size, bars: [Bar]) -> List<List<Int>> {
 
   if node_count < 4 { return [] }
   distances = new_distances(bars)
-  var locked = List<List<Int>>(), candidates: List<List<Int>> = [all], round = 0
-  while not candidates.is_empty() {
-    invariant round >= 0, are_candidates(candidates, node_count, node_count - round)
-    invariant covers_locked_sets(bars, locked + candidates)
+  var locked = List<List<Int>>(), untried: List<List<Int>> = [all], round = 0
+  while not untried.is_empty() {
+    invariant round >= 0, are_pieces(untried, node_count, node_count - round)
+    invariant covers_locked_sets(bars, locked + untried)
     invariant every nodes in locked {
-      is_candidate(nodes, node_count) and is_locked(bars, SpecSet.of(nodes))
+      is_piece(nodes, node_count) and is_locked(bars, SpecSet.of(nodes))
     }
 
     decreases node_count - round
 
-    prove node_count - round >= candidates[0].size
+    prove node_count - round >= untried[0].size
     spec before = locked
     var smaller = List<List<Int>>()
-    for at, nodes in candidates {
-      invariant are_candidates(smaller, node_count, node_count - round - 1)
-      invariant refines(bars, before + candidates[..at], locked + smaller)
+    for at, nodes in untried {
+      invariant are_pieces(smaller, node_count, node_count - round - 1)
+      invariant refines(bars, before + untried[..at], locked + smaller)
       invariant every each in locked {
-        is_candidate(each, node_count) and is_locked(bars, SpecSet.of(each))
+        is_piece(each, node_count) and is_locked(bars, SpecSet.of(each))
       }
 
       own = bars_among(node_count, distances, nodes)
@@ -86,16 +86,16 @@ internal fn find_locked_sets(node_count: Size, bars: [Bar]) -> List<List<Int>> {
 
       if found is some(pieces) {
         proof own_bars_decide(bars, own, SpecSet.of(nodes), nodes, pieces)
-        proof next_refines(bars, before, candidates, at, locked, smaller, pieces)
+        proof next_refines(bars, before, untried, at, locked, smaller, pieces)
         smaller.append(pieces)
       } else {
         proof stays_locked(own, SpecSet.of(nodes), bars, SpecSet.of(nodes))
-        proof next_refines(bars, before, candidates, at, locked, smaller, [nodes])
+        proof next_refines(bars, before, untried, at, locked, smaller, [nodes])
         locked.push(nodes)
       }
     }
 
-    candidates = smaller
+    untried = smaller
     round += 1
   }
 
@@ -114,11 +114,11 @@ fn bars_among(node_count: Size, bars: [Bar], nodes: [Int]) -> List<Bar> {
 
 // Splits a set, and peels any piece that's still large and has most of it.
 fn split_and_peel(node_count: Size, bars: [Bar], nodes: [Int]) -> List<List<Int>>? {
-  proved require is_candidate(nodes, node_count), holds_all(SpecSet.of(nodes), bars)
+  proved require is_piece(nodes, node_count), holds_all(SpecSet.of(nodes), bars)
   proved require every bar in bars { fits(bar, node_count) }
   claim match result {
     some(pieces) =>
-      are_candidates(pieces, node_count, nodes.size - 1) and refines(bars, [nodes], pieces)
+      are_pieces(pieces, node_count, nodes.size - 1) and refines(bars, [nodes], pieces)
     none => is_locked(bars, SpecSet.of(nodes))
   }
 
@@ -138,16 +138,16 @@ fn peel(
   take rest: List<Int>,
   take lost: List<Int>,
 ) -> List<List<Int>> {
-  proved require is_candidate(rest, node_count), are_nodes(lost, node_count)
+  proved require is_piece(rest, node_count), are_nodes(lost, node_count)
   proved require every bar in bars { fits(bar, node_count) }
-  claim are_candidates(result, node_count, old rest.size), refines(bars, [old rest], result)
+  claim are_pieces(result, node_count, old rest.size), refines(bars, [old rest], result)
 
   links = links_by_node(node_count, bars)
   var peeled = List<List<Int>>(), size: Size = first_window_size
   while size <= rest.size / 2 {
-    invariant is_candidate(rest, node_count), rest.size <= old rest.size
+    invariant is_piece(rest, node_count), rest.size <= old rest.size
     invariant are_nodes(lost, node_count), size > 0
-    invariant are_candidates(peeled, node_count, old rest.size)
+    invariant are_pieces(peeled, node_count, old rest.size)
     invariant refines(bars, [old rest], peeled + [rest])
     decreases (rest.size, rest.size - size)
 
@@ -176,11 +176,11 @@ fn split_window(
   window: Window,
   set: ProofOnly<List<Int>>,
 ) -> (List<Int>, List<List<Int>>)? {
-  proved require is_candidate(set, node_count), window.is_on(bars, SpecSet.of(set))
+  proved require is_piece(set, node_count), window.is_on(bars, SpecSet.of(set))
   proved require window.nodes.size <= set.size
   proved require every bar in bars { fits(bar, node_count) }
   claim if result is some((attached, others)) {
-    are_candidates(others, node_count, set.size) and every rest: List<Int> {
+    are_pieces(others, node_count, set.size) and every rest: List<Int> {
       if is_left_of(rest, set, window, attached) {
         4 <= rest.size < set.size and refines(bars, [set], others + [rest])
       }
@@ -214,12 +214,12 @@ fn take_piece(edit pieces: List<List<Int>>, at: Size) -> List<Int> {
 fn split(node_count: Size, bars: [Bar], nodes: [Int]) -> List<List<Int>>? {
   spec set = SpecSet.of(nodes)
 
-  proved require is_candidate(nodes, node_count),
+  proved require is_piece(nodes, node_count),
     holds_all(set, bars),
     every bar in bars { fits(bar, node_count) }
   claim match result {
     some(pieces) =>
-      are_candidates(pieces, node_count, nodes.size - 1) and refines(bars, [nodes], pieces)
+      are_pieces(pieces, node_count, nodes.size - 1) and refines(bars, [nodes], pieces)
     none => is_locked(bars, set)
   }
 
@@ -263,21 +263,21 @@ fn split_at_folds(
 ) -> List<List<Int>> {
   spec set = SpecSet.of(nodes)
 
-  proved require is_candidate(nodes, links.size), are_links_within(links, bars, set)
+  proved require is_piece(nodes, links.size), are_links_within(links, bars, set)
   proved require folds.size > 0, every fold in folds { is_fold(bars, set, fold) }
-  claim are_candidates(result, links.size, nodes.size - 1), refines(bars, [nodes], result)
+  claim are_pieces(result, links.size, nodes.size - 1), refines(bars, [nodes], result)
 
   var pieces: List<List<Int>> = [nodes]
   for done, fold in folds {
     invariant refines(bars, [nodes], pieces),
-      are_candidates(pieces, links.size, nodes.size - Int(done > 0))
+      are_pieces(pieces, links.size, nodes.size - Int(done > 0))
     invariant done > 0 or pieces == [nodes]
 
     is_beyond = nodes_beyond(links, fold, bars, proof_only(set))
     var smaller = List<List<Int>>()
     for at, piece in pieces {
       invariant refines(bars, pieces[..at], smaller),
-        are_candidates(smaller, links.size, nodes.size - 1)
+        are_pieces(smaller, links.size, nodes.size - 1)
 
       smaller.append(halves(piece, fold, is_beyond, bars, proof_only(set)))
     }
@@ -298,11 +298,11 @@ fn halves(
 ) -> List<List<Int>> {
   spec side = marked(is_beyond)
 
-  proved require is_candidate(nodes, is_beyond.size), holds_all(whole, bars)
+  proved require is_piece(nodes, is_beyond.size), holds_all(whole, bars)
   proved require is_side(bars, whole, fold.a, fold.b, side),
     not side.has(fold.a),
     not side.has(fold.b)
-  claim refines(bars, [nodes], result), are_candidates(result, is_beyond.size, nodes.size)
+  claim refines(bars, [nodes], result), are_pieces(result, is_beyond.size, nodes.size)
   claim if divides(SpecSet.of(nodes), fold.a, fold.b, side) {
     every half in result { half.size < nodes.size }
   }

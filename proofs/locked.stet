@@ -2,12 +2,13 @@
 
 part of locked
 
-spec fn is_candidate(nodes: [Int], node_count: Int) -> Bool {
+// A piece is a set of nodes that's large enough to be listed, if it turns out to be locked.
+spec fn is_piece(nodes: [Int], node_count: Int) -> Bool {
   is_ascending(nodes) and nodes.size >= 4 and are_nodes(nodes, node_count)
 }
 
-spec fn are_candidates(lists: [List<Int>], node_count: Int, max_size: Int) -> Bool {
-  every nodes in lists { is_candidate(nodes, node_count) and nodes.size <= max_size }
+spec fn are_pieces(lists: [List<Int>], node_count: Int, max_size: Int) -> Bool {
+  every nodes in lists { is_piece(nodes, node_count) and nodes.size <= max_size }
 }
 
 // Whether no three nodes are together more often than they were, and no locked set less often.
@@ -23,16 +24,16 @@ spec fn refines(bars: [Bar], before: [List<Int>], after: [List<Int>]) -> Bool {
 proof fn next_refines(
   bars: [Bar],
   before: [List<Int>],
-  candidates: [List<Int>],
+  untried: [List<Int>],
   at: Int,
   locked: [List<Int>],
   smaller: [List<Int>],
   pieces: [List<Int>],
 ) {
-  require 0 <= at < candidates.size, refines(bars, [candidates[at]], pieces)
-  require refines(bars, before + candidates[..at], locked + smaller)
-  claim refines(bars, before + candidates[..at + 1], locked + pieces + smaller)
-  claim refines(bars, before + candidates[..at + 1], locked + (smaller + pieces))
+  require 0 <= at < untried.size, refines(bars, [untried[at]], pieces)
+  require refines(bars, before + untried[..at], locked + smaller)
+  claim refines(bars, before + untried[..at + 1], locked + pieces + smaller)
+  claim refines(bars, before + untried[..at + 1], locked + (smaller + pieces))
 }
 
 proof fn own_bars_decide(bars: [Bar], own: [Bar], whole: Nodes, nodes: [Int], pieces: [List<Int>]) {
@@ -51,7 +52,7 @@ proof fn own_bars_decide(bars: [Bar], own: [Bar], whole: Nodes, nodes: [Int], pi
 proof fn found_sets_are_largest(bars: [Bar], node_count: Size, found: [List<Int>]) {
   require covers_locked_sets(bars, found)
   require every nodes in found {
-    is_candidate(nodes, node_count) and is_locked(bars, SpecSet.of(nodes))
+    is_piece(nodes, node_count) and is_locked(bars, SpecSet.of(nodes))
   }
 
   claim found.all_distinct(nodes => nodes), every nodes in found { lists_locked_set(bars, nodes) }

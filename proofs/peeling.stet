@@ -51,7 +51,7 @@ proof fn window_splits_set(
   spec inside = SpecSet.of(window.nodes)
   spec rim = SpecSet.of(window.rim)
 
-  require is_candidate(whole, node_count), is_candidate(attached, node_count)
+  require is_piece(whole, node_count), is_piece(attached, node_count)
   require window.is_on(bars, SpecSet.of(whole)), keeps_distances(bars, joined, inside)
   require is_locked(joined, rim), rim.size() >= 4, covers(attached, rim)
   require refines(joined, [window.nodes], others + [attached]), attached.size < window.nodes.size
