@@ -1,29 +1,24 @@
 // Finds the largest sets of nodes that are locked.
 //
-// It starts from all the nodes, and splits any set that isn't locked in a way that leaves each
-// locked set whole. A piece may have needed the bars of another, so each is tried again by itself.
+// It works in rounds, and starts with all the nodes as one piece. A round keeps each piece that's
+// locked, and splits the others in a way that leaves each locked set whole (splitting.stet). A new
+// piece may have needed the bars of another, so the next round tries it by itself. After the first
+// few rounds, a large piece is also peeled (peeling.stet), which saves time and changes no answer.
 
-part proofs/locked, proofs/peeling
+part proofs/locked
 
-import ./bars { Bar, links_by_node }
+import ./bars { Bar }
 import ./clusters { sort_distinct }
-import ./counting { Nodes, are_nodes, fits, holds, holds_all, is_ascending }
-import ./nodes { has_each, other_nodes }
+import ./counting { Nodes, are_nodes, fits, holds }
+import ./peeling { split_and_peel }
 import ./proofs/braced { keeps_distances }
 import ./proofs/locked_sets { locked_set_is_inside, stays_locked }
-import ./proofs/rigid_sets { strict_subset_is_smaller }
-import ./proofs/rims { in_view, locked_rim_will_do, rim_serves_subset }
 import ./repeats { new_distances }
-import ./scaffold { scaffold_bars, scaffold_locks_nodes }
 import ./splitting { are_pieces, bars_among, is_piece, refines, split }
-import ./uniqueness { covering, covers, covers_locked_sets, is_locked, lists_locked_set }
-import ./windows { Window, window_beside }
+import ./uniqueness { covers, covers_locked_sets, is_locked, lists_locked_set }
 
 // Most frameworks come apart in a few rounds, and peeling would only slow those.
 const rounds_before_peeling = 3
-
-// A few bays of a narrow corridor. A window grows if it's too small to split.
-const first_window_size = 32
 
 // Returns each locked set of four or more nodes that lies in no larger one, in ascending order.
 internal fn find_locked_sets(node_count: Size, bars: [Bar]) -> List<List<Int>> {
@@ -91,101 +86,4 @@ internal fn find_locked_sets(node_count: Size, bars: [Bar]) -> List<List<Int>> {
   proof found_sets_are_largest(bars, node_count, locked)
   sort_distinct(edit locked)
   locked
-}
-
-// Splits a set, and peels any piece that's still large and has most of it.
-fn split_and_peel(node_count: Size, bars: [Bar], nodes: [Int]) -> List<List<Int>>? {
-  proved require is_piece(nodes, node_count), holds_all(SpecSet.of(nodes), bars)
-  proved require every bar in bars { fits(bar, node_count) }
-  claim match result {
-    some(pieces) =>
-      are_pieces(pieces, node_count, nodes.size - 1) and refines(bars, [nodes], pieces)
-    none => is_locked(bars, SpecSet.of(nodes))
-  }
-
-  var pieces = try split(node_count, bars, nodes)
-  large = max(nodes.size / 2, 4 * first_window_size)
-  at = pieces.find_where(piece => piece.size > large) else return pieces
-  rest = take_piece(edit pieces, at)
-  pieces + peel(node_count, bars, rest, other_nodes(nodes, rest))
-}
-
-// Splits more pieces off a set that has just lost some nodes, for as long as each loss leads to
-// another nearby. A corridor may lose a bay at a time, and splitting all of it for each bay would
-// take cubic time.
-fn peel(
-  node_count: Size,
-  bars: [Bar],
-  take rest: List<Int>,
-  take lost: List<Int>,
-) -> List<List<Int>> {
-  proved require is_piece(rest, node_count), are_nodes(lost, node_count)
-  proved require every bar in bars { fits(bar, node_count) }
-  claim are_pieces(result, node_count, old rest.size), refines(bars, [old rest], result)
-
-  links = links_by_node(node_count, bars)
-  var peeled = List<List<Int>>(), size: Size = first_window_size
-  while size <= rest.size / 2 {
-    invariant is_piece(rest, node_count), rest.size <= old rest.size
-    invariant are_nodes(lost, node_count), size > 0
-    invariant are_pieces(peeled, node_count, old rest.size)
-    invariant refines(bars, [old rest], peeled + [rest])
-    decreases (rest.size, rest.size - size)
-
-    if window_beside(links, rest, lost, size, proof_only(bars)) is some(window)
-        and split_window(node_count, bars, window, proof_only(rest)) is some((attached, others)) {
-      spec before = rest
-      lost = other_nodes(window.nodes, attached)
-      rest = other_nodes(rest, lost)
-      prove is_left_of(rest, before, window, attached)
-      proof last_refines(bars, old rest, peeled, before, others, rest)
-      peeled.append(others)
-      size = first_window_size
-    } else {
-      size *= 4
-    }
-  }
-
-  peeled + [rest]
-}
-
-// Splits a window with its rim locked, which is the most that the bars outside could do for it.
-// Returns the piece that has the rim, and the others, or none if the whole window is locked.
-fn split_window(
-  node_count: Size,
-  bars: [Bar],
-  window: Window,
-  set: ProofOnly<List<Int>>,
-) -> (List<Int>, List<List<Int>>)? {
-  proved require is_piece(set, node_count), window.is_on(bars, SpecSet.of(set))
-  proved require window.nodes.size <= set.size
-  proved require every bar in bars { fits(bar, node_count) }
-  claim if result is some((attached, others)) {
-    are_pieces(others, node_count, set.size) and every rest: List<Int> {
-      if is_left_of(rest, set, window, attached) {
-        4 <= rest.size < set.size and refines(bars, [set], others + [rest])
-      }
-    }
-  }
-
-  joined = scaffold_bars(window.rim) + bars_among(node_count, bars, window.nodes)
-  var pieces = try split(node_count, joined, window.nodes)
-  proof scaffold_locks_nodes(joined, node_count, window.rim)
-
-  // The rim is a locked set, so just one piece has it.
-  prove covering(pieces, SpecSet.of(window.rim)) == 1
-  at = pieces.find_where(piece => has_each(piece, window.rim)) else panic("a locked rim was split")
-  attached = take_piece(edit pieces, at)
-  proof window_splits_set(bars, joined, node_count, set, window, attached, pieces)
-  (attached, pieces)
-}
-
-fn take_piece(edit pieces: List<List<Int>>, at: Size) -> List<Int> {
-  proved require at < pieces.size
-  claim result == (old pieces)[at], every piece in pieces { (old pieces).has(piece) }
-  claim every set: Nodes {
-    covering(old pieces, set) == covering(pieces + [result], set)
-  }
-
-  pieces.remove(at)
 }

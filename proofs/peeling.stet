@@ -1,6 +1,6 @@
 // Why the pieces that come off a window come off the whole set too.
 
-part of locked
+part of peeling
 
 // Whether a list has just a set's nodes that are outside a window or stay attached to its rim.
 spec fn is_left_of(rest: [Int], set: [Int], window: Window, attached: [Int]) -> Bool {
@@ -97,4 +97,21 @@ proof fn last_refines(
 ) {
   require refines(bars, [whole], peeled + [last]), refines(bars, [last], others + [rest])
   claim refines(bars, [whole], peeled + others + [rest])
+}
+
+// A window's links are enough to find its rim.
+proof fn links_show_rim(links: [List<Link>], bars: [Bar], set: Nodes, window: Window) {
+  require are_links_of(links, bars), has_links_for(links, bars), are_nodes(window.nodes, links.size)
+  require is_ascending(window.nodes), every node in window.nodes { set.has(node) }
+  require is_ascending(window.rim), every node in window.rim { window.nodes.has(node) }
+  require 4 <= window.rim.size <= window.nodes.size
+  require every node in window.nodes {
+    every link in links[node] {
+      if set.has(link.neighbor) { window.nodes.has(link.neighbor) or window.rim.has(node) }
+    }
+  }
+
+  claim window.is_on(bars, set)
+
+  links_are_mutual(links, bars)
 }
