@@ -20,8 +20,15 @@ import ./scaffold { scaffold_bars, scaffold_locks_nodes }
 import ./splitting { are_pieces, bars_among, is_piece, refines, split }
 import ./uniqueness { covering, covers, is_locked }
 
-// A few bays of a narrow corridor. A window grows if it's too small to split.
+// These sizes only affect the time. The first window has a few bays of a narrow corridor.
 const first_window_size = 32
+
+// If nothing comes off a window, the next is this many times as large. At this rate, the windows
+// that were too small add only about a third to the nodes that are split.
+const window_growth = 4
+
+// A piece that's no larger than a few windows costs little more to split whole.
+const small_piece_size = 4 * first_window_size
 
 // Some of a set's nodes. The rim has each of them that has a bar to the rest of the set.
 data Window { nodes: List<Int>, rim: List<Int> }
@@ -45,15 +52,16 @@ internal fn split_and_peel(node_count: Size, bars: [Bar], nodes: [Int]) -> List<
   }
 
   var pieces = try split(node_count, bars, nodes)
-  large = max(nodes.size / 2, 4 * first_window_size)
+
+  // A piece can only be halved a few times, so the rounds are quick enough for one that has been.
+  large = max(nodes.size / 2, small_piece_size)
   at = pieces.find_where(piece => piece.size > large) else return pieces
   rest = take_piece(edit pieces, at)
   pieces + peel(node_count, bars, rest, other_nodes(nodes, rest))
 }
 
 // Splits more pieces off a set that has just lost some nodes, for as long as each loss leads to
-// another nearby. A corridor may lose a bay at a time, and splitting all of it for each bay would
-// take cubic time.
+// another nearby.
 fn peel(
   node_count: Size,
   bars: [Bar],
@@ -66,6 +74,8 @@ fn peel(
 
   links = links_by_node(node_count, bars)
   var peeled = List<List<Int>>(), size: Size = first_window_size
+
+  // A window on over half of the set would save little, since the next round splits all of it.
   while size <= rest.size / 2 {
     invariant is_piece(rest, node_count), rest.size <= old rest.size
     invariant are_nodes(lost, node_count), size > 0
@@ -83,7 +93,7 @@ fn peel(
       peeled.append(others)
       size = first_window_size
     } else {
-      size *= 4
+      size *= window_growth
     }
   }
 
