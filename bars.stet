@@ -43,11 +43,3 @@ internal fn links_by_node(node_count: Size, bars: [Bar]) -> List<List<Link>> {
 
   links
 }
-
-// Returns the bars that aren't a copy of an excluded one, whichever way round.
-internal fn other_distances(bars: [Bar], excluded: [Bar]) -> List<Bar> {
-  claim result == bars.filter(bar => not any other in excluded { connects(other, bar.a, bar.b) })
-
-  pairs = Set.of(excluded)
-  bars.filter(bar => not pairs.has(bar) and not pairs.has(Bar { a: bar.b, b: bar.a }))
-}

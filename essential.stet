@@ -2,7 +2,7 @@
 
 part proofs/essential
 
-import ./bars { Bar, Link, are_links_of, has_links_for, links_by_node, other_distances }
+import ./bars { Bar, Link, are_links_of, has_links_for, links_by_node }
 import ./bodies { Bodies }
 import ./counting {
   Nodes, fits, fixes, holds, is_essential, is_overbraced_set, is_sparse, joins, without_distance,
@@ -10,7 +10,7 @@ import ./counting {
 import ./pebbles { Game }
 import ./proofs/braced { other_distances_stay }
 import ./proofs/choices { joined_is_fixed, one_bar_is_lost }
-import ./repeats { new_distances }
+import ./repeats { first_copies, without_copies_of }
 import ./uniqueness { is_essential_distance }
 
 // A spare bar can stand in for just the accepted bars of its overbraced set, so this returns those
@@ -72,7 +72,7 @@ internal fn find_essential_bars(game: Game, spare: [Bar]) -> List<Bar> {
   copies = copies_of_accepted(game, spare)
   distances = find_essential_distances(game, spare)
   proof only_copies_back_up_more(game.accepted, spare, distances, copies)
-  other_distances(distances, copies)
+  without_copies_of(distances, copies)
 }
 
 fn copies_of_accepted(game: Game, bars: [Bar]) -> List<Bar> {
@@ -94,7 +94,7 @@ internal fn find_essential_distances(game: Game, spare: [Bar]) -> List<Bar> {
   claim result
     == game.accepted.filter(bar => is_essential_distance(game.accepted, game.accepted + spare, bar))
 
-  others = new_distances(spare, game.accepted)
+  others = first_copies(spare, game.accepted)
   prove every bar in game.accepted {
     is_essential(game.accepted, others, bar)
       == is_essential_distance(game.accepted, game.accepted + spare, bar)

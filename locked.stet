@@ -13,7 +13,7 @@ import ./counting { Nodes, are_nodes, fits, holds }
 import ./peeling { split_and_peel }
 import ./proofs/braced { keeps_distances }
 import ./proofs/locked_sets { locked_set_is_inside, stays_locked }
-import ./repeats { new_distances }
+import ./repeats { first_copies }
 import ./splitting { are_pieces, bars_among, is_piece, refines, split }
 import ./uniqueness { covers, covers_locked_sets, is_locked, lists_locked_set }
 
@@ -40,7 +40,7 @@ internal fn find_locked_sets(node_count: Size, bars: [Bar]) -> List<List<Int>> {
   }
 
   if node_count < 4 { return [] }
-  distances = new_distances(bars)
+  distances = first_copies(bars)
   var locked = List<List<Int>>(), untried: List<List<Int>> = [all], round = 0
   while not untried.is_empty() {
     invariant round >= 0, are_pieces(untried, node_count, node_count - round)

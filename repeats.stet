@@ -7,11 +7,11 @@ import ./counting { joins }
 // table small enough for the processor's cache. A Set of its bars takes five times as long.
 type Distances { masks: Map<(Int, Int), u64> = Map() }
 
-fn key_of(bar: Bar) -> (Int, Int) { (min(bar.a, bar.b), max(bar.a, bar.b).floor_div(64)) }
+fn key_of(bar: Bar) -> (Int, Int) { (min(bar.a, bar.b), max(bar.a, bar.b) >> 6) }
 
-fn bit_of(bar: Bar) -> u64 { u64(1) << max(bar.a, bar.b).floor_mod(64) }
+fn bit_of(bar: Bar) -> u64 { u64(1) << (max(bar.a, bar.b) & 63) }
 
-spec fn Distances.has(self, bar: Bar) -> Bool {
+fn Distances.has(self, bar: Bar) -> Bool {
   @masks.get(key_of(bar)) is some(mask) and (mask & bit_of(bar)) != 0
 }
 
@@ -33,19 +33,34 @@ fn Distances.add(edit self, bar: Bar) -> Bool {
   is_new
 }
 
-// Returns the first bar of each distance that isn't among the known ones.
-internal fn new_distances(bars: [Bar], known: [Bar] = []) -> List<Bar> {
+fn Distances.of(bars: [Bar]) -> Distances {
+  claim result.are_those_of(bars)
+
+  var distances = Distances {}
+  for at, bar in bars {
+    invariant distances.are_those_of(bars[..at])
+
+    _ = distances.add(bar)
+  }
+
+  distances
+}
+
+// Drops every copy of the excluded bars, whichever way round. Other repeats stay.
+internal fn without_copies_of(bars: [Bar], excluded: [Bar]) -> List<Bar> {
+  claim result == bars.filter(bar => not joins(excluded, bar.a, bar.b))
+
+  dropped = Distances.of(excluded)
+  bars.filter(bar => not dropped.has(bar))
+}
+
+// Returns the first copy of each distance, unless one of the known bars already has it.
+internal fn first_copies(bars: [Bar], known: [Bar] = []) -> List<Bar> {
   claim every bar in result { bars.has(bar) and not joins(known, bar.a, bar.b) }
   claim every bar in bars { joins(known, bar.a, bar.b) or joins(result, bar.a, bar.b) }
   claim every at, bar in result { not joins(result[..at], bar.a, bar.b) }
 
-  var seen = Distances {}, firsts = List<Bar>()
-  for at, bar in known {
-    invariant seen.are_those_of(known[..at])
-
-    _ = seen.add(bar)
-  }
-
+  var seen = Distances.of(known), firsts = List<Bar>()
   for bar in bars {
     invariant seen.are_those_of(known + firsts)
 

@@ -27,7 +27,7 @@ import ./proofs/braced {
 }
 import ./proofs/candidates { candidates_follow_bars }
 import ./proofs/rigid_sets { fixed_bars_connect_nothing, fixed_stays_fixed }
-import ./repeats { Repeats, new_distances }
+import ./repeats { Repeats, first_copies }
 import ./uniqueness {
   covers_locked_sets, is_essential_distance, is_located, is_locked, is_lowest_fold,
   lists_locked_set, never_folds, snaps_at,
@@ -296,7 +296,7 @@ pub fn Framework.locking(self) -> Locking {
 
   proof folds_take_two_nodes(@accepted(), @all_bars(), all)
   proof snaps_at_essential(@accepted(), @all_bars(), all)
-  distances = new_distances(@accepted() + @spare)
+  distances = first_copies(@accepted() + @spare)
   proof repeats_change_no_fold(@all_bars(), distances, all)
   links = bars.links_by_node(@node_count(), distances)
   found = find_folds(links, 0, proof_only(distances), proof_only(all))

@@ -5,7 +5,7 @@
 
 part proofs/splitting
 
-import ./bars { Bar, Link, links_by_node, other_distances }
+import ./bars { Bar, Link, links_by_node }
 import ./counting {
   Nodes, accepted_of, are_nodes, fits, holds, holds_all, holds_each, is_ascending, is_basis,
   is_choice, is_rigid_set, is_sparse, joins, marked,
@@ -17,6 +17,7 @@ import ./proofs/locked_sets {
   are_clusters, ascending_nodes_differ, clusters_cover_once, cover_avoids_all_essential,
   is_cover_without, rigid_set_is_in_listed_cluster, rigid_set_is_inside,
 }
+import ./repeats { without_copies_of }
 import ./rigidity { Framework }
 import ./uniqueness {
   covering, covers, divides, folds_at, is_essential_distance, is_locked, is_side, never_snaps,
@@ -89,7 +90,7 @@ fn backed_up_bars(node_count: Size, bars: [Bar], set: ProofOnly<Nodes>) -> List<
 
   whole = framework_of(node_count, bars)
   essential = whole.essential_distances()
-  kept = other_distances(whole.accepted(), essential)
+  kept = without_copies_of(whole.accepted(), essential)
   proof order_changes_no_essential(whole.accepted(), whole.all_bars(), bars)
   proof kept_bars_suffice(whole.accepted(), bars, essential, kept, set)
   kept
