@@ -1,4 +1,7 @@
 // Finds the accepted bars that no redundant bar can stand in for.
+//
+// A bar is essential if losing it alone would raise the freedom, and a distance is essential if
+// losing every copy of it would. The two differ only where a distance was given more than once.
 
 part proofs/essential
 
@@ -13,9 +16,51 @@ import ./proofs/choices { joined_is_fixed, one_bar_is_lost }
 import ./repeats { first_copies, without_copies_of }
 import ./uniqueness { is_essential_distance }
 
+// Returns the essential bars. A copy can stand in for a bar, so none of these is repeated.
+internal fn find_essential_bars(game: Game, spare: [Bar]) -> List<Bar> {
+  proved require is_sparse(game.accepted)
+  proved require every bar in spare { fits(bar, game.node_count()) and fixes(game.accepted, bar) }
+  claim result == game.accepted.filter(bar => is_essential(game.accepted, spare, bar))
+
+  copies = copies_of_accepted(game, spare)
+  distances = find_essential_ignoring_repeats(game, spare)
+  proof only_copies_back_up_more(game.accepted, spare, distances, copies)
+  without_copies_of(distances, copies)
+}
+
+fn copies_of_accepted(game: Game, bars: [Bar]) -> List<Bar> {
+  proved require every bar in bars { fits(bar, game.node_count()) }
+  claim result == bars.filter(bar => joins(game.accepted, bar.a, bar.b))
+
+  var copies = List<Bar>()
+  for bar in bars {
+    if game.has_bar(bar.a, bar.b) { copies.push(bar) }
+  }
+
+  copies
+}
+
+// Returns the bars that would be essential if none were repeated.
+internal fn find_essential_ignoring_repeats(game: Game, spare: [Bar]) -> List<Bar> {
+  proved require is_sparse(game.accepted)
+  proved require every bar in spare { fits(bar, game.node_count()) and fixes(game.accepted, bar) }
+  claim result
+    == game.accepted.filter(bar => is_essential_distance(game.accepted, game.accepted + spare, bar))
+
+  others = first_copies(spare, game.accepted)
+  prove every bar in game.accepted {
+    is_essential(game.accepted, others, bar)
+      == is_essential_distance(game.accepted, game.accepted + spare, bar)
+  } by {
+    repeats_are_ignored(game.accepted, spare, others, bar)
+  }
+
+  bars_outside_overbraced_sets(game, others)
+}
+
 // A spare bar can stand in for just the accepted bars of its overbraced set, so this returns those
 // that are in no such set.
-fn find_essential(take game: Game, spare: [Bar]) -> List<Bar> {
+fn bars_outside_overbraced_sets(take game: Game, spare: [Bar]) -> List<Bar> {
   spec accepted = old game.accepted
 
   proved require is_sparse(accepted)
@@ -61,48 +106,6 @@ fn find_essential(take game: Game, spare: [Bar]) -> List<Bar> {
   }
 
   essential
-}
-
-// Returns the essential distances that were given just once.
-internal fn find_essential_bars(game: Game, spare: [Bar]) -> List<Bar> {
-  proved require is_sparse(game.accepted)
-  proved require every bar in spare { fits(bar, game.node_count()) and fixes(game.accepted, bar) }
-  claim result == game.accepted.filter(bar => is_essential(game.accepted, spare, bar))
-
-  copies = copies_of_accepted(game, spare)
-  distances = find_essential_distances(game, spare)
-  proof only_copies_back_up_more(game.accepted, spare, distances, copies)
-  without_copies_of(distances, copies)
-}
-
-fn copies_of_accepted(game: Game, bars: [Bar]) -> List<Bar> {
-  proved require every bar in bars { fits(bar, game.node_count()) }
-  claim result == bars.filter(bar => joins(game.accepted, bar.a, bar.b))
-
-  var copies = List<Bar>()
-  for bar in bars {
-    if game.has_bar(bar.a, bar.b) { copies.push(bar) }
-  }
-
-  copies
-}
-
-// Returns the accepted bars that would be essential if no bar were repeated.
-internal fn find_essential_distances(game: Game, spare: [Bar]) -> List<Bar> {
-  proved require is_sparse(game.accepted)
-  proved require every bar in spare { fits(bar, game.node_count()) and fixes(game.accepted, bar) }
-  claim result
-    == game.accepted.filter(bar => is_essential_distance(game.accepted, game.accepted + spare, bar))
-
-  others = first_copies(spare, game.accepted)
-  prove every bar in game.accepted {
-    is_essential(game.accepted, others, bar)
-      == is_essential_distance(game.accepted, game.accepted + spare, bar)
-  } by {
-    repeats_are_ignored(game.accepted, spare, others, bar)
-  }
-
-  find_essential(game, others)
 }
 
 // Marks each bar whose ends the game has both reached.

@@ -16,7 +16,7 @@ import ./counting {
   holds_all, holds_each, is_ascending, is_basis, is_connected, is_essential, is_overbraced_set,
   is_rigid_set, is_sparse, lists_every_cluster, redundant_of,
 }
-import ./essential { find_essential_bars, find_essential_distances }
+import ./essential { find_essential_bars, find_essential_ignoring_repeats }
 import ./folds { find_folds }
 import ./located { find_located }
 import ./locked { find_locked_sets }
@@ -301,7 +301,7 @@ pub fn Framework.locking(self) -> Locking {
   links = bars.links_by_node(@node_count(), distances)
   found = find_folds(links, 0, proof_only(distances), proof_only(all))
   if found.map(fold => (fold.a, fold.b)).min() is some((a, b)) { return :folds(a, b) }
-  if @essential_distances().first() is some(bar) { return :snaps(bar) }
+  if @essential_ignoring_repeats().first() is some(bar) { return :snaps(bar) }
   :locked
 }
 
@@ -337,11 +337,11 @@ pub fn Framework.located_nodes(self, anchors: [Int]) -> List<Int> fails BarError
   find_located(@node_count(), @accepted() + @spare, anchors)
 }
 
-// Returns the first bar of each distance whose loss would raise the freedom.
-internal fn Framework.essential_distances(self) -> List<Bar> {
+// Returns the bars that would be essential if none were repeated.
+internal fn Framework.essential_ignoring_repeats(self) -> List<Bar> {
   claim result == @accepted().filter(bar => is_essential_distance(@accepted(), @all_bars(), bar))
 
-  find_essential_distances(@game, @spare)
+  find_essential_ignoring_repeats(@game, @spare)
 }
 
 // Adds a bar, and returns whether it was accepted.

@@ -89,7 +89,7 @@ fn backed_up_bars(node_count: Size, bars: [Bar], set: ProofOnly<Nodes>) -> List<
   claim if is_rigid_set(result, set) { never_snaps(bars, set) }
 
   whole = framework_of(node_count, bars)
-  essential = whole.essential_distances()
+  essential = whole.essential_ignoring_repeats()
   kept = without_copies_of(whole.accepted(), essential)
   proof order_changes_no_essential(whole.accepted(), whole.all_bars(), bars)
   proof kept_bars_suffice(whole.accepted(), bars, essential, kept, set)
