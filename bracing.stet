@@ -34,7 +34,7 @@ internal fn suggest_bars(take game: Game) -> List<Bar> {
   given_count = game.accepted.size
   links = links_by_node(game.node_count(), game.accepted)
 
-  if given_count == 0 { _ = game.offer(0, 1) }
+  if given_count == 0 and game.gather(0, 1) { game.accept(0, 1) }
   base = game.accepted[0]
   game.reach_ends(base.a, base.b)
   var queue = Queue.new(game.node_count())

@@ -8,8 +8,8 @@ part proofs/pebbles
 
 import ./bars { Bar }
 import ./counting {
-  Nodes, first_nodes, fits, fixes, held, holds, is_ascending, is_loose, is_overbraced_set,
-  is_rigid_set, is_separate, is_sparse, joins,
+  Nodes, are_nodes, first_nodes, fits, fixes, held, holds, is_ascending, is_loose,
+  is_overbraced_set, is_rigid_set, is_separate, is_sparse, joins,
 }
 import ./proofs/rigid_sets { ends, ends_are_rigid, has_two, separate_nodes_add_freedom }
 import ./proofs/sums { total, total_at_most, total_without }
@@ -169,24 +169,26 @@ internal fn Game.has_bar(self, a: Size, b: Size) -> Bool {
   @pebbles[a].points_to(b) or @pebbles[b].points_to(a)
 }
 
-// Accepts a bar between two different nodes if four pebbles can be gathered at its ends.
-internal fn Game.offer(edit self, a: Size, b: Size) -> Bool {
+// Returns the smallest rigid set that has two nodes, in ascending order. If there's none, it leaves
+// the game ready to accept a bar between them.
+internal fn Game.overbraced_set(edit self, a: Size, b: Size) -> List<Int>? {
   proved require fits(Bar { a, b }, @node_count()), is_sparse(@accepted)
-  claim @accepted == if result { old @accepted + [Bar { a, b }] } else { old @accepted }
-  claim is_sparse(@accepted), @node_count() == old @node_count()
-  claim result == not fixes(old @accepted, Bar { a, b })
-  claim result or is_overbraced_set(@accepted, Bar { a, b }, @reached())
+  claim @accepted == old @accepted, @node_count() == old @node_count()
+  claim match result {
+    some(nodes) => is_overbraced_set(@accepted, Bar { a, b }, SpecSet.of(nodes))
+      and is_ascending(nodes)
+      and are_nodes(nodes, @node_count())
+    none => not fixes(@accepted, Bar { a, b }) and @has_free_pebble(b)
+  }
 
-  if not @gather(a, b) { return false }
-
-  // This is why no set ever gets more than 2k - 3 bars.
-  proof four_pebbles_leave_room(@pebbles, @accepted, Bar { a, b })
-  @accept(a, b)
-  true
+  // An accepted bar's ends are a rigid set by themselves. A search would give the same answer, but
+  // might cross the whole framework to fetch their pebbles, and a repeat mustn't cost that much.
+  if @has_bar(a, b) { return [min(a, b), max(a, b)] }
+  if @gather(a, b) { none } else { @reached_nodes() }
 }
 
 // Covers a new bar with a pebble from its second end.
-fn Game.accept(edit self, a: Size, b: Size) {
+internal fn Game.accept(edit self, a: Size, b: Size) {
   proved require fits(Bar { a, b }, @node_count()), @has_free_pebble(b)
   claim @accepted == old @accepted + [Bar { a, b }]
 

@@ -107,13 +107,16 @@ pub fn Framework.of(node_count: Size, given: [Bar]) -> Framework fails BarError 
       bodies.are_rigid(framework.accepted())
     invariant repeats.is_reading(given), repeats.read_count <= at
 
-    // No overbraced set is returned here, so a bar that's known to be redundant needs no search.
     framework.check_ends(bar.a, bar.b)
-    if bodies.holds(bar) or repeats.is_repeat(given, at) {
-      framework.spare.push(bar)
-    } else if not framework.place(bar) {
+
+    // No overbraced set is returned here, so a bar that's known to be redundant needs no search.
+    var is_redundant = bodies.holds(bar) or repeats.is_repeat(given, at)
+    if not is_redundant and not framework.game.gather(bar.a, bar.b) {
       bodies.add(framework.game, at)
+      is_redundant = true
     }
+
+    framework.record(bar, is_redundant)
   }
 
   framework
@@ -158,12 +161,12 @@ pub fn Framework.add_bar(edit self, a: Int, b: Int) -> Verdict fails BarError {
   }
 
   @check_ends(a, b)
-  if @game.has_bar(a, b) {
-    @spare.push(Bar { a, b })
-    return :redundant([min(a, b), max(a, b)])
+  overbraced = @game.overbraced_set(a, b)
+  @record(Bar { a, b }, is_redundant: overbraced is not none)
+  match take overbraced {
+    some(nodes) => :redundant(nodes)
+    none => :accepted
   }
-
-  if @place(Bar { a, b }) { :accepted } else { :redundant(@game.reached_nodes()) }
 }
 
 // Returns the smallest rigid set that has both nodes, which a bar between them would overbrace, or
@@ -188,8 +191,7 @@ pub fn Framework.overbraced_set(edit self, a: Int, b: Int) -> List<Int>? fails B
   }
 
   @check_ends(a, b)
-  if @game.has_bar(a, b) { return [min(a, b), max(a, b)] }
-  if @game.gather(a, b) { none } else { @game.reached_nodes() }
+  @game.overbraced_set(a, b)
 }
 
 // Counts the independent ways that the framework can flex. Sliding or turning the whole isn't one.
@@ -344,14 +346,18 @@ internal fn Framework.essential_ignoring_repeats(self) -> List<Bar> {
   find_essential_ignoring_repeats(@game, @spare)
 }
 
-// Adds a bar, and returns whether it was accepted.
-fn Framework.place(edit self, bar: Bar) -> Bool {
-  proved require fits(bar, @node_count())
+// Lists a bar as redundant or accepted. The search that finds a distance to be free also fetches
+// the pebble that will cover its bar.
+fn Framework.record(edit self, bar: Bar, is_redundant: Bool) {
+  proved require fits(bar, @node_count()), is_redundant == fixes(@accepted(), bar)
+  proved require is_redundant or @game.has_free_pebble(bar.b)
 
-  is_accepted = @game.offer(bar.a, bar.b)
-  proof if is_accepted { fixed_stays_fixed(old @game.accepted, bar) }
-  if not is_accepted { @spare.push(bar) }
-  is_accepted
+  if is_redundant {
+    @spare.push(bar)
+  } else {
+    @game.accept(bar.a, bar.b)
+    proof fixed_stays_fixed(old @game.accepted, bar)
+  }
 }
 
 fn Framework.check_ends(self, a: Int, b: Int) fails BarError {
