@@ -2,35 +2,11 @@
 
 import random
 import rigidity { Bar, Framework }
-import ./shapes { bars_of, from_both_ends, rearranged, shuffled }
+import ../support/bar_lists {
+  Layout, all_nodes, corridor, eight_to_a_bay, from_both_ends, renumbered, shuffled,
+}
+import ./shapes { bars_of, rearranged }
 import ./work { run_within }
-
-// Where the sensors are in each bay, which is 10 long, and the square of their range.
-data Layout { spots: List<(Int, Int)>, range_squared: Int }
-
-const eight_to_a_bay = Layout {
-  spots: [(0, 2), (3, 14), (4, 2), (4, 12), (5, 16), (6, 8), (7, 3), (7, 15)],
-  range_squared: 64,
-}
-
-// Joins every two sensors that are in range, which is under two bays.
-fn corridor(layout: Layout, count: Size) -> List<Bar> {
-  per_bay = layout.spots.size
-  points = List.filled_by(count, node => {
-    (x, y) = layout.spots[node % per_bay]
-    (node / per_bay * 10 + x, y)
-  })
-
-  var bars = List<Bar>()
-  for a, (x, y) in points {
-    for b in a + 1..min(a + 3 * per_bay, count) {
-      square = (x - points[b].0).pow(2) + (y - points[b].1).pow(2)
-      if square <= layout.range_squared { bars.push(Bar { a, b }) }
-    }
-  }
-
-  bars
-}
 
 test "a corridor of three bays has five locked sets" {
   bars = corridor(eight_to_a_bay, 24)
@@ -53,7 +29,7 @@ fn sets_of_bays(first: Size, bay_count: Size) -> List<List<Int>> {
 }
 
 test "a corridor of 2,000 sensors, shuffled and given from both ends, is quick to ask about" {
-  bars = shuffled(from_both_ends(corridor(eight_to_a_bay, 2000)), 1)
+  bars = shuffled(from_both_ends(corridor(eight_to_a_bay, 2000)))
   framework = Framework.of(2000, bars)
   expect bars.size == 9988
   expect run_within(2s, () => framework.locked_sets()) == sets_of_bays(0, 250)
@@ -64,8 +40,8 @@ test "a corridor of 2,000 sensors, shuffled and given from both ends, is quick t
 
 test "one more bar halfway along a corridor locks the bays before it, and none after" {
   bars = corridor(eight_to_a_bay, 2000) + [Bar { a: 998, b: 999 }]
-  framework = Framework.of(2000, if each(true, false) { shuffled(bars, 1) } else { bars })
-  first_half = List.filled_by(1001, node => Int(node))
+  framework = Framework.of(2000, if each(true, false) { shuffled(bars) } else { bars })
+  first_half = all_nodes(1001)
   var sets: List<List<Int>> = [[1, 3, 4, 5, 7], [2] + first_half[5..]]
   sets.append(sets_of_bays(125, 250))
 
@@ -88,12 +64,10 @@ fn random_layout(seed: Int) -> Layout {
 // Renumbers the sensors, and shuffles, turns and repeats the bars. Neither may make it slow to find
 // the locked sets, or change them.
 fn expect_quick_in_any_order(layout: Layout, seed: Int) {
-  var numbers = List.filled_by(1000, node => Int(node)), rng = random.new(seed)
-  rng.shuffle(edit numbers)
+  numbers = shuffled(all_nodes(1000), random.new(seed))
   bars = corridor(layout, 1000)
-  renumbered = bars.map(bar => Bar { a: numbers[bar.a], b: numbers[bar.b] })
   plain = Framework.of(1000, bars)
-  mixed = Framework.of(1000, rearranged(renumbered, seed))
+  mixed = Framework.of(1000, rearranged(renumbered(bars, numbers), seed))
 
   sets = run_within(500ms, () => plain.locked_sets())
   expect run_within(500ms, () => mixed.locked_sets())

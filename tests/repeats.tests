@@ -1,33 +1,11 @@
 // Distances that are given more than once.
 
 import rigidity { Bar, Framework }
-import ./shapes {
-  all_bars, bars_of, framework_of, from_both_ends, patchwork, random_bars, rearranged, shuffled,
+import ../support/bar_lists {
+  all_nodes, from_both_ends, shuffled, strip, table_after_strip, table_to_earlier, ten_times_each,
 }
+import ./shapes { all_bars, bars_of, framework_of, patchwork, random_bars, rearranged }
 import ./work { enough_for, run_within }
-
-fn strip(count: Size) -> List<Bar> {
-  List.filled_by(2 * count - 3, i => Bar { a: i / 2, b: i / 2 + 1 + i % 2 })
-}
-
-// Each node is measured to every earlier one, latest first, from both ends.
-fn table_from_both_ends(count: Size) -> List<Bar> {
-  var bars = List<Bar>()
-  for a in 1..count {
-    for b in reverse 0..a { bars.push(Bar { a, b }) }
-  }
-
-  from_both_ends(bars)
-}
-
-fn table_after_strip(count: Size) -> List<Bar> {
-  var bars = strip(count)
-  for a in 0..count {
-    for b in reverse a + 1..count { bars.push(Bar { a, b }) }
-  }
-
-  bars
-}
 
 test "a repeat is redundant, and keeps its first copy from being essential" {
   framework = framework_of(3, [(0, 1), (1, 2), (2, 0), (1, 0)])
@@ -36,7 +14,7 @@ test "a repeat is redundant, and keeps its first copy from being essential" {
 }
 
 test "repeats are listed in their turn and as given, and have overbraced sets" {
-  var framework = Framework.of(4, table_from_both_ends(4))
+  var framework = Framework.of(4, from_both_ends(table_to_earlier(4)))
   expect framework.accepted() == bars_of([(1, 0), (2, 1), (2, 0), (3, 2), (3, 1)])
   expect framework.redundant() == bars_of([(0, 1), (1, 2), (0, 2), (2, 3), (1, 3), (3, 0), (0, 3)])
   expect framework.overbraced_set(0, 1) == [0, 1]
@@ -59,7 +37,7 @@ test "distances to nodes that are 64 apart aren't taken for repeats" {
 }
 
 test "a strip with each bar given ten times, shuffled, is quick" {
-  bars = shuffled(strip(2000).flat_map(bar => List.filled(10, bar)), 1)
+  bars = shuffled(ten_times_each(strip(2000)))
   framework = run_within(50ms, () => Framework.of(2000, bars))
   expect framework.freedom() == 0 and framework.redundant().size == 9 * 3997
   expect run_within(50ms, () => framework.essential_bars()).is_empty()
@@ -69,8 +47,13 @@ test "a strip with each bar given ten times, shuffled, is quick" {
 }
 
 test "a full table with repeats is quick" {
-  bars = if each(true, false) { table_from_both_ends(600) } else { table_after_strip(600) }
-  all = List.filled_by(600, node => Int(node))
+  bars = if each(true, false) {
+    from_both_ends(table_to_earlier(600))
+  } else {
+    table_after_strip(600)
+  }
+
+  all = all_nodes(600)
   framework = run_within(200ms, () => Framework.of(600, bars))
   expect framework.freedom() == 0
   expect run_within(200ms, () => framework.essential_bars()).is_empty()
@@ -86,7 +69,7 @@ fn bars_with_repeats(shape: Shape, repeating: Repeating, seed: Int) -> List<Bar>
   bars = match shape {
     :strip => strip(600)
     :band => all_bars(400).filter(bar => bar.b - bar.a <= 3)
-    :full_table => without_repeats(table_from_both_ends(120))
+    :full_table => table_to_earlier(120)
     :patchwork => patchwork(300, seed)
     :random_bars => random_bars(300, 700, seed)
   }

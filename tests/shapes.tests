@@ -99,14 +99,3 @@ pub fn rearranged(bars: [Bar], seed: Int) -> List<Bar> {
   rng.shuffle(edit mixed)
   mixed.map(bar => if rng.chance(0.5) { bar } else { Bar { a: bar.b, b: bar.a } })
 }
-
-pub fn shuffled(bars: [Bar], seed: Int) -> List<Bar> {
-  var rng = random.stream(seed, 3), mixed = copy bars
-  rng.shuffle(edit mixed)
-  mixed
-}
-
-// Each bar, followed by the same the other way round.
-pub fn from_both_ends(bars: [Bar]) -> List<Bar> {
-  bars.flat_map(bar => [bar, Bar { a: bar.b, b: bar.a }])
-}

@@ -3,46 +3,37 @@
 
 import random
 import rigidity { Bar, Framework }
-import tasks
+import ../support/bar_lists { shuffled }
 import ./shapes { all_bars }
-
-fn build_within(limit: Duration, node_count: Size, bars: [Bar]) -> Framework {
-  tasks.isolated(limits: tasks.Limits { cpu: :total(limit) }, () => Framework.of(node_count, bars))
-}
+import ./work { run_within }
 
 test "every distance among 1,000 sensors, in random order, is taken in well under a second" {
-  var bars = all_bars(1000), rng = random.new(1)
-  rng.shuffle(edit bars)
-  framework = build_within(500ms, 1000, bars)
+  bars = shuffled(all_bars(1000))
+  framework = run_within(500ms, () => Framework.of(1000, bars))
   expect framework.is_rigid() and framework.redundant().size == 499_500 - 1997
 }
 
 test "the essential bars are as quick to find among every distance" {
-  var bars = all_bars(1000), rng = random.new(1)
-  rng.shuffle(edit bars)
+  bars = shuffled(all_bars(1000))
   framework = Framework.of(1001, bars + [Bar { a: 1000, b: 7 }])
-  limits = tasks.Limits { cpu: :total(500ms) }
-  expect tasks.isolated(limits: limits, () => framework.essential_bars()) == [Bar { a: 1000, b: 7 }]
+  expect run_within(500ms, () => framework.essential_bars()) == [Bar { a: 1000, b: 7 }]
 }
 
 test "a long strip isn't searched again from its start for each redundant bar" {
   framework = Framework.of(1000, all_bars(1000).filter(bar => bar.b - bar.a <= 6))
-  limits = tasks.Limits { cpu: :total(2ms) }
-  expect tasks.isolated(limits: limits, () => framework.essential_bars()).is_empty()
+  expect run_within(2ms, () => framework.essential_bars()).is_empty()
 }
 
 test "10,000 candidates for 2,000 sensors with 4,000 distances take well under a second" {
   // The sensors are in rows of 40, and each is in range of those up to three steps away.
-  var in_range = all_bars(2000).filter(bar => {
+  near_pairs = all_bars(2000).filter(bar => {
     (bar.a / 40 - bar.b / 40).abs() + (bar.a % 40 - bar.b % 40).abs() <= 3
   })
 
-  var rng = random.new(1)
-  rng.shuffle(edit in_range)
+  in_range = shuffled(near_pairs)
   framework = Framework.of(2000, in_range[..4000])
   candidates = in_range[4000..14_000]
-  limits = tasks.Limits { cpu: :total(200ms) }
-  suggested = tasks.isolated(limits: limits, () => framework.suggested_bars_from(candidates))
+  suggested = run_within(200ms, () => framework.suggested_bars_from(candidates))
   expect suggested.size == framework.freedom()
 }
 
@@ -62,8 +53,7 @@ fn dense_bars(node_count: Size, group_count: GroupCount, is_hinged: Bool, seed: 
     }
   }
 
-  rng.shuffle(edit bars)
-  bars
+  shuffled(bars, rng)
 }
 
 test "a dense framework takes under a microsecond a bar, in any order" (
@@ -74,7 +64,7 @@ test "a dense framework takes under a microsecond a bar, in any order" (
 ) {
   var bars = dense_bars(400, group_count, is_hinged, seed)
   if is_nearest_first { bars.sort_by_int(bar => (bar.a - bar.b).abs()) }
-  framework = build_within(1us * bars.size, 400, bars)
+  framework = run_within(1us * bars.size, () => Framework.of(400, bars))
   expect framework.clusters().size == group_count
   expect framework.freedom() == (group_count - 1) * if is_hinged { 1 } else { 3 }
 }
