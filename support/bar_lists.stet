@@ -69,8 +69,9 @@ pub fn renumbered(bars: [Bar], numbers: [Int]) -> List<Bar> {
 
 pub fn all_nodes(count: Size) -> List<Int> { List.filled_by(count, node => Int(node)) }
 
-// The order is the same on every run.
-pub fn shuffled<T: Owned>(take items: List<T>, take rng: random.Rng = random.new(1)) -> List<T> {
+// This draws from a copy of the generator, so the same arguments always give the same order.
+pub fn shuffled<T: Owned>(take items: List<T>, source: random.Rng = random.new(1)) -> List<T> {
+  var rng = copy source
   rng.shuffle(edit items)
   items
 }

@@ -3,6 +3,8 @@
 
 import random
 import rigidity { Bar, Framework }
+import ../support/bar_lists { all_nodes, shuffled, strip }
+import ../support/rows { print_row }
 
 data Field { name: Text, bars: List<Bar> }
 
@@ -28,9 +30,7 @@ fn nearest_pairs(count: Size, length: F64, bar_count: Size) -> List<Bar> {
   }
 
   pairs.sort_by(pair => pair.0)
-  var bars = pairs[..bar_count].map(pair => pair.1)
-  rng.shuffle(edit bars)
-  bars
+  shuffled(pairs[..bar_count].map(pair => pair.1), rng)
 }
 
 // A rim with a spoke to each node. Each search for a fold has to go right round.
@@ -58,15 +58,13 @@ fn zipper(count: Size) -> List<Bar> {
     }
   }
 
-  var rng = random.new(1)
-  rng.shuffle(edit bars)
-  bars
+  shuffled(bars)
 }
 
 // Returns whether the answers agree with each other.
 fn measure(count: Size, field: Field) -> Bool {
   framework = Framework.of(count, field.bars)
-  anchors = List.filled_by(200, node => Int(node))
+  anchors = all_nodes(200)
 
   // It takes no time to say that a field flexes, so that question is put to a rigid one.
   braced = Framework.of(count, field.bars + framework.suggested_bars())
@@ -84,7 +82,7 @@ fn measure(count: Size, field: Field) -> Bool {
   times.push(Clock.monotonic())
 
   columns = List.filled_by(5, i => (times[i + 1] - times[i]).ms()) + [sets.size, many.size]
-  print_row("{field.name}, {field.bars.size} bars", columns.map(number => "{number}"))
+  print_row("{field.name}, {field.bars.size} bars", columns)
   is_locked == braced.locked_sets().any(nodes => nodes.size == count)
     and sets.all(nodes => not essential.any(bar => nodes.has(bar.a) and nodes.has(bar.b)))
     and Set.of(many).has_all(Set.of(few + anchors))
@@ -96,7 +94,6 @@ data Survey { name: Text, bars: List<Bar>, candidates: List<Bar> }
 fn surveys(count: Size) -> List<Survey> {
   square = nearest_pairs(count, 1.0, 7 * count)
   corridor = nearest_pairs(count, F64(count) / 4.0, 7 * count)
-  strip = List.filled_by(2 * count - 3, i => Bar { a: i / 2, b: i / 2 + 1 + i % 2 })
 
   // These are already bars, so they need no search.
   back_and_forth = List.filled_by(5 * count, i => {
@@ -110,8 +107,8 @@ fn surveys(count: Size) -> List<Survey> {
   [
     Survey { name: "square", bars: square[..2 * count], candidates: square[2 * count..] },
     Survey { name: "corridor", bars: corridor[..2 * count], candidates: corridor[2 * count..] },
-    Survey { name: "strip", bars: strip, candidates: back_and_forth },
-    Survey { name: "strip, longer", bars: strip, candidates: longer },
+    Survey { name: "strip, repeats", bars: strip(count), candidates: back_and_forth },
+    Survey { name: "strip", bars: strip(count), candidates: longer },
   ]
 }
 
@@ -128,12 +125,8 @@ fn measure_survey(count: Size, survey: Survey) -> Bool {
   }
 
   columns = [survey.candidates.size, time.ms(), chosen.size, framework.freedom()]
-  print_row("{survey.name}, {survey.bars.size} bars", columns.map(number => "{number}"))
+  print_row("{survey.name}, {survey.bars.size} bars", columns)
   suggested == chosen + framework.suggested_bars()
-}
-
-fn print_row(name: Str, columns: [Text]) {
-  Console.print(name.pad_end(26) + columns.map(column => column.pad_start(12)).join(""))
 }
 
 fn main() -> u8 {

@@ -1,8 +1,9 @@
 // Times each call on large frameworks of several shapes, and checks the counts that are known.
 // Its argument is the number of nodes along the side of a square mesh.
 
-import random
 import rigidity { Bar, Framework }
+import ../support/bar_lists { shuffled, strip }
+import ../support/rows { print_row }
 
 data Shape { name: Text, bars: List<Bar>, freedom: Int, cluster_count: Int }
 
@@ -41,11 +42,10 @@ fn rigid(name: Str, bars: [Bar]) -> Shape { Shape { name, bars, freedom: 0, clus
 fn whiskers(node_count: Size) -> Shape {
   loose = node_count / 2
   length = node_count - loose
-  strip = List.filled_by(2 * length - 3, i => Bar { a: i / 2, b: i / 2 + 1 + i % 2 })
   hanging = List.filled_by(loose, i => Bar { a: i, b: length + i })
   Shape {
     name: "whiskers",
-    bars: strip + shuffled(hanging),
+    bars: strip(length) + shuffled(hanging),
     freedom: loose,
     cluster_count: loose + 1,
   }
@@ -64,12 +64,6 @@ fn mesh(side: Size, offsets: [(Int, Int)]) -> List<Bar> {
   bars
 }
 
-fn shuffled(bars: [Bar]) -> List<Bar> {
-  var rng = random.new(1), mixed = copy bars
-  rng.shuffle(edit mixed)
-  mixed
-}
-
 // Returns whether the answers were right.
 fn measure(node_count: Size, shape: Shape) -> Bool {
   start = Clock.monotonic()
@@ -81,14 +75,10 @@ fn measure(node_count: Size, shape: Shape) -> Bool {
   end = Clock.monotonic()
 
   columns = [shape.bars.size, (built - start).ms(), (split - built).ms(), (end - split).ms()]
-  print_row(shape.name, columns.map(number => "{number}"))
+  print_row(shape.name, columns)
   framework.freedom() == shape.freedom
     and clusters.size == shape.cluster_count
     and suggested.size == shape.freedom
-}
-
-fn print_row(name: Str, columns: [Text]) {
-  Console.print(name.pad_end(20) + columns.map(column => column.pad_start(13)).join(""))
 }
 
 fn main() -> u8 {
