@@ -9,8 +9,8 @@
 
 part proofs/bracing
 
-import ./bars { Bar, Link, are_links_of, has_link, has_links_for, links_by_node }
-import ./counting { fits, has_common_neighbor, held, is_connected, is_separate, is_sparse, joins }
+import ./bars { Bar, Link, are_links_of, has_link, links_by_node }
+import ./counting { fits, has_common_neighbor, is_connected, is_separate, is_sparse, joins }
 import ./pebbles { Game }
 import ./proofs/links { are_mutual, has_neighbors, leads_to, links_are_mutual }
 import ./proofs/rigid_sets { separate_nodes_add_freedom }

@@ -2,14 +2,14 @@
 
 part proofs/clusters
 
-import ./bars { Bar, Link, are_links_of, connects, has_link, has_links_for, links_by_node }
+import ./bars { Bar, Link, are_links_of, has_links_for, links_by_node }
 import ./counting {
-  Nodes, fits, held, holds, holds_each, is_ascending, is_cluster, is_loose, is_rigid_set, is_sparse,
+  Nodes, held, holds, holds_each, is_ascending, is_cluster, is_loose, is_rigid_set, is_sparse,
   lists_cluster, lists_every_cluster, positions_with,
 }
 import ./pebbles { Game }
 import ./proofs/rigid_sets {
-  cluster_swallows, has_two, rigid_sets_merge, same_set_same_list, strict_subset_is_smaller,
+  cluster_swallows, rigid_sets_merge, same_set_same_list, strict_subset_is_smaller,
 }
 
 // A node that several clusters share, and their positions in the list of clusters.

@@ -11,8 +11,7 @@ import ./counting {
   Nodes, fits, fixes, holds, is_essential, is_overbraced_set, is_sparse, joins, without_distance,
 }
 import ./pebbles { Game }
-import ./proofs/braced { other_distances_stay }
-import ./proofs/choices { joined_is_fixed, one_bar_is_lost }
+import ./proofs/choices { joined_is_fixed }
 import ./repeats { first_copies, without_copies_of }
 import ./uniqueness { is_essential_distance }
 

@@ -1,13 +1,11 @@
 // Rules that compare several frameworks or calls. This file is only here for its proofs.
 
-import ./counting {
-  Nodes, accepted_of, fits, fixes, held, holds, is_ascending, is_overbraced_set, is_sparse, joins,
-}
+import ./counting { accepted_of, fits, fixes, is_ascending, is_overbraced_set, is_sparse, joins }
 import ./proofs/anchors { located_set_only_grows }
 import ./proofs/candidates { chosen_only_grows, no_choice_is_larger }
 import ./proofs/choices { essential_bar_is_missed }
 import ./proofs/exchange { lists_agree, replacement_is_no_smaller, replaces }
-import ./proofs/locked_sets { ascending_nodes_differ, locked_sets_agree, one_cluster_covers }
+import ./proofs/locked_sets { locked_sets_agree, one_cluster_covers }
 import ./proofs/rigid_sets { overbraced_set_stays, same_set_same_list }
 import ./rigidity { Bar, BarError, Framework }
 import ./uniqueness { covering }

@@ -22,8 +22,8 @@ import ./located { find_located }
 import ./locked { find_locked_sets }
 import ./pebbles { Game }
 import ./proofs/braced {
-  braced_set_has_cover, folds_take_two_nodes, locked_set_is_braced, locked_whole_is_rigid,
-  repeats_change_no_fold, small_rigid_set_is_locked, snaps_at_essential,
+  folds_take_two_nodes, locked_whole_is_rigid, repeats_change_no_fold, small_rigid_set_is_locked,
+  snaps_at_essential,
 }
 import ./proofs/candidates { candidates_follow_bars }
 import ./proofs/rigid_sets { fixed_bars_connect_nothing, fixed_stays_fixed }

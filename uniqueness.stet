@@ -3,7 +3,7 @@
 
 import ./bars { Bar }
 import ./counting {
-  Nodes, are_nodes, holds, holds_all, is_ascending, is_choice, is_essential, is_rigid_set, joins,
+  Nodes, holds, holds_all, is_ascending, is_choice, is_essential, is_rigid_set, joins,
   without_distance,
 }
 

@@ -5,14 +5,13 @@ import ../counting {
   Nodes, accepted_of, fixes, holds, holds_all, is_basis, is_choice, joins, without_distance,
 }
 import ../uniqueness {
-  Choice, braces, divides, folds_at, is_braced, is_located, is_locked, is_side, joins_every_two,
-  never_snaps, remains, snaps_at, with_anchors,
+  Choice, braces, divides, is_braced, is_located, is_locked, is_side, joins_every_two, remains,
+  snaps_at, with_anchors,
 }
 import ./braced {
-  braced_set_has_cover, is_braced_by, keeps_distances, locked_set_is_braced, other_distances_stay,
-  replacement_is_rigid, stays_braced, two_bars_brace_a_node,
+  braced_set_has_cover, keeps_distances, locked_set_is_braced, replacement_is_rigid, stays_braced,
+  two_bars_brace_a_node,
 }
-import ./choices { unfixed_bar_has_room }
 import ./locked_sets { stays_locked }
 import ./rigid_sets { fixed_stays_fixed, strict_subset_is_smaller }
 

@@ -3,15 +3,14 @@
 import ../bars { Bar }
 import ../counting {
   Nodes, are_nodes, holds, holds_all, holds_each, is_ascending, is_basis, is_cluster, is_rigid_set,
-  is_sparse, joins, lists_cluster, lists_every_cluster, without_distance,
+  is_sparse, joins, lists_cluster, without_distance,
 }
 import ../uniqueness {
-  Choice, braces, covering, covers, covers_locked_sets, divides, folds_at, is_essential_distance,
-  is_locked, is_side, lists_locked_set, snaps_at,
+  Choice, braces, covering, covers, covers_locked_sets, divides, is_essential_distance, is_locked,
+  is_side, lists_locked_set, snaps_at,
 }
 import ./braced {
-  braced_set_has_cover, cover_avoids_essential, keeps_distances, locked_set_is_braced,
-  other_distances_stay, stays_braced,
+  braced_set_has_cover, cover_avoids_essential, keeps_distances, locked_set_is_braced, stays_braced,
 }
 import ./exchange { lone_node_is_in_no_rigid_set }
 import ./rigid_sets { cluster_swallows, rigid_sets_merge, same_set_same_list }

@@ -2,7 +2,7 @@
 
 import ../bars { Bar }
 import ../counting {
-  Nodes, fits, fixes, held, holds, is_ascending, is_cluster, is_connected, is_overbraced_set,
+  Nodes, fixes, held, holds, is_ascending, is_cluster, is_connected, is_overbraced_set,
   is_rigid_set, is_separate, is_sparse,
 }
 
