@@ -9,7 +9,7 @@ must terminate
 
 import ./bars
 import ./bodies { Bodies }
-import ./bracing { suggest_bars }
+import ./suggestions { suggest_bars }
 import ./clusters { find_clusters, find_hinges, lists_every_hinge }
 import ./counting {
   accepted_of, are_nodes, chosen_from, first_nodes, fits, fixes, has_common_neighbor, held,

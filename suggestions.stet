@@ -7,7 +7,7 @@
 // It keeps its own queue of the set's members. The game reaches them in an order that depends on
 // where the pebbles lie, and a mere question can move those.
 
-part proofs/bracing
+part proofs/suggestions
 
 import ./bars { Bar, Link, are_links_of, has_link, links_by_node }
 import ./counting { fits, has_common_neighbor, is_connected, is_separate, is_sparse, joins }

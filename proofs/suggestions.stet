@@ -1,6 +1,6 @@
 // Why a walk along the bars leaves none between the rigid set and the other nodes.
 
-part of bracing
+part of suggestions
 
 // Whether the queue has two or more members of the game's rigid set, and no other nodes.
 spec fn has_members_of(queue: Queue, game: Game) -> Bool {
