@@ -8,9 +8,8 @@ import ./counting {
   lists_cluster, lists_every_cluster, positions_with,
 }
 import ./pebbles { Game }
-import ./proofs/rigid_sets {
-  cluster_swallows, rigid_sets_merge, same_set_same_list, strict_subset_is_smaller,
-}
+import ./proofs/lists_and_sets { same_set_same_list, strict_subset_is_smaller }
+import ./proofs/rigid_sets { cluster_swallows, rigid_sets_merge }
 
 // A node that several clusters share, and their positions in the list of clusters.
 pub data Hinge { node: Int, clusters: List<Int> }

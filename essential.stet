@@ -12,6 +12,7 @@ import ./counting {
 }
 import ./pebbles { Game }
 import ./proofs/choices { joined_is_fixed }
+import ./proofs/lists_and_sets { two_filters_are_one }
 import ./repeats { first_copies, without_copies_of }
 import ./uniqueness { is_essential_distance }
 

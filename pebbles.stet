@@ -11,7 +11,8 @@ import ./counting {
   Nodes, are_nodes, first_nodes, fits, fixes, held, holds, is_ascending, is_loose,
   is_overbraced_set, is_rigid_set, is_separate, is_sparse, joins,
 }
-import ./proofs/rigid_sets { ends, ends_are_rigid, has_two, separate_nodes_add_freedom }
+import ./proofs/lists_and_sets { has_two }
+import ./proofs/rigid_sets { ends, ends_are_rigid, separate_nodes_add_freedom }
 import ./proofs/sums { total, total_at_most, total_without }
 
 // A pebble is none while it's free. Otherwise it holds the node that its arrow points to.

@@ -12,8 +12,8 @@ import ./counting { Nodes, are_nodes, fits, holds_all, is_ascending }
 import ./nodes { has_each, membership, other_nodes }
 import ./proofs/braced { keeps_distances }
 import ./proofs/links { are_mutual, links_are_mutual }
+import ./proofs/lists_and_sets { strict_subset_is_smaller }
 import ./proofs/locked_sets { stays_locked }
-import ./proofs/rigid_sets { strict_subset_is_smaller }
 import ./proofs/rims { in_view, is_rim, locked_rim_will_do, rim_serves_subset }
 import ./queue { Queue }
 import ./scaffold { scaffold_bars, scaffold_locks_nodes }

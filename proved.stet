@@ -5,8 +5,9 @@ import ./proofs/anchors { located_set_only_grows }
 import ./proofs/candidates { chosen_only_grows, no_choice_is_larger }
 import ./proofs/choices { essential_bar_is_missed }
 import ./proofs/exchange { lists_agree, replacement_is_no_smaller, replaces }
+import ./proofs/lists_and_sets { same_set_same_list }
 import ./proofs/locked_sets { locked_sets_agree, one_cluster_covers }
-import ./proofs/rigid_sets { overbraced_set_stays, same_set_same_list }
+import ./proofs/rigid_sets { overbraced_set_stays }
 import ./rigidity { Bar, BarError, Framework }
 import ./uniqueness { covering }
 

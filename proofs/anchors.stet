@@ -12,8 +12,9 @@ import ./braced {
   braced_set_has_cover, keeps_distances, locked_set_is_braced, replacement_is_rigid, stays_braced,
   two_bars_brace_a_node,
 }
+import ./lists_and_sets { strict_subset_is_smaller }
 import ./locked_sets { stays_locked }
-import ./rigid_sets { fixed_stays_fixed, strict_subset_is_smaller }
+import ./rigid_sets { fixed_stays_fixed }
 
 // Whether a node outside a set has a bar to each of three or more of its members.
 pub spec fn is_pinned(bars: [Bar], set: Nodes, node: Int, pins: Nodes) -> Bool {

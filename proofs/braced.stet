@@ -11,7 +11,8 @@ import ../uniqueness {
 }
 import ./choices { one_bar_is_lost, unfixed_bar_has_room }
 import ./exchange { replaces, rigid_set_has_rigid_cover }
-import ./rigid_sets { ends, has_two, strict_subset_is_smaller }
+import ./lists_and_sets { has_two, strict_subset_is_smaller }
+import ./rigid_sets { ends }
 
 pub proof fn is_braced_by(chosen: [Bar], bars: [Bar], set: Nodes) {
   require braces(chosen, bars, set)

@@ -118,18 +118,3 @@ proof fn only_copies_back_up_more(accepted: [Bar], spare: [Bar], distances: [Bar
     bar => is_essential(accepted, spare, bar),
   )
 }
-
-proof fn two_filters_are_one(
-  bars: [Bar],
-  first: fn(Bar) -> Bool,
-  second: fn(Bar) -> Bool,
-  both: fn(Bar) -> Bool,
-) {
-  require every bar in bars { both(bar) == (first(bar) and second(bar)) }
-  claim bars.filter(first).filter(second) == bars.filter(both)
-  decreases bars.size
-
-  if bars.size > 0 {
-    two_filters_are_one(bars[..bars.size - 1], first, second, both)
-  }
-}

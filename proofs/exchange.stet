@@ -4,7 +4,8 @@ import ../bars { Bar }
 import ../counting {
   Nodes, first_nodes, fits, fixes, held, holds, is_cluster, is_rigid_set, is_sparse, lists_cluster,
 }
-import ./rigid_sets { cluster_swallows, has_two, held_grows, rigid_set_is_in_cluster }
+import ./lists_and_sets { has_two }
+import ./rigid_sets { cluster_swallows, held_grows, rigid_set_is_in_cluster }
 
 // Whether both lists are sparse, and the first fixes every distance that's a bar of the second.
 pub spec fn replaces(ours: [Bar], theirs: [Bar]) -> Bool {

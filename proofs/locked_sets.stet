@@ -2,23 +2,19 @@
 
 import ../bars { Bar }
 import ../counting {
-  Nodes, are_nodes, holds, holds_all, holds_each, is_ascending, is_basis, is_cluster, is_rigid_set,
-  is_sparse, joins, lists_cluster, without_distance,
+  Nodes, are_nodes, holds, holds_all, holds_each, is_basis, is_cluster, is_rigid_set, is_sparse,
+  joins, lists_cluster, without_distance,
 }
 import ../uniqueness {
-  Choice, braces, covering, covers, covers_locked_sets, divides, is_essential_distance, is_locked,
-  is_side, lists_locked_set, snaps_at,
+  Choice, braces, covering, covers_locked_sets, divides, is_essential_distance, is_locked, is_side,
+  lists_locked_set, snaps_at,
 }
 import ./braced {
   braced_set_has_cover, cover_avoids_essential, keeps_distances, locked_set_is_braced, stays_braced,
 }
 import ./exchange { lone_node_is_in_no_rigid_set }
-import ./rigid_sets { cluster_swallows, rigid_sets_merge, same_set_same_list }
-
-pub proof fn ascending_nodes_differ(nodes: [Int]) {
-  require is_ascending(nodes), every node in nodes { Int.min_value() <= node <= Int.max_value() }
-  claim SpecSet.of(nodes).size() == nodes.size
-}
+import ./lists_and_sets { covered_once, same_set_same_list }
+import ./rigid_sets { cluster_swallows, rigid_sets_merge }
 
 // Whether a set is locked depends only on the distances in it, and more of them do no harm.
 pub proof fn stays_locked(bars: [Bar], set: Nodes, others: [Bar], same: Nodes) {
@@ -124,16 +120,6 @@ pub proof fn rigid_set_is_in_listed_cluster(
       and clusters.first_where(each => holds(SpecSet.of(each), bar)) is some(nodes) {
     cluster_swallows(bars, SpecSet.of(nodes), set, bar)
   }
-}
-
-pub proof fn covered_once(lists: [List<Int>], set: Nodes) {
-  claim (covering(lists, set) <= 1) == every j in 0..lists.size {
-    every i in 0..j { not (covers(lists[i], set) and covers(lists[j], set)) }
-  }
-
-  decreases lists.size
-
-  if lists.size > 0 { covered_once(lists[..lists.size - 1], set) }
 }
 
 pub proof fn clusters_cover_once(bars: [Bar], node_count: Size, clusters: [List<Int>], set: Nodes) {

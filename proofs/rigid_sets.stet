@@ -2,14 +2,10 @@
 
 import ../bars { Bar }
 import ../counting {
-  Nodes, fixes, held, holds, is_ascending, is_cluster, is_connected, is_overbraced_set,
-  is_rigid_set, is_separate, is_sparse,
+  Nodes, fixes, held, holds, is_cluster, is_connected, is_overbraced_set, is_rigid_set, is_separate,
+  is_sparse,
 }
-
-pub proof fn has_two(set: Nodes, a: Int, b: Int) {
-  require set.has(a), set.has(b), a != b
-  claim set.size() >= 2
-}
+import ./lists_and_sets { has_two, strict_subset_is_smaller }
 
 pub proof fn held_grows(bars: [Bar], inner: Nodes, outer: Nodes) {
   require outer.has_all(inner)
@@ -47,17 +43,6 @@ pub proof fn rigid_set_is_in_cluster(bars: [Bar], set: Nodes) {
   } by {
     strict_subset_is_smaller(set, larger)
     rigid_set_is_in_cluster(bars, larger)
-  }
-}
-
-pub proof fn strict_subset_is_smaller(inner: Nodes, outer: Nodes) {
-  require outer.has_all(inner), not inner.has_all(outer)
-  claim inner.size() < outer.size()
-
-  prove every node: Int {
-    if outer.has(node) and not inner.has(node) { inner.size() < outer.size() }
-  } by {
-    prove outer.without(node).has_all(inner)
   }
 }
 
@@ -141,12 +126,4 @@ pub proof fn overbraced_set_stays(bars: [Bar], later: [Bar], bar: Bar, set: Node
     rigid_sets_merge(bars + later, set, other)
     held_grows(later, shared, set)
   }
-}
-
-pub proof fn same_set_same_list(one: [Int], other: [Int]) {
-  require is_ascending(one), is_ascending(other)
-  require SpecSet.of(one).has_all(SpecSet.of(other)), SpecSet.of(other).has_all(SpecSet.of(one))
-  claim one == other
-
-  same_members_sorted(one, other, (x, y) => x < y)
 }
