@@ -259,7 +259,7 @@ internal fn Game.absorb(edit self, node: Size) -> Bool {
   prove every member in @reached().keys() {
     if joins(@accepted, member, node) { @hangs_from(node, member) }
   } by {
-    bar_has_arrow(@pebbles, @accepted, member, node)
+    bars_are_arrows(@pebbles, @accepted, member, node)
   }
 
   false

@@ -1,6 +1,7 @@
 // Rules that compare several frameworks or calls. This file is only here for its proofs.
 
-import ./counting { accepted_of, fits, fixes, is_ascending, is_overbraced_set, is_sparse, joins }
+import ./counting { fits, fixes, is_ascending, is_overbraced_set, is_sparse, joins }
+import ./proofs/accepted { accepted_only_grows }
 import ./proofs/anchors { located_set_only_grows }
 import ./proofs/candidates { chosen_only_grows, no_choice_is_larger }
 import ./proofs/choices { essential_bar_is_missed }
@@ -98,14 +99,6 @@ fn has_set(edit framework: Framework, bar: Bar, nodes: [Int], earlier: ProofOnly
   asked = framework.overbraced_set(bar.a, bar.b) else return false
   proof same_set_same_list(asked, nodes)
   asked == nodes
-}
-
-proof fn accepted_only_grows(given: [Bar], count: Int) {
-  require 0 <= count <= given.size
-  claim accepted_of(given[..count]).is_prefix_of(accepted_of(given))
-  decreases given.size
-
-  if count < given.size { accepted_only_grows(given[..given.size - 1], count) }
 }
 
 // Adds the suggested bars in the order that any swaps leave them, and returns the freedom after

@@ -12,6 +12,7 @@ import ./counting {
 }
 import ./folds { Fold, are_links_within, find_folds, is_fold, nodes_beyond }
 import ./nodes { membership }
+import ./proofs/accepted { sparse_bars_are_accepted }
 import ./proofs/braced { folds_take_two_nodes, snaps_at_essential }
 import ./proofs/lists_and_sets { ascending_nodes_differ }
 import ./proofs/locked_sets {

@@ -2,19 +2,19 @@
 
 import ../bars { Bar, connects }
 import ../counting {
-  Nodes, accepted_of, fixes, holds, holds_all, is_basis, is_choice, joins, without_distance,
+  Nodes, accepted_of, fixes, holds, holds_all, is_choice, joins, without_distance,
 }
 import ../uniqueness {
   Choice, braces, divides, is_braced, is_located, is_locked, is_side, joins_every_two, remains,
   snaps_at, with_anchors,
 }
+import ./accepted { accepted_bars_are_basis }
 import ./braced {
   braced_set_has_cover, keeps_distances, locked_set_is_braced, replacement_is_rigid, stays_braced,
   two_bars_brace_a_node,
 }
 import ./lists_and_sets { strict_subset_is_smaller }
 import ./locked_sets { stays_locked }
-import ./rigid_sets { fixed_stays_fixed }
 
 // Whether a node outside a set has a bar to each of three or more of its members.
 pub spec fn is_pinned(bars: [Bar], set: Nodes, node: Int, pins: Nodes) -> Bool {
@@ -81,18 +81,6 @@ pub proof fn three_bars_lock_a_node(bars: [Bar], set: Nodes, node: Int, pins: No
     locked_set_is_on_one_side(bars, set, set.with_key(node), Bar { a, b }, side)
     spec pin = pins.without(a).without(b).keys()[0]
     prove pins.has(pin) and remains(set, a, b, pin) and joins(bars, node, pin)
-  }
-}
-
-pub proof fn accepted_bars_are_basis(bars: [Bar]) {
-  require every bar in bars { bar.a != bar.b }
-  claim is_basis(accepted_of(bars), bars)
-  decreases bars.size
-
-  if bars.last() is some(last) {
-    spec earlier = bars[..bars.size - 1]
-    accepted_bars_are_basis(earlier)
-    if not fixes(accepted_of(earlier), last) { fixed_stays_fixed(accepted_of(earlier), last) }
   }
 }
 

@@ -3,22 +3,9 @@
 
 import ../bars { Bar }
 import ../counting { accepted_of, chosen_from, fits, fixes, is_sparse, joins }
+import ./accepted { sparse_bars_are_accepted }
 import ./exchange { replacement_is_no_smaller }
 import ./rigid_sets { ends_are_rigid, fixed_stays_fixed }
-
-proof fn sparse_bars_are_accepted(bars: [Bar]) {
-  require is_sparse(bars)
-  claim accepted_of(bars) == bars
-  decreases bars.size
-
-  if bars.last() is some(last) {
-    spec earlier = bars[..bars.size - 1]
-    sparse_bars_are_accepted(earlier)
-
-    // If the earlier bars fixed the last one, it would be a bar too many for their rigid set.
-    prove not fixes(earlier, last)
-  }
-}
 
 pub proof fn candidates_follow_bars(bars: [Bar], candidates: [Bar]) {
   require is_sparse(bars)

@@ -262,31 +262,16 @@ proof fn separate_node_has_both_pebbles(
   )
 }
 
-proof fn bar_has_arrow(pebbles: [Pebbles], bars: [Bar], a: Size, b: Size) {
-  require accounts_for(pebbles, bars),
-    every bar in bars { fits(bar, pebbles.size) },
-    joins(bars, a, b)
-  claim pebbles[a].points_to(b) or pebbles[b].points_to(a)
-
-  spec both = ends(Bar { a, b })
-  prove held(bars, both) >= 1 and both.size() == 2
-  unspent_of_two(pebbles, both, a, b)
-  no_arrow_loops(pebbles, bars, a)
-  no_arrow_loops(pebbles, bars, b)
-}
-
 proof fn bars_are_arrows(pebbles: [Pebbles], bars: [Bar], a: Size, b: Size) {
   require accounts_for(pebbles, bars), every bar in bars { fits(bar, pebbles.size) }
   require fits(Bar { a, b }, pebbles.size)
   claim joins(bars, a, b) == (pebbles[a].points_to(b) or pebbles[b].points_to(a))
 
   spec both = ends(Bar { a, b })
-  if joins(bars, a, b) {
-    bar_has_arrow(pebbles, bars, a, b)
-  } else {
-    prove held(bars, both) == 0 and both.size() == 2
-    unspent_of_two(pebbles, both, a, b)
-  }
+  prove (held(bars, both) >= 1) == joins(bars, a, b) and both.size() == 2
+  unspent_of_two(pebbles, both, a, b)
+  no_arrow_loops(pebbles, bars, a)
+  no_arrow_loops(pebbles, bars, b)
 }
 
 proof fn no_arrow_loops(pebbles: [Pebbles], bars: [Bar], node: Size) {

@@ -8,7 +8,7 @@ import ../counting {
 import ../uniqueness {
   Choice, braces, divides, folds_at, is_braced, is_locked, is_side, never_folds, remains, snaps_at,
 }
-import ./anchors { accepted_bars_are_basis }
+import ./accepted { accepted_bars_are_basis }
 import ./braced { braced_set_has_cover, keeps_distances, new_node_has_room, other_distances_stay }
 import ./exchange { rigid_set_has_rigid_cover }
 import ./locked_sets { rigid_set_is_inside, stays_locked }

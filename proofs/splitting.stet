@@ -18,14 +18,6 @@ proof fn locked_set_is_in_cluster(basis: [Bar], bars: [Bar], lost: [Bar], kept: 
   }
 }
 
-proof fn sparse_bars_are_accepted(bars: [Bar]) {
-  require is_sparse(bars)
-  claim accepted_of(bars) == bars
-  decreases bars.size
-
-  if bars.size > 0 { sparse_bars_are_accepted(bars[..bars.size - 1]) }
-}
-
 spec fn has_rigid_covers(kept: [Bar], bars: [Bar]) -> Bool {
   every set: Nodes {
     if set.size() >= 4 and is_locked(bars, set) {
