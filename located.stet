@@ -6,9 +6,8 @@ import ./bars { Bar }
 import ./counting { Nodes, are_nodes, fits, holds, is_ascending }
 import ./locked { find_locked_sets }
 import ./nodes { has_each }
-import ./proofs/anchors { any_lock_will_do }
 import ./proofs/lists_and_sets { ascending_nodes_differ, covered_once, strict_subset_is_smaller }
-import ./proofs/locked_sets { stays_locked }
+import ./proofs/locked_sets { any_lock_will_do, stays_locked }
 import ./scaffold { scaffold_bars, scaffold_locks_nodes }
 import ./uniqueness {
   covering, covers_locked_sets, is_largest_around, is_located, is_locked, lists_locked_set,

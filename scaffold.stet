@@ -4,8 +4,7 @@
 
 import ./bars { Bar }
 import ./counting { are_nodes, holds, is_ascending, joins }
-import ./proofs/anchors { three_bars_lock_a_node }
-import ./proofs/locked_sets { stays_locked }
+import ./proofs/locked_sets { stays_locked, three_bars_lock_a_node }
 import ./uniqueness { is_locked }
 
 // Joins each of the nodes to the first three.

@@ -14,11 +14,10 @@ import ./folds { Fold, are_links_within, find_folds, is_fold, nodes_beyond }
 import ./nodes { membership }
 import ./proofs/accepted { sparse_bars_are_accepted }
 import ./proofs/braced { folds_take_two_nodes, snaps_at_essential }
+import ./proofs/cluster_lists { are_clusters, clusters_cover_once, rigid_set_is_in_listed_cluster }
 import ./proofs/lists_and_sets { ascending_nodes_differ }
-import ./proofs/locked_sets {
-  are_clusters, clusters_cover_once, cover_avoids_all_essential, is_cover_without,
-  rigid_set_is_in_listed_cluster, rigid_set_is_inside,
-}
+import ./proofs/locked_sets { cover_avoids_all_essential, is_cover_without }
+import ./proofs/rigid_sets { rigid_set_is_inside }
 import ./repeats { without_copies_of }
 import ./rigidity { Framework }
 import ./uniqueness {

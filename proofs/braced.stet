@@ -2,8 +2,7 @@
 
 import ../bars { Bar, connects }
 import ../counting {
-  Nodes, fixes, held, holds, holds_all, is_basis, is_choice, is_rigid_set, is_sparse, joins,
-  without_distance,
+  Nodes, fixes, held, holds, holds_all, is_basis, is_choice, is_rigid_set, joins, without_distance,
 }
 import ../uniqueness {
   Choice, braces, divides, folds_at, is_braced, is_essential_distance, is_locked, is_side,
@@ -11,8 +10,8 @@ import ../uniqueness {
 }
 import ./choices { one_bar_is_lost, unfixed_bar_has_room }
 import ./exchange { replaces, rigid_set_has_rigid_cover }
-import ./lists_and_sets { has_two, strict_subset_is_smaller }
-import ./rigid_sets { ends }
+import ./lists_and_sets { strict_subset_is_smaller }
+import ./rigid_sets { ends, held_is_limited, new_node_has_room }
 
 pub proof fn is_braced_by(chosen: [Bar], bars: [Bar], set: Nodes) {
   require braces(chosen, bars, set)
@@ -24,30 +23,6 @@ pub proof fn bar_is_braced(bars: [Bar], bar: Bar) {
   claim is_braced(bars, ends(bar))
 
   is_braced_by([bar], bars, ends(bar))
-}
-
-// Only a set of two or more nodes can hold a bar.
-proof fn held_is_limited(bars: [Bar], set: Nodes) {
-  require is_sparse(bars), every bar in bars { bar.a != bar.b }
-  claim held(bars, set) <= max(2 * set.size() - 3, 0)
-}
-
-pub proof fn new_node_has_room(bars: [Bar], first: Bar, second: Bar) {
-  spec added = [first, second]
-  spec node = first.a
-
-  require is_sparse(bars), second.a == node, first.b != second.b, first.b != node, second.b != node
-  require every bar in bars { bar.a != bar.b and bar.a != node and bar.b != node }
-
-  claim is_sparse(bars + added)
-
-  prove every set: Nodes {
-    if set.size() >= 2 { held(bars + added, set) <= 2 * set.size() - 3 }
-  } by {
-    prove held(bars, set) == held(bars, set.without(node))
-    held_is_limited(bars, set.without(node))
-    if set.has(first.b) and set.has(second.b) { has_two(set.without(node), first.b, second.b) }
-  }
 }
 
 pub proof fn two_bars_brace_a_node(bars: [Bar], set: Nodes, first: Bar, second: Bar) {

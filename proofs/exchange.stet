@@ -5,7 +5,9 @@ import ../counting {
   Nodes, first_nodes, fits, fixes, held, holds, is_cluster, is_rigid_set, is_sparse, lists_cluster,
 }
 import ./lists_and_sets { has_two }
-import ./rigid_sets { cluster_swallows, held_grows, rigid_set_is_in_cluster }
+import ./rigid_sets {
+  cluster_swallows, held_grows, lone_node_is_in_no_rigid_set, rigid_set_is_in_cluster,
+}
 
 // Whether both lists are sparse, and the first fixes every distance that's a bar of the second.
 pub spec fn replaces(ours: [Bar], theirs: [Bar]) -> Bool {
@@ -142,19 +144,6 @@ proof fn clusters_agree(ours: [Bar], theirs: [Bar], cluster: Nodes) {
   }
 
   rigid_set_has_rigid_cover(theirs, ours, cluster)
-}
-
-// A rigid set has a bar at each of its nodes.
-pub proof fn lone_node_is_in_no_rigid_set(bars: [Bar], set: Nodes, node: Int) {
-  require is_sparse(bars), every bar in bars { bar.a != bar.b and bar.a != node and bar.b != node }
-  require set.has(node)
-  claim not is_rigid_set(bars, set)
-
-  prove held(bars, set) == held(bars, set.without(node))
-
-  if bars.first_where(each => holds(set, each)) is some(bar) {
-    has_two(set.without(node), bar.a, bar.b)
-  }
 }
 
 pub proof fn lists_agree(ours: [Bar], theirs: [Bar], node_count: Int, nodes: [Int]) {

@@ -2,8 +2,8 @@
 
 import ../bars { Bar }
 import ../counting {
-  Nodes, fixes, held, holds, is_cluster, is_connected, is_overbraced_set, is_rigid_set, is_separate,
-  is_sparse,
+  Nodes, fixes, held, holds, holds_all, is_cluster, is_connected, is_overbraced_set, is_rigid_set,
+  is_separate, is_sparse,
 }
 import ./lists_and_sets { has_two, strict_subset_is_smaller }
 
@@ -125,5 +125,56 @@ pub proof fn overbraced_set_stays(bars: [Bar], later: [Bar], bar: Bar, set: Node
     has_two(shared, bar.a, bar.b)
     rigid_sets_merge(bars + later, set, other)
     held_grows(later, shared, set)
+  }
+}
+
+// Only a set of two or more nodes can hold a bar.
+pub proof fn held_is_limited(bars: [Bar], set: Nodes) {
+  require is_sparse(bars), every bar in bars { bar.a != bar.b }
+  claim held(bars, set) <= max(2 * set.size() - 3, 0)
+}
+
+pub proof fn new_node_has_room(bars: [Bar], first: Bar, second: Bar) {
+  spec added = [first, second]
+  spec node = first.a
+
+  require is_sparse(bars), second.a == node, first.b != second.b, first.b != node, second.b != node
+  require every bar in bars { bar.a != bar.b and bar.a != node and bar.b != node }
+
+  claim is_sparse(bars + added)
+
+  prove every set: Nodes {
+    if set.size() >= 2 { held(bars + added, set) <= 2 * set.size() - 3 }
+  } by {
+    prove held(bars, set) == held(bars, set.without(node))
+    held_is_limited(bars, set.without(node))
+    if set.has(first.b) and set.has(second.b) { has_two(set.without(node), first.b, second.b) }
+  }
+}
+
+// A rigid set has a bar at each of its nodes.
+pub proof fn lone_node_is_in_no_rigid_set(bars: [Bar], set: Nodes, node: Int) {
+  require is_sparse(bars), every bar in bars { bar.a != bar.b and bar.a != node and bar.b != node }
+  require set.has(node)
+  claim not is_rigid_set(bars, set)
+
+  prove held(bars, set) == held(bars, set.without(node))
+
+  if bars.first_where(each => holds(set, each)) is some(bar) {
+    has_two(set.without(node), bar.a, bar.b)
+  }
+}
+
+pub proof fn rigid_set_is_inside(bars: [Bar], outer: Nodes, set: Nodes) {
+  require is_sparse(bars),
+    every bar in bars { bar.a != bar.b },
+    holds_all(outer, bars),
+    is_rigid_set(bars, set)
+  claim outer.has_all(set)
+
+  prove every node: Int {
+    if set.has(node) and not outer.has(node) { false }
+  } by {
+    lone_node_is_in_no_rigid_set(bars, set, node)
   }
 }

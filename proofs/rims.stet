@@ -9,10 +9,10 @@ import ../uniqueness {
   Choice, braces, divides, folds_at, is_braced, is_locked, is_side, never_folds, remains, snaps_at,
 }
 import ./accepted { accepted_bars_are_basis }
-import ./braced { braced_set_has_cover, keeps_distances, new_node_has_room, other_distances_stay }
+import ./braced { braced_set_has_cover, keeps_distances, other_distances_stay }
 import ./exchange { rigid_set_has_rigid_cover }
-import ./locked_sets { rigid_set_is_inside, stays_locked }
-import ./rigid_sets { rigid_sets_merge }
+import ./locked_sets { stays_locked }
+import ./rigid_sets { new_node_has_room, rigid_set_is_inside, rigid_sets_merge }
 
 // Whether each of a set's bars that leaves a window does so from the rim.
 pub spec fn is_rim(bars: [Bar], set: Nodes, window: Nodes, rim: Nodes) -> Bool {
