@@ -7,6 +7,7 @@ import ./counting {
   Nodes, held, holds, holds_each, is_ascending, is_cluster, is_loose, is_rigid_set, is_sparse,
   lists_cluster, lists_every_cluster, positions_with,
 }
+import ./nodes { sort_distinct }
 import ./pebbles { Game }
 import ./proofs/lists_and_sets { same_set_same_list, strict_subset_is_smaller }
 import ./proofs/rigid_sets { cluster_swallows, rigid_sets_merge }
@@ -70,14 +71,6 @@ internal fn find_clusters(take game: Game) -> List<List<Int>> {
 
   sort_distinct(edit clusters)
   clusters
-}
-
-// The sort has a function to itself because its proof is much quicker there.
-internal fn sort_distinct(edit clusters: [List<Int>]) {
-  proved require clusters.all_distinct(nodes => nodes)
-  claim clusters.strictly_sorted((x, y) => x < y), is_permutation(clusters, old clusters)
-
-  clusters.sort()
 }
 
 // Grows the rigid set that the game has reached into a whole cluster, and marks its bars as placed.

@@ -119,8 +119,11 @@ fn folds_before(
   claim search.is_visited.size == links.size,
     are_folds_before(links, walked.nodes, pivot, node, result)
 
+  // A fold's other node is on every way back that avoids the pivot, so any one of those has all the
+  // suspects. To avoid just the pivot, the search is given it as both nodes of a fold.
+  pivot_alone = Fold { a: pivot, b: pivot, beyond: node }
+  suspects = way_back(edit search, links, walked, pivot_alone)
   var folds = List<Fold>()
-  suspects = way_back(edit search, links, walked, Fold { a: pivot, b: pivot, beyond: node })
   for at, suspect in suspects {
     invariant every fold in folds {
       fold.a < fold.b

@@ -8,8 +8,8 @@
 part proofs/locked
 
 import ./bars { Bar }
-import ./clusters { sort_distinct }
 import ./counting { Nodes, are_nodes, fits, holds }
+import ./nodes { sort_distinct }
 import ./peeling { split_and_peel }
 import ./proofs/braced { keeps_distances }
 import ./proofs/locked_sets { locked_set_is_inside, stays_locked }

@@ -25,3 +25,12 @@ internal fn other_nodes(nodes: [Int], excluded: [Int]) -> List<Int> {
   set = Set.of(excluded)
   nodes.filter(node => not set.has(node))
 }
+
+// Sorts lists of nodes that all differ, such as clusters or locked sets. It has a function to
+// itself because its proof is much quicker there.
+internal fn sort_distinct(edit lists: [List<Int>]) {
+  proved require lists.all_distinct(nodes => nodes)
+  claim lists.strictly_sorted((x, y) => x < y), is_permutation(lists, old lists)
+
+  lists.sort()
+}

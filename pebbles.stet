@@ -279,20 +279,20 @@ internal fn Game.loosen(edit self, node: Size) {
   }
 }
 
-// Accepts a bar from a loose node to a member of the set. The node's other pebble has to be free,
+// Accepts a bar from a loose node to a partner in the set. The node's other pebble has to be free,
 // or to cover a bar to another member, and in that case the node joins the set.
-internal fn Game.tie(edit self, node: Size, anchor: Size) {
-  proved require @has_rigid_set(), not @reached().has(node), @reached().has(anchor)
+internal fn Game.tie(edit self, node: Size, partner: Size) {
+  proved require @has_rigid_set(), not @reached().has(node), @reached().has(partner)
   proved require @has_both_pebbles(node)
-    or any member in @reached().keys() { member != anchor and @hangs_from(node, member) }
+    or any member in @reached().keys() { member != partner and @hangs_from(node, member) }
   claim @has_rigid_set(),
     @follows(old self),
-    @accepted == old @accepted + [Bar { a: anchor, b: node }]
+    @accepted == old @accepted + [Bar { a: partner, b: node }]
   claim @reached().has(node) == not (old self).has_both_pebbles(node)
-  claim @reached().has(node) or @hangs_from(node, anchor)
+  claim @reached().has(node) or @hangs_from(node, partner)
 
-  proof tie_leaves_room(@pebbles, @accepted, @reached(), Bar { a: anchor, b: node })
-  @accept(anchor, node)
+  proof tie_leaves_room(@pebbles, @accepted, @reached(), Bar { a: partner, b: node })
+  @accept(partner, node)
   prove @has_rigid_set()
   if @pebbles[node].free_count() == 0 {
     @search.visit(node, none)

@@ -107,23 +107,23 @@ fn tie_piece(edit game: Game, links: [List<Link>], edit queue: Queue, from: Size
     member = queue.nodes[at]
 
     // A loose neighbor can only swing around this member, so a bar to any other member fixes it.
-    var anchor = first_anchor(queue, links[member], at)
+    var partner = first_partner(queue, links[member], at)
     for i, link in links[member] {
       invariant (old game.accepted).is_prefix_of(game.accepted), has_members_of(queue, game)
-      invariant game.reached().has(member), game.reached().has(anchor), anchor != member
+      invariant game.reached().has(member), game.reached().has(partner), partner != member
       invariant has_unlinked_bars(queue, links, game.accepted), has_neighbors(queue, links, at)
-      invariant queue.nodes.get(at) == member, queue.nodes.has(anchor)
+      invariant queue.nodes.get(at) == member, queue.nodes.has(partner)
       invariant if is_linked_up {
         has_inward_links(queue, links) and cut_corners(links, game.accepted, old game.accepted.size)
       }
 
-      invariant if is_linked_up { leads_to(links, member, anchor) }
+      invariant if is_linked_up { leads_to(links, member, partner) }
       invariant every done in links[member][..i] { queue.nodes.has(done.neighbor) }
 
       prove joins(game.accepted, member, link.neighbor)
-      if not game.absorb(link.neighbor) { game.tie(link.neighbor, anchor) }
+      if not game.absorb(link.neighbor) { game.tie(link.neighbor, partner) }
       queue.add(link.neighbor)
-      anchor = link.neighbor
+      partner = link.neighbor
     }
 
     at += 1
@@ -131,7 +131,7 @@ fn tie_piece(edit game: Game, links: [List<Link>], edit queue: Queue, from: Size
 }
 
 // Returns another node of the queue, which is a neighbor of this one unless it starts a piece.
-fn first_anchor(queue: Queue, own_links: [Link], at: Size) -> Int {
+fn first_partner(queue: Queue, own_links: [Link], at: Size) -> Int {
   proved require queue.nodes.size >= 2, at < queue.nodes.size
   proved require every link in own_links { link.neighbor != queue.nodes[at] }
   claim queue.nodes.has(result), result != queue.nodes[at]
