@@ -8,9 +8,9 @@ part proofs/folds
 
 import ./bars { Bar, Link, are_links_of, has_links_for }
 import ./counting { Nodes, holds_all, is_within, marked }
-import ./pebbles { Search }
 import ./proofs/links { are_mutual, has_neighbors, leads_to, links_are_mutual }
 import ./queue { Queue }
+import ./search { Search }
 import ./uniqueness { divides, folds_at, is_side, remains }
 
 // Two nodes in ascending order, and one of those that they cut off.

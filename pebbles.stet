@@ -14,6 +14,7 @@ import ./counting {
 import ./proofs/lists_and_sets { has_two }
 import ./proofs/rigid_sets { ends, ends_are_rigid, separate_nodes_add_freedom }
 import ./proofs/sums { total, total_at_most, total_without }
+import ./search { Search, Visit, reached_is_visited }
 
 // A pebble is none while it's free. Otherwise it holds the node that its arrow points to.
 data Pebbles { first: Size? = none, second: Size? = none }
@@ -36,67 +37,31 @@ fn Pebbles.uncover(edit self, target: Size) {
   if @first == target { @first = none } else { @second = none }
 }
 
-// A node that a search has reached, and the position of the visit whose arrow led there.
-pub data Visit { node: Size, parent: Size? }
-
-// A breadth-first search. It starts from the visits that have no parent, and leaves their pebbles
-// alone.
-pub type Search { pub readonly visits: List<Visit>, pub readonly is_visited: List<Bool> }
-  claim every visit in @visits { @is_visited.get(visit.node) == true }
-  claim every node, is_marked in @is_visited {
-    if is_marked {
-      any visit in @visits { visit.node == node }
-    }
-  }
-  claim @visits.all_distinct(visit => visit.node)
-  claim every at, visit in @visits {
-    if visit.parent is some(parent) { parent < at }
-  }
-
-internal fn Search.new(node_count: Size) -> Search {
-  Search { visits: [], is_visited: List.filled(node_count, false) }
-}
-
-internal fn Search.visit(edit self, node: Size, parent: Size?) {
-  proved require node < @is_visited.size, if parent is some(at) { at < @visits.size }
-
-  if @is_visited[node] { return }
-  @is_visited[node] = true
-  @visits.push(Visit { node, parent })
-}
-
-// Forgets all but the first visits, in time that doesn't depend on the size of the framework.
-internal fn Search.rewind(edit self, count: Size) {
-  proved require count <= @visits.size
-  claim @visits == (old @visits)[..count], @is_visited.size == old @is_visited.size
-
-  for at in count..@visits.size { @is_visited[@visits[at].node] = false }
-  @visits.truncate(count)
-}
-
 // Follows the arrows from each visit in turn, and returns the first visit that has a free pebble.
-fn Search.find_free(edit self, pebbles: [Pebbles], from: Size) -> Size? {
-  proved require pebbles.size == @is_visited.size, point_at_nodes(pebbles)
-  claim (old @visits).is_prefix_of(@visits), @is_visited.size == old @is_visited.size
-  claim @follows_arrows(pebbles, from, old @visits.size)
+// It leaves alone the pebbles of the visits that the search started from.
+fn find_free(edit search: Search, pebbles: [Pebbles], from: Size) -> Size? {
+  proved require pebbles.size == search.is_visited.size, point_at_nodes(pebbles)
+  claim (old search.visits).is_prefix_of(search.visits),
+    search.is_visited.size == old search.is_visited.size
+  claim follows_arrows(search, pebbles, from, old search.visits.size)
   claim match result {
-    some(found) => from <= found < @visits.size
-      and @visits[found].parent is not none
-      and pebbles[@visits[found].node].free_count() > 0
-    none => every i in from..@visits.size { @has_exhausted(pebbles, @visits[i]) }
+    some(found) => from <= found < search.visits.size
+      and search.visits[found].parent is not none
+      and pebbles[search.visits[found].node].free_count() > 0
+    none => every i in from..search.visits.size { has_exhausted(search, pebbles, search.visits[i]) }
   }
 
   var at = from
-  while at < @visits.size {
+  while at < search.visits.size {
     // The visits before this one are done with, and those after it are the queue.
-    invariant every i in from..at { @has_exhausted(pebbles, @visits[i]) }
+    invariant every i in from..at { has_exhausted(search, pebbles, search.visits[i]) }
     decreases pebbles.size - at
 
-    proof pigeonhole_in_range(@visits, visit => visit.node, 0, pebbles.size)
-    here = pebbles[@visits[at].node]
-    if @visits[at].parent is not none and here.free_count() > 0 { return at }
-    if here.first is some(target) { @visit(target, at) }
-    if here.second is some(target) { @visit(target, at) }
+    proof pigeonhole_in_range(search.visits, visit => visit.node, 0, pebbles.size)
+    here = pebbles[search.visits[at].node]
+    if search.visits[at].parent is not none and here.free_count() > 0 { return at }
+    if here.first is some(target) { search.visit(target, at) }
+    if here.second is some(target) { search.visit(target, at) }
     at += 1
   }
 
@@ -104,26 +69,26 @@ fn Search.find_free(edit self, pebbles: [Pebbles], from: Size) -> Size? {
 }
 
 // Brings a free pebble from a visit back to where its path started, which is at from or later.
-fn Search.reverse_path(self, edit pebbles: [Pebbles], end: Size, from: ProofOnly<Size>) {
-  proved require pebbles.size == @is_visited.size, point_at_nodes(pebbles)
-  proved require from <= end < @visits.size, pebbles[@visits[end].node].free_count() > 0
-  proved require @has_paths(pebbles, from, end), @visits[end].parent is not none
-  claim point_at_nodes(pebbles), @spares(old pebbles, pebbles, from)
+fn reverse_path(search: Search, edit pebbles: [Pebbles], end: Size, from: ProofOnly<Size>) {
+  proved require pebbles.size == search.is_visited.size, point_at_nodes(pebbles)
+  proved require from <= end < search.visits.size, pebbles[search.visits[end].node].free_count() > 0
+  proved require has_paths(search, pebbles, from, end), search.visits[end].parent is not none
+  claim point_at_nodes(pebbles), spares(search, old pebbles, pebbles, from)
   claim every set: Nodes { unspent(pebbles, set) == unspent(old pebbles, set) }
   claim any start in from..end {
-    @visits[start].parent is none
-      and moves_pebble(old pebbles, pebbles, @visits[end].node, @visits[start].node)
+    search.visits[start].parent is none
+      and moves_pebble(old pebbles, pebbles, search.visits[end].node, search.visits[start].node)
   }
 
   var at = end
-  while @visits[at].parent is some(parent) {
-    invariant @has_paths(pebbles, from, at)
+  while search.visits[at].parent is some(parent) {
+    invariant has_paths(search, pebbles, from, at)
 
     // The free pebble has come as far as this visit.
-    invariant moves_pebble(old pebbles, pebbles, @visits[end].node, @visits[at].node)
+    invariant moves_pebble(old pebbles, pebbles, search.visits[end].node, search.visits[at].node)
     decreases at
 
-    reverse_arrow(edit pebbles, @visits[parent].node, @visits[at].node)
+    reverse_arrow(edit pebbles, search.visits[parent].node, search.visits[at].node)
     at = parent
   }
 }
@@ -158,7 +123,7 @@ internal fn Game.node_count(self) -> Size { @pebbles.size }
 
 internal fn Game.add_node(edit self) {
   @pebbles.push(Pebbles {})
-  @search.is_visited.push(false)
+  @search.add_node()
 }
 
 // Returns whether an accepted bar joins two nodes. That takes no search, since it's an arrow.
@@ -216,12 +181,12 @@ internal fn Game.gather(edit self, a: Size, b: Size) -> Bool {
     @search.rewind(0)
     @search.visit(a, none)
     @search.visit(b, none)
-    found = @search.find_free(@pebbles, 0) else {
+    found = find_free(edit @search, @pebbles, 0) else {
       proof failed_search_is_overbraced(@search, @pebbles, @accepted, Bar { a, b })
       return false
     }
 
-    @search.reverse_path(edit @pebbles, found, proof_only(0))
+    reverse_path(@search, edit @pebbles, found, proof_only(0))
   }
 
   proof four_pebbles_leave_room(@pebbles, @accepted, Bar { a, b })
@@ -322,7 +287,7 @@ fn Game.fetch(edit self, node: Size) -> Bool {
   proof reached_is_visited(@search)
   rigid_count = @reached_count()
   @search.visit(node, none)
-  found = @search.find_free(@pebbles, rigid_count) else {
+  found = find_free(edit @search, @pebbles, rigid_count) else {
     proof reached_is_visited(@search)
     proof if @pebbles[node].free_count() == 0 {
       pinned_nodes_are_rigid(@pebbles, @accepted, (old self).reached(), @reached())
@@ -335,7 +300,7 @@ fn Game.fetch(edit self, node: Size) -> Bool {
     return false
   }
 
-  @search.reverse_path(edit @pebbles, found, proof_only(rigid_count))
+  reverse_path(@search, edit @pebbles, found, proof_only(rigid_count))
   @search.rewind(rigid_count)
   true
 }

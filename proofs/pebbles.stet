@@ -73,35 +73,25 @@ spec fn is_closed(pebbles: [Pebbles], set: Nodes) -> Bool {
   }
 }
 
-spec fn Search.reached(self) -> Nodes { SpecSet.of(@visits.map(visit => Int(visit.node))) }
-
 // Whether a search that started with the visits in from..starts_end reached each later one by an
 // arrow from its parent.
-spec fn Search.follows_arrows(self, pebbles: [Pebbles], from: Int, starts_end: Int) -> Bool {
-  every at, visit in @visits {
+spec fn follows_arrows(search: Search, pebbles: [Pebbles], from: Int, starts_end: Int) -> Bool {
+  every at, visit in search.visits {
     if at >= starts_end {
       visit.parent is some(parent)
         and from <= parent < at
-        and pebbles.get(@visits[parent].node) is some(there)
+        and pebbles.get(search.visits[parent].node) is some(there)
         and there.points_to(visit.node)
     }
   }
 }
 
 // Whether the search has followed a visit's arrows, and found no pebble to fetch there.
-spec fn Search.has_exhausted(self, pebbles: [Pebbles], visit: Visit) -> Bool {
+spec fn has_exhausted(search: Search, pebbles: [Pebbles], visit: Visit) -> Bool {
   pebbles.get(visit.node) is some(here)
     and (visit.parent is none or here.free_count() == 0)
-    and (if here.first is some(one) { @is_visited.get(one) == true })
-    and (if here.second is some(two) { @is_visited.get(two) == true })
-}
-
-proof fn reached_is_visited(search: Search) {
-  claim every node: Int {
-    search.reached().has(node) == (search.is_visited.get(node) == true)
-  }
-
-  claim search.reached().size() == search.visits.size
+    and (if here.first is some(one) { search.is_visited.get(one) == true })
+    and (if here.second is some(two) { search.is_visited.get(two) == true })
 }
 
 // If a closed set has no free pebbles but the few at a bar's ends, it has three, and is rigid.
@@ -137,7 +127,7 @@ proof fn rigid_set_is_closed(pebbles: [Pebbles], bars: [Bar], bar: Bar, set: Nod
 }
 
 proof fn search_stays_in_closed_set(search: Search, pebbles: [Pebbles], set: Nodes, count: Int) {
-  require search.follows_arrows(pebbles, 0, 2), is_closed(pebbles, set)
+  require follows_arrows(search, pebbles, 0, 2), is_closed(pebbles, set)
   require 2 <= count <= search.visits.size
   require set.has(search.visits[0].node), set.has(search.visits[1].node)
   claim every at in 0..count { set.has(search.visits[at].node) }
@@ -151,8 +141,8 @@ proof fn failed_search_is_overbraced(search: Search, pebbles: [Pebbles], bars: [
   require accounts_for(pebbles, bars), is_sparse(bars), fits(bar, pebbles.size)
   require pebbles[bar.a].free_count() + pebbles[bar.b].free_count() < 4
   require search.visits.size >= 2, search.visits[0].node == bar.a, search.visits[1].node == bar.b
-  require search.follows_arrows(pebbles, 0, 2)
-  require every visit in search.visits { search.has_exhausted(pebbles, visit) }
+  require follows_arrows(search, pebbles, 0, 2)
+  require every visit in search.visits { has_exhausted(search, pebbles, visit) }
   claim is_closed(pebbles, search.reached()), is_overbraced_set(bars, bar, search.reached())
 
   reached_is_visited(search)
@@ -173,11 +163,11 @@ spec fn point_at_nodes(pebbles: [Pebbles]) -> Bool {
 }
 
 // Whether the visits in this range still have the arrows that led to them, from within the range.
-spec fn Search.has_paths(self, pebbles: [Pebbles], from: Int, last: Int) -> Bool {
-  every at, visit in @visits {
+spec fn has_paths(search: Search, pebbles: [Pebbles], from: Int, last: Int) -> Bool {
+  every at, visit in search.visits {
     if from <= at <= last and visit.parent is some(parent) {
       from <= parent < at
-        and pebbles.get(@visits[parent].node) is some(there)
+        and pebbles.get(search.visits[parent].node) is some(there)
         and there.points_to(visit.node)
     }
   }
@@ -192,8 +182,8 @@ spec fn moves_pebble(before: [Pebbles], after: [Pebbles], giver: Int, taker: Int
 }
 
 // Whether the pebbles of the first few visits are as they were.
-spec fn Search.spares(self, before: [Pebbles], after: [Pebbles], count: Int) -> Bool {
-  every at, visit in @visits {
+spec fn spares(search: Search, before: [Pebbles], after: [Pebbles], count: Int) -> Bool {
+  every at, visit in search.visits {
     if at < count { after.get(visit.node) == before.get(visit.node) }
   }
 }
