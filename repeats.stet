@@ -3,16 +3,23 @@
 import ./bars { Bar, connects }
 import ./counting { joins }
 
-// A set of pairs of nodes. Each mask stands for one node's pairs with 64 others, which keeps a full
-// table small enough for the processor's cache. A Set of its bars takes five times as long.
+// The ends of a bar in ascending order. Two bars are copies just when they have the same Distance.
+data Distance { low: Int, high: Int }
+
+fn distance_of(bar: Bar) -> Distance {
+  Distance { low: min(bar.a, bar.b), high: max(bar.a, bar.b) }
+}
+
+// A large set of distances. Each mask stands for those from one node to 64 others, which keeps a
+// full table small enough for the processor's cache. A plain Set takes five times as long.
 type Distances { masks: Map<(Int, Int), u64> = Map() }
 
-fn key_of(bar: Bar) -> (Int, Int) { (min(bar.a, bar.b), max(bar.a, bar.b) >> 6) }
+fn key_of(distance: Distance) -> (Int, Int) { (distance.low, distance.high >> 6) }
 
-fn bit_of(bar: Bar) -> u64 { u64(1) << (max(bar.a, bar.b) & 63) }
+fn bit_of(distance: Distance) -> u64 { u64(1) << (distance.high & 63) }
 
-fn Distances.has(self, bar: Bar) -> Bool {
-  @masks.get(key_of(bar)) is some(mask) and (mask & bit_of(bar)) != 0
+spec fn Distances.has(self, bar: Bar) -> Bool {
+  @masks.get(key_of(distance_of(bar))) is some(mask) and (mask & bit_of(distance_of(bar))) != 0
 }
 
 spec fn Distances.are_those_of(self, bars: [Bar]) -> Bool {
@@ -26,8 +33,9 @@ fn Distances.add(edit self, bar: Bar) -> Bool {
     @has(other) == ((old self).has(other) or connects(bar, other.a, other.b))
   }
 
-  edit mask = @masks.get_or_insert(key_of(bar), 0)
-  bit = bit_of(bar)
+  distance = distance_of(bar)
+  edit mask = @masks.get_or_insert(key_of(distance), 0)
+  bit = bit_of(distance)
   is_new = (mask & bit) == 0
   mask |= bit
   is_new
@@ -50,8 +58,15 @@ fn Distances.of(bars: [Bar]) -> Distances {
 internal fn without_copies_of(bars: [Bar], excluded: [Bar]) -> List<Bar> {
   claim result == bars.filter(bar => not joins(excluded, bar.a, bar.b))
 
-  dropped = Distances.of(excluded)
-  bars.filter(bar => not dropped.has(bar))
+  // Callers only exclude accepted distances, which are too few to gain from masks.
+  dropped = Set.of(excluded.map(distance_of))
+
+  // Without this step, the proof takes a long search.
+  prove every bar in bars {
+    dropped.has(distance_of(bar)) == joins(excluded, bar.a, bar.b)
+  }
+
+  bars.filter(bar => not dropped.has(distance_of(bar)))
 }
 
 // Returns the first copy of each distance, unless one of the known bars already has it.
