@@ -58,12 +58,15 @@ fn Distances.of(bars: [Bar]) -> Distances {
 internal fn without_copies_of(bars: [Bar], excluded: [Bar]) -> List<Bar> {
   claim result == bars.filter(bar => not joins(excluded, bar.a, bar.b))
 
-  // Callers only exclude accepted distances, which are too few to gain from masks.
-  dropped = Set.of(excluded.map(distance_of))
+  // Callers only exclude accepted distances, which are too few to gain from masks. They may
+  // come in many copies, so no second list is made of them.
+  var dropped = Set<Distance>()
+  for at, bar in excluded {
+    invariant every other: Bar {
+      dropped.has(distance_of(other)) == joins(excluded[..at], other.a, other.b)
+    }
 
-  // Without this step, the proof takes a long search.
-  prove every bar in bars {
-    dropped.has(distance_of(bar)) == joins(excluded, bar.a, bar.b)
+    dropped.add(distance_of(bar))
   }
 
   bars.filter(bar => not dropped.has(distance_of(bar)))
