@@ -1,23 +1,62 @@
 # rigidity
-Tells whether a framework of fixed-length bars holds its shape in the plane, as a sketching tool or a sensor positioning system needs to know. It finds the rigid clusters, the hinges between them, the redundant bars and the freedom that's left, and suggests bars that would stiffen the whole. It also tells which shapes are locked, so that they can't even fold over, and which sensors are located. It plays the pebble game, so it needs only which nodes are joined, and no lengths or coordinates.
+This package tells you whether a set of known distances pins down a flat shape, as a sketching tool or a sensor positioning system needs to know. You give it a *framework*, which is some *nodes*, numbered from 0, with a *bar* between each two whose distance is known. It plays the pebble game, so it needs no lengths or coordinates.
 
-Add it to a program with `stet add PATH/TO/THIS/FOLDER local/rigidity`, and then:
+It finds the parts that are rigid, the hinges between them, the bars that are redundant and the freedom that's left, and it suggests bars that would stiffen the whole. It also tells you which shapes are locked, so that they can't even fold over, and which sensors are located by *anchors*, the nodes whose positions you know.
 
-    import local/rigidity { Bar, Framework }
+## A first program
+In an empty folder, make a program and add this package to it:
 
-    test "a square needs one diagonal" {
-      var square = Framework.new(4)  // The nodes are 0 to 3.
-      for (a, b) in [(0, 1), (1, 2), (2, 3), (3, 0)] { _ = square.add_bar(a, b) }
-      expect square.freedom() == 1
-      expect square.clusters() == [[0, 1], [0, 3], [1, 2], [2, 3]]
-      expect square.suggested_bars() == [Bar { a: 1, b: 3 }]
+```sh
+stet new . tool empty
+stet add PATH/TO/THIS/FOLDER local/rigidity
+```
 
-      expect square.add_bar(1, 3) == :accepted and square.is_rigid()
-      expect square.add_bar(0, 2) == :redundant([0, 1, 2, 3])
+Replace src/main.stet with this:
+
+```stet
+import local/rigidity { Framework }
+
+fn main() {
+  // Nodes 0 to 3 are a square with both its diagonals, and node 4 hangs from one corner.
+  var framework = Framework.new(5)
+  for (a, b) in [(0, 1), (1, 2), (2, 3), (3, 0), (0, 2), (1, 3), (3, 4)] {
+    if framework.add_bar(a, b) is :redundant(nodes) {
+      Console.print("bar {a}-{b} is redundant among {nodes}")
     }
+  }
 
-demo/main.stet is a whole program, which `stet build demo/main.stet -o tmp/demo` builds.
+  Console.print("rigid: {framework.is_rigid()}, freedom: {framework.freedom()}")
+  Console.print("clusters: {framework.clusters()}")
+  for bar in framework.suggested_bars() {
+    _ = framework.add_bar(bar.a, bar.b)
+    Console.print("rigid with bar {bar.a}-{bar.b}: {framework.is_rigid()}")
+  }
 
+  Console.print("anchors 0, 1 and 2 locate {framework.located_nodes([0, 1, 2])}")
+}
+```
+
+Then run it with `stet run`. It prints:
+
+```text
+bar 1-3 is redundant among [0, 1, 2, 3]
+rigid: false, freedom: 1
+clusters: [[0, 1, 2, 3], [3, 4]]
+rigid with bar 0-4: true
+anchors 0, 1 and 2 locate [0, 1, 2, 3]
+```
+
+The square needed only one diagonal, and node 4 could swing until it had a second bar. Node 4 still isn't located, since it could be on either side of the line through 0 and 3.
+
+## Limits and warnings
+- **The anchors mustn't all be in a line, or nearly so, as they would be along a wall. You have to check that yourself,** since the package has no coordinates. With bars 3-0, 3-1 and 3-2, anchors 0, 1 and 2 locate node 3. But if they're at (0, 0), (1, 0) and (2, 0), then (1, 1) and (1, −1) fit the same distances.
+- **`suggested_bars_from` may suggest pairs that weren't among your candidates.** If the candidates aren't enough to make the framework rigid, other pairs come after them, and those may be out of range. To leave them out, write `suggested.filter(bar => candidates.has(bar))`.
+- **A sensor that `located_nodes` leaves out may still be pinned down,** in a way that its rule doesn't see. For instance, a flap that can fold over still fixes the distance between the two nodes that it folds at, and that distance may be all that another sensor needed.
+- **The answers are for points in general position.** A special placement, such as three points in a line, can flex when the package says that it's rigid.
+- **Rigid doesn't mean unique.** Two triangles that share a side can't flex, but one can be flipped over that side. Ask `locking()` if that matters.
+- **Bars can't be removed,** so build a new framework from those that are left.
+
+## Calls
 | Call | What it does |
 |-|-|
 | `Framework.new(node_count)` | Makes a framework without bars. |
@@ -36,48 +75,22 @@ demo/main.stet is a whole program, which `stet build demo/main.stet -o tmp/demo`
 | `locked_sets()` | Returns each locked set of four or more nodes that lies in no larger one. |
 | `located_nodes(anchors)` | Returns the nodes whose positions follow from those of the anchors. |
 
-Sets of nodes, clusters, hinges and locked sets come in ascending order. A call that names a missing node, or the same node twice, fails with a `BarError` and changes nothing. That's `:no_such_node` with the first end that's missing, or else `:same_node`, and a call that takes a list of bars fails with the error of the first bad one, even if it wouldn't have been needed. A node count is a `Size`, so a negative one panics in your own code, and one from outside needs `Size.of` first. A bar that's given again is redundant. Which bars are redundant, and which are suggested, does depend on the order: of a square's two diagonals, it's the later one that's spare. Bars can't be removed, so build a new framework from those that are left.
+Sets of nodes, clusters, hinges and locked sets come in ascending order. A bar that's given again is redundant. Which bars are redundant, and which are suggested, depends on the order that the bars came in: of a square's two diagonals, it's the later one that's spare.
 
-The answers are for points in general position. A special placement, such as three points in a line, can flex when the graph says that it's rigid. And rigid doesn't mean unique: two triangles that share a side can't flex, but one can be flipped over that side.
+A call that names a missing node, or the same node twice, fails with a `BarError` and changes nothing. That's `:no_such_node` with the first end that's missing, or else `:same_node`, and a call that takes a list of bars fails with the error of the first bad one, even if it wouldn't have been needed. A node count is a `Size`, so a negative one panics in your own code, and one from outside needs `Size.of` first.
 
-## Suggesting distances that can be measured
+### Suggesting distances that can be measured
 `suggested_bars()` doesn't know which sensors are in range of each other. If you do, give `suggested_bars_from` the pairs that could be measured, best first. It takes each one unless the framework's bars and the candidates taken before it already fix its distance, and returns them in the list's order, with their ends as given. The ends needn't have a neighbor in common. Asking adds no bar.
 
-**If the candidates aren't enough to make the framework rigid, pairs that you didn't list come after them,** one for each freedom that's left. They're what `suggested_bars()` would give once the chosen candidates were added, so they may be out of range. Filter by your list to leave them out:
+If the candidates leave some freedom, they're followed by what `suggested_bars()` would give once the chosen ones were added. For a chain with bars 0-1, 1-2 and 2-3, the candidates 3-0, 0-3, 0-2 and 1-3 give 3-0 and 0-2. The candidate 3-0 alone gives 3-0 and then 1-3, which you didn't list.
 
-    test "a chain is braced by pairs that are in range, as far as they go" {
-      chain = Framework.of(4, [Bar { a: 0, b: 1 }, Bar { a: 1, b: 2 }, Bar { a: 2, b: 3 }])
-      in_range = [Bar { a: 3, b: 0 }, Bar { a: 0, b: 3 }, Bar { a: 0, b: 2 }, Bar { a: 1, b: 3 }]
-      expect chain.suggested_bars_from(in_range) == [Bar { a: 3, b: 0 }, Bar { a: 0, b: 2 }]
-
-      too_few = [Bar { a: 3, b: 0 }]
-      suggested = chain.suggested_bars_from(too_few)
-      expect suggested == [Bar { a: 3, b: 0 }, Bar { a: 1, b: 3 }]
-      expect suggested.filter(bar => too_few.has(bar)) == [Bar { a: 3, b: 0 }]
-    }
-
-## Locked shapes and located sensors
+### Locked shapes and located sensors
 A set of nodes is *locked* if the distances among them allow one shape only, apart from sliding, turning or mirroring the whole. Its distances are the bars with both ends in it, accepted or redundant, and a repeated bar is one distance. Up to three nodes are locked when every two are joined. Four or more are locked unless one of these applies, and `locking()` gives the first that does for the whole framework:
 - `:flexes`: it isn't rigid.
 - `:folds(a, b)`: the loss of two nodes would disconnect it. They're in ascending order, and are the pair with the lowest first node, and then the lowest second.
 - `:snaps(bar)`: it wouldn't be rigid without one distance. That's the earliest such bar, as it was given.
 
-*Anchors* are nodes whose positions are known. Here those are 0, 1 and 2:
-
-    test "a sensor has a mirror position until it has a third distance" {
-      var field = Framework.new(6)
-      for (a, b) in [(3, 0), (3, 1), (4, 1), (4, 2), (3, 4), (5, 3), (5, 4)] { _ = field.add_bar(a, b) }
-      expect field.located_nodes([0, 1, 2]) == [0, 1, 2, 3, 4]  // 5 could be on either side of 3-4.
-
-      _ = field.add_bar(5, 2)
-      expect field.located_nodes([0, 1, 2]) == [0, 1, 2, 3, 4, 5]
-    }
-
-Give the anchors in any order. Repeats are ignored, and the call fails with `:no_such_node` for the first that isn't a node. For this question alone, every two anchors count as joined. With three or more, the answer is the largest locked set that has them all, and with fewer it's just the anchors.
-
-**The anchors mustn't all be in a line, or nearly so, as they would be along a wall. You have to check that yourself,** since the package has no coordinates. With bars 3-0, 3-1 and 3-2, anchors 0, 1 and 2 locate node 3. But if they're at (0, 0), (1, 0) and (2, 0), then (1, 1) and (1, −1) fit the same distances.
-
-**A node that's left out may still be pinned down, in a way that this rule doesn't see.** For instance, a flap that can fold over still fixes the distance between the two nodes that it folds at, and that distance may be all that another sensor needed.
+Give `located_nodes` the anchors in any order. Repeats are ignored, and the call fails with `:no_such_node` for the first that isn't a node. For this question alone, every two anchors count as joined. With three or more, the answer is the largest locked set that has them all, and with fewer it's just the anchors.
 
 ## What's proved
 These rules hold for frameworks of any size. They're about which nodes are joined, and that they agree with geometry is only tested. The claims are in rigidity.stet and proved.stet.
@@ -108,62 +121,45 @@ Here *locked* means that a set passes the test under "Locked shapes and located 
 
 Asking a question changes no later answer. The compiler ensures that for every question but `overbraced_set`, since they only read the framework. `overbraced_set` is proved to keep the nodes and bars as they were, but that it changes no suggestion is only tested.
 
+## What's only tested
+- Counting bars agrees with geometry by Laman's theorem, which isn't proved here. The tests compare verdicts, freedom, clusters, overbraced sets and suggestions with the rank of the rigidity matrix at random points, for 24 nodes. They also compare with a model that tries every set, on every graph of five nodes and on random ones of up to nine.
+- The test for being locked agrees with geometry by the theorem of Jackson and Jordán, which isn't proved here either. The tests compare with the rank of a random stress matrix at random points: `locking()` on every graph of four to six nodes and on random ones of 24, and locked sets and located nodes on random ones of ten.
+- It's only tested that no redundant bar that snaps comes before the accepted one that `locking()` names. The tests compare all its answers, and locked sets and located nodes, with a model that takes away each distance and each two nodes, on every graph of six nodes and on random ones of 10 to 14.
+- No claim says which of the possible bars are suggested without a list, or after the candidates run out. That `overbraced_set` and redundant bars change no suggestion is tested on random frameworks of 20 nodes.
+- No claim says how long a call takes. The tests limit the work of `Framework.of` on dense frameworks of 400 and 1,000 nodes, that of `essential_bars()` on two frameworks of about 1,000, and that of `suggested_bars_from` on 2,000 sensors with 10,000 candidates. They limit that of `locked_sets()` on repeating corridors of 1,000 sensors, drawn at random, and the work that repeats add to building and to the questions, on five shapes.
+- The wording of the errors is only tested.
+
+## Proving your own program
 `stet add` still reports 11 loops that may not terminate, since it counts them without the claims that rule them out. To have your own build prove that its calls end and never panic, write `claim never panics` and `claim terminates` in the function that calls the package, as slow/prove-as-user.sh does. The lines `must not panic` and `must terminate` in your program are refused for these calls. `must only panic explicitly` allows the calls, but can't use the package's claims, so under it a lookup such as `points[bar.a]` needs its own test, or `points.get(bar.a) else panic("…")`.
 
-## What's only tested
-- That counting bars agrees with geometry. That's Laman's theorem, which isn't proved here. The tests compare verdicts, freedom, clusters, overbraced sets and suggestions with the rank of the rigidity matrix at random points, for 24 nodes. They also compare with a model that tries every set, on every graph of five nodes and on random ones of up to nine.
-- That the test for being locked agrees with geometry. That's the theorem of Jackson and Jordán, which isn't proved here either. The tests compare with the rank of a random stress matrix at random points: `locking()` on every graph of four to six nodes and on random ones of 24, and locked sets and located nodes on random ones of ten.
-- That no redundant bar that snaps comes before the accepted one that `locking()` names. The tests compare all its answers, and locked sets and located nodes, with a model that takes away each distance and each two nodes, on every graph of six nodes and on random ones of 10 to 14.
-- Which of the possible bars are suggested without a list, or after the candidates run out. That `overbraced_set` and redundant bars change no suggestion is tested on random frameworks of 20 nodes.
-- How long a call takes. The tests limit the work of `Framework.of` on dense frameworks of 400 and 1,000 nodes, that of `essential_bars()` on two frameworks of about 1,000, and that of `suggested_bars_from` on 2,000 sensors with 10,000 candidates. They limit that of `locked_sets()` on repeating corridors of 1,000 sensors, drawn at random, and the work that repeats add to building and to the questions, on five shapes.
-- The wording of the errors.
-
 ## Speed
-Memory is linear. A bar can take a search of the whole framework, so at worst the time to build one grows with nodes times bars. `Framework.of` skips the search for a repeat, or for a bar inside a rigid set that it has already found, and takes every distance among 2,000 nodes, in random order, in 0.05 s. `add_bar` has to search out each redundant bar's set, so give a long list to `Framework.of`, and ask for just the sets that you need.
+Memory is linear. On the shapes below, the time grows about with the square of the nodes at worst. Each question is worked out afresh, and `hinges()` works out the clusters too, so keep an answer that you need again.
 
-These are the times that test/large.stet printed for square meshes. Its argument is the length of a side.
+| Framework | Call | 2,000 nodes | 10,000 nodes |
+|-|-|-:|-:|
+| A mesh with twelve neighbors to a node | `Framework.of` | 0.02 s | 0.4 s |
+| Scattered sensors with five distances each | `locked_sets` or `located_nodes` | 0.1 s | 2 s |
+| A corridor whose layout repeats | `locked_sets` or `located_nodes` | 0.2 s | 4 s |
+| A strip of triangles | `locking` | 0.03 s | 1 s |
+| Scattered sensors with two distances and five candidates each | `suggested_bars_from` | 0.02 s | 0.2 s |
+| A strip with five candidates to a node, picked to be slow | `suggested_bars_from` | 0.05 s | 1 s |
 
-| Mesh | Nodes | Bars | Built row by row | Built in random order |
-|-|-:|-:|-:|-:|
-| Triangles | 10,000 | 30,000 | 0.1 s | 0.1 s |
-| Twelve neighbors each | 10,000 | 59,000 | 0.3 s | 0.2 s |
-| Twelve neighbors each | 40,000 | 238,000 | 4.3 s | 2.3 s |
+With every distance among 2,000 nodes, building and each question take 0.3 s at most. At 40,000 nodes, the mesh takes 5 s to build, and the corridor's locked sets take a minute. Clusters and suggestions usually take milliseconds, but the clusters of a floppy framework of that size can take 3 s.
 
-Clusters and suggestions then took a few milliseconds. But the time for the clusters of a floppy framework can grow with the square of its nodes, and so can the time to build it, even with no redundant bar. A long strip of triangles with loose bars hung on it in random order took 2.3 s to build at 40,000 nodes, and 2.6 s for its clusters. Clusters and suggestions are worked out afresh on each call, and `hinges()` works out the clusters too.
+- **Give a long list of bars to `Framework.of`,** and ask for just the overbraced sets that you need. It skips many searches that `add_bar` has to make in order to return each set.
+- A repeat in a list adds only a small, fixed amount of work to building and to each question. So does giving `add_bar` a copy of an accepted bar. **A copy of a redundant bar costs `add_bar` a search, as the first did.**
+- A bar can take a search of the whole framework, so at worst the time to build one grows with nodes times bars. The time for locked sets and located nodes could grow with the cube of the nodes, but no such shape is known.
 
-These are the times that test/fields.stet printed for sensors that are scattered at random, with a distance for each of the nearest pairs. Its argument is the number of sensors. Such a field nearly always flexes, which takes no time to say, so `locking()` was timed after adding the suggested bars.
+## Working on the package
+| Where | What's there |
+|-|-|
+| rigidity.stet | This has every call that users make. The modules beside it do the work, and each opens by saying what it's for. |
+| counting.stet, uniqueness.stet | These define the terms that the claims use. Keep them apart from the code that they check. |
+| proofs/ | A file that's named after a module has that module's lemmas. The others have general facts, by subject. |
+| tests/ | These are the tests and their slow models, which `stet test` runs. |
+| test/ | These are whole programs, which `stet test --scripts` runs too. One runs the first program above, and three check and time large frameworks. |
+| support/ | This has the helpers that test/ and tests/ share. |
+| demo/ | This is a second example, with hinges, which `stet run demo/main.stet` runs. |
+| slow/ | prove-as-user.sh proves a caller's program. Run it by hand after you change a claim or a proof. |
 
-| Field | Sensors | Distances | `essential_bars` | `locking` | `locked_sets` | Located by 3 anchors | By 200 anchors |
-|-|-:|-:|-:|-:|-:|-:|-:|
-| Square | 2,000 | 10,000 | 7 ms | 1 ms | 77 ms | 73 ms | 15 ms |
-| Square | 2,000 | 6,000 | 2 ms | 1 ms | 18 ms | 19 ms | 16 ms |
-| Corridor | 2,000 | 10,000 | 1 ms | 2 ms | 11 ms | 11 ms | 19 ms |
-| Square | 10,000 | 50,000 | 100 ms | 3 ms | 1.7 s | 1.5 s | 255 ms |
-| Square | 10,000 | 30,000 | 18 ms | 7 ms | 131 ms | 135 ms | 177 ms |
-| Corridor | 10,000 | 50,000 | 7 ms | 105 ms | 77 ms | 78 ms | 122 ms |
-
-Each question is worked out afresh. For locked sets and located nodes, the game is played again each time that a piece comes away. Some shapes lose one small piece after another, as a corridor whose layout repeats can, and then it's played on just the nodes near the last loss. Their time grows about with the square of the nodes: with its bars shuffled, a "zipper" that's built to come apart like that took 0.2 s at 2,000 nodes and 4 s at 10,000, and the corridor below took a minute at 40,000. If each loss could only be seen from the whole framework, the time would grow with the cube, but no such shape is known.
-
-In a list, a repeat adds only a small, fixed amount of work to building and to each question. So does giving `add_bar` a copy of an accepted bar. **A copy of a redundant bar costs `add_bar` a search, as the first did,** since it returns the overbraced set. These are the times that test/repeats.stet printed. Its argument is the number of nodes. The corridor has eight sensors to a bay, numbered at random, and its bars and the strip's are shuffled.
-
-| Shape | Nodes | Bars | `Framework.of` | `essential_bars` | `locking` | `locked_sets` | `located_nodes` |
-|-|-:|-:|-:|-:|-:|-:|-:|
-| Repeating corridor | 2,000 | 4,994 | 5 ms | 6 ms | 0 ms | 162 ms | 160 ms |
-| The same, from both ends | 2,000 | 9,988 | 4 ms | 7 ms | 0 ms | 134 ms | 150 ms |
-| Repeating corridor | 10,000 | 24,994 | 64 ms | 217 ms | 4 ms | 3.0 s | 3.3 s |
-| The same, from both ends | 10,000 | 49,988 | 57 ms | 204 ms | 3 ms | 3.3 s | 3.3 s |
-| Strip of triangles | 10,000 | 19,997 | 10 ms | 0 ms | 0.9 s | 9 ms | 9 ms |
-| The same, ten times over | 10,000 | 199,970 | 10 ms | 5 ms | 0.8 s | 10 ms | 13 ms |
-| Full table | 2,000 | 2 million | 52 ms | 85 ms | 135 ms | 231 ms | 188 ms |
-| The same, from both ends | 2,000 | 4 million | 58 ms | 61 ms | 139 ms | 177 ms | 214 ms |
-
-`suggested_bars_from` builds the framework again with the candidates, so it takes about as long as `Framework.of` would with both, however short the list is. test/fields.stet printed these times too. The strip of triangles has candidates that are made to be slow: new distances, from each half in turn.
-
-| Field | Sensors | Distances | Candidates | Time | Candidates chosen | Other bars |
-|-|-:|-:|-:|-:|-:|-:|
-| Square | 2,000 | 4,000 | 10,000 | 15 ms | 412 | 2 |
-| Corridor | 2,000 | 4,000 | 10,000 | 4 ms | 535 | 12 |
-| Strip | 2,000 | 3,997 | 10,000 | 35 ms | 0 | 0 |
-| Square | 10,000 | 20,000 | 50,000 | 187 ms | 1,988 | 2 |
-| Corridor | 10,000 | 20,000 | 50,000 | 21 ms | 2,677 | 75 |
-| Strip | 10,000 | 19,997 | 50,000 | 0.9 s | 0 | 0 |
+The times above are rounded from what test/large.stet, test/fields.stet and test/repeats.stet print. To take your own, build one first, as in `stet build test/fields.stet -o tmp/fields`. Each opens by saying what its argument is. NOTES.md has the rules that a change has to keep, and .ci/run has the checks that it has to pass.

@@ -92,7 +92,7 @@ fn random_anchors(node_count: Size, seed: Int) -> List<Int> {
   List.filled_by(count, _ => rng.below(node_count))
 }
 
-test "the README's sensor has a mirror position until it has a third distance" {
+test "a sensor has a mirror position until it has a third distance" {
   var field = Framework.new(6)
   for (a, b) in [(3, 0), (3, 1), (4, 1), (4, 2), (3, 4), (5, 3), (5, 4)] { _ = field.add_bar(a, b) }
   expect field.located_nodes([0, 1, 2]) == [0, 1, 2, 3, 4]
