@@ -32,8 +32,10 @@ internal fn find_clusters(take game: Game) -> List<List<Int>> {
   for index, bar in bars {
     invariant every nodes in clusters { nodes.size >= 2 and lists_cluster(bars, links.size, nodes) }
 
-    // No cluster is listed twice, and none has a node that's missing.
+    // No cluster is listed twice.
     invariant clusters.all_distinct(nodes => nodes)
+
+    // None has a node that's missing.
     invariant every nodes in clusters {
       every node in nodes { 0 <= node < links.size }
     }

@@ -98,8 +98,6 @@ fn bars_outside_overbraced_sets(take game: Game, spare: [Bar]) -> List<Bar> {
     }
   }
 
-  prove every index, bar in accepted { is_backed_up[index] != is_essential(accepted, spare, bar) }
-
   var essential = List<Bar>()
   for index, bar in game.accepted {
     if not is_backed_up[index] { essential.push(bar) }

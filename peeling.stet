@@ -11,7 +11,7 @@ import ./bars { Bar, Link, are_links_of, has_links_for, links_by_node }
 import ./counting { Nodes, are_nodes, fits, holds_all, is_ascending }
 import ./nodes { has_each, membership, other_nodes }
 import ./proofs/braced { keeps_distances }
-import ./proofs/links { are_mutual, links_are_mutual }
+import ./proofs/links { are_mutual }
 import ./proofs/lists_and_sets { strict_subset_is_smaller }
 import ./proofs/locked_sets { stays_locked }
 import ./proofs/rims { in_view, is_rim, locked_rim_will_do, rim_serves_subset }
@@ -154,7 +154,6 @@ fn window_beside(
   claim if result is some(window) { window.is_on(bars, SpecSet.of(set)) }
   claim if result is some(window) { window.nodes.size <= set.size }
 
-  proof links_are_mutual(links, bars)
   is_member = membership(links.size, set)
   near = nearest_members(links, is_member, lost, size)
   nodes = set.filter(node => near.has(node))

@@ -105,7 +105,6 @@ pub fn Framework.of(node_count: Size, given: [Bar]) -> Framework fails BarError 
     invariant bodies.node_count() == node_count,
       bodies.are_below(at),
       bodies.are_rigid(framework.accepted())
-    invariant repeats.is_reading(given), repeats.read_count <= at
 
     framework.check_ends(bar.a, bar.b)
 

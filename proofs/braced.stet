@@ -228,6 +228,8 @@ pub proof fn small_rigid_set_is_locked(chosen: [Bar], bars: [Bar], set: Nodes) {
   } by {
     if not joins(chosen, a, b) {
       prove held(chosen, set) <= held(chosen, set.without(a)) + held(chosen, set.without(b))
+
+      // Each of those has at most two nodes, so together they hold too few bars.
       held_is_limited(chosen, set.without(a))
       held_is_limited(chosen, set.without(b))
     }

@@ -160,7 +160,6 @@ proof fn finished_walk_has_every_fold(
 
   spec side = SpecSet.of(walked.nodes)
   prove is_side(bars, set, -1, -1, side)
-  prove remains(set, -1, -1, walked.nodes[0]) and side.has(walked.nodes[0])
 
   prove every a: Int {
     every b: Int {

@@ -37,12 +37,4 @@ proof fn found_sets_are_largest(bars: [Bar], node_count: Size, found: [List<Int>
   }
 
   claim found.all_distinct(nodes => nodes), every nodes in found { lists_locked_set(bars, nodes) }
-
-  prove every nodes in found {
-    every larger: Nodes {
-      if is_locked(bars, larger) and larger.has_all(SpecSet.of(nodes)) {
-        SpecSet.of(nodes).has_all(larger)
-      }
-    }
-  }
 }

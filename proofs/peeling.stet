@@ -112,6 +112,4 @@ proof fn links_show_rim(links: [List<Link>], bars: [Bar], set: Nodes, window: Wi
   }
 
   claim window.is_on(bars, set)
-
-  links_are_mutual(links, bars)
 }
