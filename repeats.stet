@@ -61,6 +61,7 @@ internal fn without_copies_of(bars: [Bar], excluded: [Bar]) -> List<Bar> {
   // Callers only exclude accepted distances, which are too few to gain from masks. They may
   // come in many copies, so no second list is made of them.
   var dropped = Set<Distance>()
+  dropped.reserve(min(excluded.size, bars.size))
   for at, bar in excluded {
     invariant every other: Bar {
       dropped.has(distance_of(other)) == joins(excluded[..at], other.a, other.b)
@@ -78,6 +79,7 @@ internal fn first_copies(bars: [Bar], known: [Bar] = []) -> List<Bar> {
   claim every bar in bars { joins(known, bar.a, bar.b) or joins(result, bar.a, bar.b) }
   claim every at, bar in result { not joins(result[..at], bar.a, bar.b) }
 
+  if bars.is_empty() { return [] }
   var seen = Distances.of(known), firsts = List<Bar>()
   for bar in bars {
     invariant seen.are_those_of(known + firsts)
