@@ -36,7 +36,7 @@ fn main() {
 }
 ```
 
-Then run it with `stet run`. It prints:
+Then run it with `stet run`, which can take a minute the first time. It prints:
 
 ```text
 bar 1-3 is redundant among [0, 1, 2, 3]
@@ -157,9 +157,9 @@ With every distance among 2,000 nodes, building and each question take 0.3 s at 
 | counting.stet, uniqueness.stet | These define the terms that the claims use. Keep them apart from the code that they check. |
 | proofs/ | A file that's named after a module has that module's lemmas. The others have general facts, by subject. |
 | tests/ | These are the tests and their slow models, which `stet test` runs. |
-| test/ | These are whole programs, which `stet test --scripts` runs too. One runs the first program above, and three check and time large frameworks. |
+| test/ | These are whole programs that check and time large frameworks. `stet test --scripts` runs them too. |
 | support/ | This has the helpers that test/ and tests/ share. |
 | demo/ | This is a second example, with hinges, which `stet run demo/main.stet` runs. |
-| slow/ | prove-as-user.sh proves a caller's program. Run it by hand after you change a claim or a proof. |
+| slow/ | These are run by hand. readme.sh runs the first program above. prove-as-user.sh proves a caller's program, so run it after you change a claim or a proof. |
 
 The times above are rounded from what test/large.stet, test/fields.stet and test/repeats.stet print. To take your own, build one first, as in `stet build test/fields.stet -o tmp/fields`. Each opens by saying what its argument is. NOTES.md has the rules that a change has to keep, and .ci/run has the checks that it has to pass.

@@ -1,5 +1,7 @@
 #!/bin/sh
 # Follows README.md's "A first program" from an empty folder, and checks what it prints.
+#
+# It takes about a minute with an empty cache, so the gate doesn't run it.
 set -eu
 package=$(cd "$(dirname "$0")/.." && pwd)
 scratch=$(mktemp -d)
